@@ -1,0 +1,78 @@
+// The cooperative's list, which alone decides where a part belongs.
+import unicode
+import ./waste { Item, Part }
+
+// No two parts have the same name, even in other capitals, so each has exactly one bin.
+pub type Catalog { pub readonly items: List<Item>, pub readonly parts: List<Part> }
+  claim @parts == @items.flat_map(item => item.parts())
+  claim has_distinct_names(@parts)
+
+spec fn has_distinct_names(parts: [Part]) -> Bool {
+  every later in 0..parts.size {
+    every earlier in 0..later {
+      unicode.name_key(parts[earlier].name) != unicode.name_key(parts[later].name)
+    }
+  }
+}
+
+pub data NameTaken { name: Text }
+
+pub fn Catalog.of(take items: List<Item>) -> Catalog {
+  claim succeeds == has_distinct_names(items.flat_map(item => item.parts()))
+  claim if succeeds { result.items == items }
+
+  parts = items.flat_map(item => item.parts())
+  keys = parts.map(part => unicode.name_key(part.name))
+  for at, key in keys {
+    if keys[..at].has(key) { fail NameTaken { name: parts[at].name } }
+  }
+
+  Catalog { items, parts }
+}
+
+pub fn Catalog.part(self, name: Str) -> Part? {
+  claim if result is some(found) { @parts.has(found) and found.name == name }
+  claim every part in @parts {
+    if part.name == name { result == part }
+  }
+
+  @parts.first_where(part => part.name == name)
+}
+
+// The object that has a part of this name.
+pub fn Catalog.item_with(self, name: Str) -> Item? {
+  @items.first_where(item => item.parts().any(part => part.name == name))
+}
+
+// Puts `item` in the place of the object called `replacing`, or at the end if there's no such
+// object.
+pub fn Catalog.put(edit self, item: Item, replacing: Str?) {
+  claim if fails { identical(self, old self) } else { @items.has(item) }
+  claim every other in old @items { replacing == other.body.name or @items.has(other) }
+
+  var items = @items
+  match items.find_where(other => replacing == other.body.name) {
+    some(at) => items[at] = item
+    none => items.push(item)
+  }
+
+  self = Catalog.of(items)
+}
+
+pub fn Catalog.remove(edit self, name: Str) {
+  claim @items == (old @items).filter(item => item.body.name != name)
+
+  self = Catalog.of(@items.filter(item => item.body.name != name)) catch _ {
+    panic("removing an object can't repeat a name")
+  }
+}
+
+pub Catalog is StandIn {
+  rejection = "must name each part once"
+
+  fn stand_in(self) -> List<Item> { @items }
+
+  fn from_stand_in(take items: List<Item>) -> Catalog? {
+    Catalog.of(items) catch _ { return none }
+  }
+}

@@ -1,0 +1,31 @@
+import ./examples { bag, brush, cup, foil, small_list, yoghurt }
+
+test "a lid has a bin of its own, and leads back to its object" {
+  list = small_list()
+  expect list.part("Band")?.bin == :blue
+  expect list.item_with("Band") == yoghurt
+  expect list.part("Piano") is none
+}
+
+test "a part can't be listed twice, however its name is typed" {
+  twin = Item { body: Part { ..foil, name: each("Foil", "FOIL", " foil "), bin: :black } }
+  expect Catalog.of([yoghurt, twin]) fails NameTaken { .. }
+  expect Catalog.from_stand_in([yoghurt, twin]) is none
+}
+
+test "an object's own parts need different names" {
+  expect Catalog.of([Item { body: cup, lid: cup }]) fails NameTaken { name: "Cup" }
+}
+
+test "an edited object keeps its place, and a new one goes last" {
+  var list = Catalog.of([Item { body: bag }, yoghurt])
+  list.put(Item { body: Part { ..bag, name: "Sack" } }, "Bag")
+  list.put(Item { body: brush }, none)
+  expect list.parts.map(part => part.name).join(" ") == "Sack Cup Foil Band Brush"
+}
+
+test "a removed object takes its lid and its sleeve with it" {
+  var list = Catalog.of([Item { body: bag }, yoghurt])
+  list.remove("Cup")
+  expect list.parts == [bag]
+}

@@ -1,0 +1,27 @@
+// A small list that the tests share, and whose answers can be worked out by hand.
+import ./catalog { Catalog }
+import ./waste { Bin, Dirt, Item, Material, Name, Part, Purpose }
+
+pub fn part(name: Name, material: Material, purpose: Purpose, dirt: Dirt, bin: Bin) -> Part {
+  Part { name, material, purpose, dirt, bin, picture: :lump }
+}
+
+pub const cup = part("Cup", :plastic, :packaging, :a_bit_dirty, :yellow)
+pub const foil = part("Foil", :metal, :packaging, :a_bit_dirty, :yellow)
+pub const band = part("Band", :paper, :packaging, :clean, :blue)
+pub const bag = part("Bag", :plastic, :packaging, :clean, :yellow)
+pub const tub = part("Tub", :plastic, :packaging, :very_dirty, :yellow)
+pub const brush = part("Brush", :plastic, :hygiene, :a_bit_dirty, :black)
+pub const duck = part("Duck", :plastic, :household, :clean, :black)
+pub const dryer = part("Dryer", :plastic, :electrical, :clean, :take_back)
+pub const news = part("News", :paper, :stationery, :clean, :blue)
+pub const carton = part("Carton", :paper, :packaging, :clean, :blue)
+pub const tissue = part("Tissue", :paper, :hygiene, :very_dirty, :black)
+pub const peel = part("Peel", :organic, :leftover, :a_bit_dirty, :brown)
+
+pub const yoghurt = Item { body: cup, lid: foil, sleeve: band }
+
+pub fn small_list() -> Catalog {
+  others = [bag, tub, brush, duck, dryer, news, carton, tissue, peel].map(body => Item { body })
+  Catalog.of([yoghurt] + others)
+}
