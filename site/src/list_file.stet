@@ -1,0 +1,87 @@
+// The list as a CSV file, with a row for each part. A lid's or a sleeve's row names the object that
+// it's on, so the rows may be in any order.
+import csv
+import ./catalog { Catalog, NameTaken }
+import ./picture { Picture }
+import ./waste { Bin, Dirt, Item, Material, Name, Note, Part, Purpose, Role }
+
+pub data Row {
+  name: Name,
+  role: Role,
+  on: Text = "",
+  material: Material,
+  purpose: Purpose,
+  dirt: Dirt,
+  bin: Bin,
+  picture: Picture,
+  note: Note = "",
+}
+
+Row is csv.Csv
+
+// Why a file can't be used, in a sentence for the caretaker.
+pub data Unusable { reason: Text }
+
+const sample_file: Str = embed "sample.csv"
+
+pub const sample = read(sample_file)
+
+pub fn rows(list: Catalog) -> List<Row> {
+  list.items.flat_map(item => Role.all.filter_map(role => row_for(item, role)))
+}
+
+fn row_for(item: Item, role: Role) -> Row? {
+  Part { name, material, purpose, dirt, bin, picture, note } = try item.part(role)
+  on = if role == :body { "" } else { "{item.body.name}" }
+  Row { name, role, on, material, purpose, dirt, bin, picture, note }
+}
+
+pub fn Row.part(self) -> Part {
+  Row { name, material, purpose, dirt, bin, picture, note, .. } = self
+  Part { name, material, purpose, dirt, bin, picture, note }
+}
+
+pub fn write(list: Catalog) -> Text {
+  var writer = csv.Writer.for_people(',')
+  writer.write_header<Row>()
+  for row in rows(list) {
+    writer.write_record(row) catch _ { panic("a row holds only text and cases") }
+  }
+
+  // Excel needs this mark to read umlauts.
+  "\u{feff}{writer.take_text()}"
+}
+
+pub fn read(text: Str) -> Catalog {
+  all_rows = decode(text) catch e { fail Unusable { reason: "{e}" } }
+  if all_rows.is_empty() { fail Unusable { reason: "It lists no objects." } }
+
+  var items = all_rows.filter(row => row.role == :body).map(row => Item { body: row.part() })
+  for row in all_rows.filter(row => row.role != :body) { attach(edit items, row) }
+  Catalog.of(items) catch NameTaken(taken) {
+    fail Unusable { reason: "“{taken.name}” is listed twice, and a part can have only one bin." }
+  }
+}
+
+// A German spreadsheet separates its cells with semicolons.
+fn decode(text: Str) -> List<Row> {
+  csv.decode_with<Row>(
+    text,
+    csv.Options { separator: csv.guess_separator(text) },
+    skip_empty_rows: true,
+    records: csv.RecordOptions { trim_cells: true, unescape_formulas: true },
+  )
+}
+
+fn attach(edit items: List<Item>, row: Row) {
+  at = items.find_where(item => item.body.name == row.on) else fail Unusable {
+    reason: "“{row.name}” is on “{row.on}”, which isn't an object in the file.",
+  }
+
+  edit place = if row.role == :lid { items[at].lid } else { items[at].sleeve }
+  if place is not none {
+    fail Unusable { reason: "“{row.on}” has more than one {row.role.name}." }
+  }
+
+  place = row.part()
+}

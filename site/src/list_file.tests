@@ -1,0 +1,46 @@
+import ./examples { cup, small_list }
+
+const header = "name,role,on,material,purpose,dirt,bin,picture,note\n"
+const jar = "Jar,body,,glass,packaging,clean,glass,jar,\n"
+const lid = "Lid,lid,Jar,metal,packaging,clean,yellow,cap,\n"
+
+fn reason_for(text: Str) -> Text {
+  _ = read(text) catch refusal { return refusal.reason }
+  "It was accepted."
+}
+
+test "the sample has 48 objects, with something for every bin and a reason for every part" {
+  expect (sample.items.size, sample.parts.size) == (48, 62)
+  expect Bin.all.all(bin => sample.parts.any(part => part.bin == bin))
+  expect sample.parts.all(part => not part.note.is_blank())
+}
+
+test "a list reads back as it was written" {
+  list = each(sample, small_list())
+  expect read(write(list)) == list
+}
+
+test "awkward names and notes read back" {
+  text = each("=1+1", "Müsli; \"bio\", 500 g", "'quoted", "-18 °C", "a\nb", "007")
+  list = Catalog.of([Item { body: Part { ..cup, name: text, note: text } }])
+  expect read(write(list)) == list
+}
+
+test "a lid may come before its object, between semicolons and blank rows" {
+  list = read((header + lid + ",,,,,,,,\n" + jar).replace(",", ";"))
+  expect list.items.map(item => (item.body.bin, item.lid?.bin)) == [(:glass, :yellow)]
+}
+
+test "a file that would give a part two bins, or none, is refused" {
+  expect reason_for(header + jar + jar.replace("glass,jar", "black,jar"))
+    == "“Jar” is listed twice, and a part can have only one bin."
+  expect reason_for(header + jar.replace("glass,jar", ",jar")).contains("bin")
+  expect reason_for(header + jar.replace("glass,jar", "green,jar")).contains("bin")
+}
+
+test "a file whose parts don't fit together is refused" {
+  expect reason_for(header) == "It lists no objects."
+  expect reason_for(header + lid) == "“Lid” is on “Jar”, which isn't an object in the file."
+  expect reason_for(header + jar + lid + lid.replace("Lid", "Cork"))
+    == "“Jar” has more than one lid."
+}
