@@ -1,5 +1,7 @@
 // A small list that the tests share, and whose answers can be worked out by hand.
 import ./catalog { Catalog }
+import ./finding { Answer }
+import ./rule { Condition, Rule }
 import ./waste { Bin, Dirt, Item, Material, Name, Part, Purpose }
 
 pub fn part(name: Name, material: Material, purpose: Purpose, dirt: Dirt, bin: Bin) -> Part {
@@ -25,3 +27,7 @@ pub fn small_list() -> Catalog {
   others = [bag, tub, brush, duck, dryer, news, carton, tissue, peel].map(body => Item { body })
   Catalog.of([yoghurt] + others)
 }
+
+pub const plastic_is_yellow = Rule { condition: Condition { material: :plastic }, bin: :yellow }
+
+pub fn answer(sorted: Part, chosen: Bin) -> Answer { Answer { part: sorted, chosen } }
