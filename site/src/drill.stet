@@ -1,0 +1,82 @@
+// All that one resident has done. It records where they put things and never whether that was
+// right, which is for the list to say.
+import ./catalog { Catalog }
+import ./finding { Answer }
+import ./round { Round }
+import ./rule { Rule }
+import ./waste { Bin, Role }
+
+pub data Throw { name: Text, chosen: Bin }
+
+pub type Drill {
+  pub readonly throws: List<Throw> = [],
+  pub readonly round: Round = Round { testing: none, names: [] },
+  // The rules whose counterexamples the resident has taken on, oldest first.
+  pub readonly tested: List<Rule> = [],
+}
+
+pub fn Drill.new() -> Drill { Drill {} }
+
+// A throw stops counting while its part isn't on the list.
+pub fn Drill.answers(self, list: Catalog) -> List<Answer> {
+  claim result.all(answer => list.parts.has(answer.part))
+  claim every rule: Rule {
+    result.count(answer => answer.follows(rule)) == @throws.count(throw => {
+      throw.chosen == rule.bin and list.part(throw.name) is some(part) and rule.condition.fits(part)
+    })
+  }
+
+  @throws.filter_map(throw => list.part(throw.name)
+    .map(part => Answer { part, chosen: throw.chosen }))
+}
+
+pub fn Drill.begin(edit self, testing: Rule?, take names: List<Text>) {
+  claim @throws == old @throws
+
+  @round = Round { testing, names }
+  if testing is some(rule) and not @tested.has(rule) { @tested.push(rule) }
+}
+
+pub fn Drill.pull_off(edit self, name: Str) {
+  claim @throws == old @throws
+
+  if not @round.pulled.has(name) { @round.pulled.push(name) }
+}
+
+pub type Refusal = not_on_counter | still_covered(Role)
+
+// Records that the resident put a piece in a bin. A lid or a sleeve may go straight there, but the
+// object itself has to wait until they're off.
+pub fn Drill.throw(edit self, list: Catalog, name: Str, chosen: Bin) {
+  spec pieces = (old @round).pieces(list)
+  spec piece = pieces.first_where(it => it.part.name == name)
+  claim succeeds
+    == (piece is some(it) and (it.role != :body or pieces.all(other => not other.is_attached)))
+  claim if fails {
+    identical(self, old self)
+  } else {
+    @throws == old @throws + [Throw { name, chosen }]
+  }
+
+  // A double click or a second tab can't make one part count twice in a round.
+  claim if succeeds { @round.pieces(list).all(other => other.part.name != name) }
+
+  on_counter = @round.pieces(list)
+  thrown = on_counter.first_where(it => it.part.name == name) else fail Refusal.not_on_counter
+  if thrown.role == :body and on_counter.first_where(it => it.is_attached) is some(cover) {
+    fail Refusal.still_covered(cover.role)
+  }
+
+  @pull_off(name)
+  @round.sorted.push(name)
+  @throws.push(Throw { name, chosen })
+}
+
+// A counterexample is marked at once, so its answer can't be taken back.
+pub fn Drill.can_undo(self) -> Bool { @round.testing is none and not @round.sorted.is_empty() }
+
+pub fn Drill.undo(edit self) {
+  if not @can_undo() { return }
+  @round.sorted.pop()
+  @throws.pop()
+}

@@ -1,0 +1,67 @@
+// One round of sorting. It holds only names, and looks each one up when it's needed, so it follows
+// the list even if the caretaker edits that halfway through.
+import ./catalog { Catalog }
+import ./rule { Rule }
+import ./waste { Item, Part, Role }
+
+// A round is of whole objects or, if it's `testing` a rule, of single parts that break the rule.
+pub data Round {
+  testing: Rule?,
+  names: List<Text>,
+  pulled: List<Text> = [],
+  sorted: List<Text> = [],
+}
+
+// A part that's on the kitchen counter.
+pub data Piece { part: Part, role: Role, is_attached: Bool }
+
+// Everything that the round deals, whether or not it has been sorted yet.
+pub fn Round.lineup(self, list: Catalog) -> List<Item> {
+  claim if @testing is some(rule) {
+    result.all(
+      item => item.lid is none
+        and item.sleeve is none
+        and list.parts.has(item.body)
+        and rule.is_broken_by(item.body)
+    )
+  }
+
+  match @testing {
+    none => @names.filter_map(name => list.items.first_where(item => item.body.name == name))
+    some(rule) => @names
+      .filter_map(name => list.part(name))
+      .filter(part => rule.is_broken_by(part))
+      .map(body => Item { body })
+  }
+}
+
+pub fn Round.is_done_with(self, item: Item) -> Bool {
+  item.parts().all(part => @sorted.has(part.name))
+}
+
+// The object on the counter, or none when the round is over.
+pub fn Round.current(self, list: Catalog) -> Item? {
+  @lineup(list).first_where(item => not @is_done_with(item))
+}
+
+// What's left of that object.
+pub fn Round.pieces(self, list: Catalog) -> List<Piece> {
+  claim result.all(piece => not @sorted.has(piece.part.name))
+
+  // Whatever has happened to the list, only a true counterexample is ever offered as one.
+  claim if @testing is some(rule) {
+    every piece in result {
+      list.parts.has(piece.part) and rule.condition.fits(piece.part) and piece.part.bin != rule.bin
+    }
+  }
+
+  item = @current(list) else return []
+  Role.all.filter_map(role => @piece(item, role))
+}
+
+fn Round.piece(self, item: Item, role: Role) -> Piece? {
+  part = try item.part(role)
+  if @sorted.has(part.name) { return none }
+  is_loose = role == :body or @pulled.has(part.name) or @sorted.has(item.body.name)
+  Piece { part, role, is_attached: not is_loose }
+}
