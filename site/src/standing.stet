@@ -1,0 +1,21 @@
+// How a resident has fared with one part.
+import ./finding { Answer }
+import ./waste { Part }
+
+// `missed` is for a part whose latest answer was wrong, and `corrected` for one that was wrong
+// earlier but right the last time.
+pub type Standing = untried | missed | corrected | known
+
+pub fn of(part: Part, answers: [Answer]) -> Standing {
+  latest = answers.last_where(answer => answer.part == part) else return :untried
+  if not latest.is_right() { return :missed }
+  if answers.any(answer => answer.part == part and not answer.is_right()) {
+    :corrected
+  } else {
+    :known
+  }
+}
+
+pub fn Standing.needs_practice(self) -> Bool { self is :untried | :missed }
+
+pub fn Standing.was_ever_wrong(self) -> Bool { self is :missed | :corrected }
