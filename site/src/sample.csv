@@ -46,7 +46,7 @@ Crown cap,lid,Deposit beer bottle,metal,packaging,clean,yellow,crown_cap,"It is 
 Chipped drinking glass,body,,glass,household,clean,black,drinking_glass,It melts differently from bottle glass and spoils the batch.
 Dead LED bulb,body,,glass,electrical,clean,take_back,bulb,There are electronics inside. Drugstores have a box for bulbs.
 Tomato tin,body,,metal,packaging,a_bit_dirty,yellow,tin,Yellow takes metal packaging as well as plastic.
-Tomato tin label,sleeve,Tomato tin,paper,packaging,clean,blue,label,A label that comes off cleanly is paper.
+Tomato tin label,sleeve,Tomato tin,paper,packaging,clean,blue,paper_label,A label that comes off cleanly is paper.
 Empty deodorant can,body,,metal,packaging,clean,yellow,spray_can,A spray can goes in yellow once it is quite empty.
 Cat food tray,body,,metal,packaging,very_dirty,yellow,tray,"It may smell, but it is still metal packaging."
 Deposit cola can,body,,metal,packaging,clean,take_back,drink_can,"It is worth 25 cents, so don't crush it."
