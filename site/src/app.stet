@@ -1,18 +1,14 @@
 import site
-import ./views/drawing { Drawing, Library }
-import ./list_file
+import ./views/drawing { Library }
+import ./views/sorting { Sorting }
 
 // The page works in any folder of the cooperative's site.
 const config = site.Config { base: "./" }
 
 view Page() {
-  <main class="flow">
+  <div class="page">
     <Library/>
-    <h1>"Which bin is it?"</h1>
-    <ul class="row">
-      for part in list_file.sample.parts {
-        <li class="stack"><Drawing part={part} width="110"/>{part.name}</li>
-      }
-    </ul>
-  </main>
+    <header class="masthead"><h1>"Which bin is it?"</h1></header>
+    <main><Sorting/></main>
+  </div>
 }

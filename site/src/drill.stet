@@ -1,5 +1,6 @@
 // All that one resident has done. It records where they put things and never whether that was
 // right, which is for the list to say.
+import json { Json }
 import ./catalog { Catalog }
 import ./finding { Answer }
 import ./round { Round }
@@ -14,6 +15,8 @@ pub type Drill {
   // The rules whose counterexamples the resident has taken on, oldest first.
   pub readonly tested: List<Rule> = [],
 }
+
+pub Drill is Json
 
 pub fn Drill.new() -> Drill { Drill {} }
 

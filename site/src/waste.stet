@@ -1,4 +1,5 @@
 // The words that the cooperative's list is written in.
+import json { Json }
 import ./picture { Picture }
 
 // `destination` finishes a sentence such as "It goes …".
@@ -66,6 +67,8 @@ pub table Role | label: Str {
 
 // A household object, which is known by its body's name. Its lid and its sleeve come off.
 pub data Item { body: Part, lid: Part? = none, sleeve: Part? = none }
+
+pub Item is Json
 
 pub fn Item.part(self, role: Role) -> Part? {
   match role {

@@ -25,7 +25,7 @@ pub view Covers() {
   </g>
   <g id="art-band">
     <path d="M20 25h60l-5 50H25z" fill="#e9a58f"/>
-    <path d="M21.5 36h57l-.6 6H22.1z" fill="#fff6de" stroke="none"/>
+    <path d="M22.2 36h55.6l-.6 6H22.8z" fill="#fff6de" stroke="none"/>
     <path d="M50 68C28 52 44 42 50 52c6-10 22 0 0 16z" fill="#c8384b"/>
   </g>
   <g id="art-paper_label">

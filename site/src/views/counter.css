@@ -1,0 +1,68 @@
+.counter {
+  --slot: min(16rem, 31.5vw);
+  display: grid;
+  grid-template: "lid body sleeve" / var(--slot) var(--slot) var(--slot);
+  justify-content: center;
+  outline: none;
+  user-select: none;
+}
+
+.piece {
+  display: grid;
+  grid-template: var(--wall) var(--cupboard) / var(--slot);
+  justify-items: center;
+}
+
+.piece[data-role="lid"] { grid-area: lid; --towards-object: var(--slot) }
+.piece[data-role="body"] { grid-area: body }
+.piece[data-role="sleeve"] { grid-area: sleeve; --towards-object: calc(-1 * var(--slot)) }
+
+/* The drawings lie on top of each other, so only their painted shapes may take a press. */
+.drawing {
+  --size: min(var(--wall) - 2rem, 50vw);
+  position: relative;
+  align-self: end;
+  width: var(--size);
+  height: var(--size);
+  max-width: none;
+  margin-inline: -50%;
+  pointer-events: none;
+  translate: 0 calc(4% + 0.4rem);
+  transition: translate 300ms ease-out;
+}
+
+.attached .drawing { translate: var(--towards-object) calc(4% + 0.4rem) }
+.shapes { pointer-events: visiblePainted; cursor: pointer; animation: arrive 320ms ease-out }
+.placed { transition: transform 300ms ease-out }
+.attached .shapes:hover { filter: brightness(1.08) }
+
+@keyframes arrive {
+  from { opacity: 0; translate: 0 -10px }
+}
+
+.tag {
+  align-self: start;
+  display: grid;
+  justify-items: center;
+  gap: 0.125rem;
+  width: auto;
+  max-width: calc(100% - 0.25rem);
+  margin-top: 1.75rem;
+  padding: 0.5rem 0.875rem;
+  border: 2px solid var(--border);
+  border-radius: 0.75rem;
+  background: var(--card);
+  color: var(--foreground);
+  line-height: 1.25;
+  text-align: center;
+  white-space: normal;
+  overflow-wrap: anywhere;
+}
+
+.in-hand .tag { border-color: var(--primary); box-shadow: 0 0 0 3px color-mix(in srgb, var(--primary) 22%, transparent) }
+.attached .tag { border: 2px dashed var(--primary); background: none; color: var(--primary-text) }
+
+@media (max-width: 40rem) {
+  .tag { margin-top: 1.375rem; padding: 0.375rem 0.25rem; font-size: 0.8125rem }
+  .tag :global(small) { font-size: 0.6875rem }
+}

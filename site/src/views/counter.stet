@@ -1,0 +1,71 @@
+// The object on the kitchen counter, with a tag under each of its pieces.
+import icons { Icon }
+import ../picture { Picture }
+import ../round { Piece }
+import ../waste { Item }
+import ./drawing { Shapes, Traits }
+import ./hand
+
+pub view Counter(item: Item) {
+  <div class="counter" tabindex="-1">
+    for piece in hand.pieces key piece.role {
+      <div
+        class="piece"
+        data-role={piece.role}
+        class.attached={piece.is_attached}
+        class.in-hand={hand.in_hand == piece}
+      >
+        <svg class="drawing" viewBox="0 0 100 100" aria-hidden="true">
+          <g class="shapes" role="presentation" on.click={hand.pick(piece)}>
+            <Placed piece={piece} on_object={item.body.picture}/>
+          </g>
+        </svg>
+        <Tag piece={piece}/>
+      </div>
+    }
+  </div>
+}
+
+view Tag(piece: Piece) {
+  <button
+    class="tag plain"
+    aria-label={
+      if piece.is_attached { "Pull off the {piece.role.name}" } else { "{piece.part.name}" }
+    }
+    aria-describedby="traits-{piece.role.name}"
+    aria-pressed={if not piece.is_attached { hand.in_hand == piece }}
+    on.click={hand.pick(piece)}
+  >
+    if piece.is_attached {
+      <Icon name={icons.hand_grab}/>
+      <strong>"Pull off the {piece.role.name}"</strong>
+    } else {
+      <strong>{piece.part.name}</strong>
+      <Traits id="traits-{piece.role.name}" part={piece.part}/>
+    }
+  </button>
+}
+
+// Scales a lid or a sleeve to fit its object, and puts it there or down on the counter.
+view Placed(piece: Piece, on_object: Picture) {
+  (width, height, y) = match piece.role {
+    :body => (1.0, 1.0, 50.0)
+    :lid => {
+      fitted = on_object.neck / 60.0
+      loose = fitted.clamp(0.4, 0.9)
+      if piece.is_attached { (fitted, fitted, on_object.mouth) } else { (loose, loose, 87.0) }
+    }
+    :sleeve => {
+      middle = if piece.is_attached { on_object.waist } else { 96.0 - on_object.belt / 2.0 }
+      (on_object.girth / 60.0, on_object.belt / 50.0, middle)
+    }
+  }
+
+  <g
+    class="placed"
+    transform="translate(50 {y}) scale({width} {height}) translate(-50 -50)"
+    stroke-width={2.4 / (width + height)}
+  >
+    <Shapes part={piece.part}/>
+  </g>
+}

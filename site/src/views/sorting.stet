@@ -1,0 +1,84 @@
+// The screen where a resident sorts.
+import icons { Icon }
+import ../cooperative
+import ../resident
+import ./bins { Bins }
+import ./counter { Counter }
+import ./drawing { Drawing }
+import ./hand
+
+pub view Sorting() {
+  live current = resident.round.current(cooperative.list)
+
+  <section class="kitchen" aria-label="Kitchen">
+    <div class="scene">
+      if not resident.round.names.is_empty() { <RoundBar/> }
+      if @current is some(item) {
+        <Counter key={item.body.name} item={item}/>
+      } else if resident.round.names.is_empty() {
+        <Welcome/>
+      } else {
+        <RoundOver/>
+      }
+    </div>
+    <p class="prompt" role="status" class.refused={hand.outcome is some(:refused(_))}>{prompt()}</p>
+    <Bins is_open={@current is not none}/>
+  </section>
+}
+
+fn prompt() -> Text {
+  if hand.outcome is some(:refused(reason)) { return reason }
+  piece = hand.in_hand else return ""
+  if piece.role == :body and hand.pieces.any(other => other.is_attached) {
+    return "{piece.part.name}: this one comes apart."
+  }
+
+  "{piece.part.name}: which bin is it?"
+}
+
+pub fn begin_objects() {
+  hand.clear()
+  resident.begin_objects()
+}
+
+view RoundBar() {
+  live lineup = resident.round.lineup(cooperative.list)
+  live done = @lineup.count(item => resident.round.is_done_with(item))
+
+  <header class="round-bar">
+    <p class="progress">
+      <span class="dots" aria-hidden="true">
+        for at in 0..@lineup.size { <i class.done={at < @done}></i> }
+      </span>
+      "{@done} of {@lineup.size} sorted"
+    </p>
+    <button class="small" disabled={not resident.progress.can_undo()} on.click={hand.undo()}>
+      <Icon name={icons.undo_2}/>"Undo"
+    </button>
+  </header>
+}
+
+view Welcome() {
+  // Every seventh object makes a varied row, whatever the caretaker has listed.
+  live shelf = cooperative.list.items.chunks(7).map(chunk => chunk[0].body)
+
+  <div class="welcome">
+    <div class="notice">
+      <h2>"You already sort by a rule. Let’s find it."</h2>
+      <p>
+        "Throw a few things away, just as you would at home. Then see the rule that you were following, and what breaks it."
+      </p>
+      <button class="primary large" on.click={begin_objects()}>"Start sorting"</button>
+    </div>
+    <div class="shelf">
+      for part in @shelf[..min(@shelf.size, 7)] { <Drawing part={part}/> }
+    </div>
+  </div>
+}
+
+view RoundOver() {
+  <div class="notice">
+    <h2>"The counter is clear."</h2>
+    <button autofocus on.click={begin_objects()}>"Sort more things"</button>
+  </div>
+}
