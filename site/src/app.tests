@@ -1,4 +1,4 @@
-import test_tabs { css, open_tab }
+import test_tabs { BrowserTab, css, open_tab, wait }
 import ./picture { Picture }
 import ./visits { open_round, saved_throws }
 
@@ -79,4 +79,72 @@ test "a tab that has missed a throw can't repeat it" {
   tab.click("Black")
   expect saved_throws(tab) == ["Bag yellow"]
   expect tab.is_visible("That has been sorted already.")
+}
+
+test "a whole object can be sorted by the keys, and a held key throws once" {
+  tab = open_round(["Cup", "Bag", "News"])
+  for key in ["1", "p", "4", "p", "3", "u", "2"] { tab.press(key) }
+  tab.key_down("1")
+  tab.key_repeat("1")
+  tab.key_up("1")
+  expect saved_throws(tab) == ["Foil black", "Band blue", "Cup yellow"]
+}
+
+// Presses on the drawing of a piece, at a height in its own coordinates.
+fn grab(tab: BrowserTab, role: Str, y: F64) {
+  wait(1s)
+  tab.point_at(css("[data-role={role}] > svg"), 50.0, y)
+  tab.pointer_down()
+  tab.point_at(css(".prompt"), 20.0, 10.0)
+}
+
+fn drop_in(tab: BrowserTab, bin: Str) {
+  tab.point_at(bin, 40.0, 40.0)
+  expect tab.texts(css(".targeted small")).size == 1
+  tab.pointer_up()
+}
+
+test "a lid can be dragged straight to a bin, and a sleeve down onto the counter" {
+  tab = open_round(["Cup"])
+  grab(tab, "lid", 27.0)
+  expect tab.texts(css(".prompt")) == ["Foil: Metal · Packaging · A bit dirty"]
+  drop_in(tab, "Glass bank")
+  grab(tab, "sleeve", 70.0)
+  tab.pointer_up()
+  expect tab.texts(css(".tag strong")) == ["Cup", "Band"]
+  grab(tab, "body", 70.0)
+  drop_in(tab, "Take-back")
+  expect saved_throws(tab) == ["Foil glass", "Cup take_back"]
+}
+
+test "an object that's dragged to a bin with its lid on comes back" {
+  tab = open_round(["Cup"])
+  grab(tab, "body", 92.0)
+  expect tab.count(css(".carried .placed")) == 3
+  drop_in(tab, "Yellow")
+  expect tab.has_text(css(".prompt"), "Pull the lid off first.")
+  expect saved_throws(tab).is_empty() and tab.count(css(".carried")) == 0
+}
+
+test "a finger drags a piece by its tag, and an interrupted drag changes nothing" {
+  tab = open_round(["Cup"])
+  tab.resize(390, 760)
+  tab.finger_down("Pull off the lid", 20.0, 20.0)
+  tab.finger_move("Blue", 40.0, 40.0)
+  expect tab.count(css(".carried")) == 1
+  tab.cancel_touch()
+  expect tab.count(css(".carried, .targeted")) == 0 and tab.is_visible("Pull off the lid")
+  tab.finger_down("Pull off the lid", 20.0, 20.0)
+  tab.finger_move("Black", 40.0, 40.0)
+  tab.finger_up()
+  expect saved_throws(tab) == ["Foil black"]
+}
+
+test "a piece that a key throws during its drag isn't thrown again, nor is the next" {
+  tab = open_round(["Bag", "News"])
+  grab(tab, "body", 70.0)
+  tab.press("1")
+  tab.point_at("Black", 40.0, 40.0)
+  tab.pointer_up()
+  expect saved_throws(tab) == ["Bag yellow"]
 }

@@ -8,9 +8,14 @@ pub fn part(name: Name, material: Material, purpose: Purpose, dirt: Dirt, bin: B
   Part { name, material, purpose, dirt, bin, picture: :lump }
 }
 
-pub const cup = part("Cup", :plastic, :packaging, :a_bit_dirty, :yellow)
-pub const foil = part("Foil", :metal, :packaging, :a_bit_dirty, :yellow)
-pub const band = part("Band", :paper, :packaging, :clean, :blue)
+pub const cup = Part { ..part("Cup", :plastic, :packaging, :a_bit_dirty, :yellow), picture: :cup }
+
+pub const foil = Part {
+  ..part("Foil", :metal, :packaging, :a_bit_dirty, :yellow),
+  picture: :foil_lid,
+}
+
+pub const band = Part { ..part("Band", :paper, :packaging, :clean, :blue), picture: :band }
 pub const bag = part("Bag", :plastic, :packaging, :clean, :yellow)
 pub const tub = part("Tub", :plastic, :packaging, :very_dirty, :yellow)
 pub const brush = part("Brush", :plastic, :hygiene, :a_bit_dirty, :black)

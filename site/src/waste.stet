@@ -59,6 +59,9 @@ pub data Part {
   note: Note = "",
 }
 
+// What anyone could tell by looking at the part.
+pub fn Part.traits(self) -> Text { "{@material.label} · {@purpose.label} · {@dirt.label}" }
+
 pub table Role | label: Str {
   body         | "Object"
   lid          | "Lid"

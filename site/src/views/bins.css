@@ -41,6 +41,15 @@
   .bin:enabled:hover .picture { scale: 1.04 }
 }
 
+.bin.targeted .picture .lid { rotate: -70deg }
+.bin.targeted span.picture { scale: 1.12 }
+
+kbd { display: none; margin-inline-end: 0.375rem; vertical-align: 0.1em }
+
+@media (hover: hover) and (min-width: 50rem) {
+  .bin:enabled kbd { display: inline-block }
+}
+
 .falling { position: absolute; inset: 0 20% auto; opacity: 0; animation: fall 420ms ease-in }
 .falling + svg .lid { animation: gulp 560ms }
 

@@ -1,8 +1,10 @@
 // The row of bins under the counter.
 import icons { Icon }
 import ../waste { Bin }
+import ./carrying
 import ./drawing { Drawing }
 import ./hand
+import ./keys
 
 pub view Bins(is_open: Bool) {
   <div class="bins" role="group" aria-label="Bins">
@@ -15,7 +17,9 @@ view BinButton(bin: Bin, is_open: Bool) {
   <button
     id="bin-{bin.name}"
     class="bin plain"
+    class.targeted={carrying.target == bin}
     data-bin={bin}
+    aria-keyshortcuts={keys.for_bin(bin)}
     aria-label={bin.label}
     disabled={not is_open}
     on.click={if event.click_count < 2 { hand.throw_in(bin) }}
@@ -33,7 +37,7 @@ view BinButton(bin: Bin, is_open: Bool) {
       </svg>
       <span class="emblem"><Emblem bin={bin}/></span>
     </span>
-    <strong>{bin.label}</strong>
+    <strong><kbd>{keys.for_bin(bin)}</kbd>{bin.label}</strong>
     <small lang="de">{bin.german}</small>
   </button>
 }

@@ -3,7 +3,8 @@ import icons { Icon }
 import ../picture { Picture }
 import ../round { Piece }
 import ../waste { Item }
-import ./drawing { Shapes, Traits }
+import ./carrying
+import ./drawing { Drawing, Shapes }
 import ./hand
 
 pub view Counter(item: Item) {
@@ -14,6 +15,8 @@ pub view Counter(item: Item) {
         data-role={piece.role}
         class.attached={piece.is_attached}
         class.in-hand={hand.in_hand == piece}
+        class.lifted={carrying.load.has(piece)}
+        on.pointerdown={carrying.press(piece, event)}
       >
         <svg class="drawing" viewBox="0 0 100 100" aria-hidden="true">
           <g class="shapes" role="presentation" on.click={hand.pick(piece)}>
@@ -22,6 +25,25 @@ pub view Counter(item: Item) {
         </svg>
         <Tag piece={piece}/>
       </div>
+    }
+    if carrying.held is some(held) { <Carried held={held} on_object={item.body.picture}/> }
+  </div>
+}
+
+// What's being dragged, under the pointer.
+view Carried(held: Piece, on_object: Picture) {
+  <div
+    class="carried"
+    class.over-bin={carrying.target is not none}
+    style.left="{carrying.pointer.x}px"
+    style.top="{carrying.pointer.y}px"
+  >
+    if held.role == :body {
+      <svg class="drawing" viewBox="0 0 100 100" aria-hidden="true">
+        for piece in carrying.load key piece.role { <Placed piece={piece} on_object={on_object}/> }
+      </svg>
+    } else {
+      <Drawing part={held.part}/>
     }
   </div>
 }
@@ -41,7 +63,7 @@ view Tag(piece: Piece) {
       <strong>"Pull off the {piece.role.name}"</strong>
     } else {
       <strong>{piece.part.name}</strong>
-      <Traits id="traits-{piece.role.name}" part={piece.part}/>
+      <small id="traits-{piece.role.name}" class="muted">{piece.part.traits()}</small>
     }
   </button>
 }

@@ -39,11 +39,3 @@ pub view Library() {
     <defs><Containers/><Paper/><Household/><Leftovers/><Covers/></defs>
   </svg>
 }
-
-// What anyone could tell by looking at the part.
-pub view Traits(part: Part, ...small) {
-  <small class="muted" ...>
-    "{part.material.label} · {part.purpose.label} · "
-    <span style.white-space="nowrap">{part.dirt.label}</span>
-  </small>
-}

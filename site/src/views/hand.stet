@@ -52,6 +52,7 @@ pub fn throw_in(bin: Bin) {
 }
 
 pub fn undo() {
+  if not resident.progress.can_undo() { return }
   clear()
   @picked = resident.round.sorted.last()
   resident.undo()

@@ -52,6 +52,8 @@
 .dots i { width: 0.5rem; height: 0.5rem; border-radius: 50%; background: var(--border) }
 .dots .done { background: var(--primary) }
 
+.help { margin: 0.625rem 0.5rem 0; font-size: 0.8125rem; text-align: center }
+
 .prompt {
   min-height: 1.5em;
   margin: 0;

@@ -3,6 +3,7 @@ import icons { Icon }
 import ../cooperative
 import ../resident
 import ./bins { Bins }
+import ./carrying
 import ./counter { Counter }
 import ./drawing { Drawing }
 import ./hand
@@ -24,9 +25,25 @@ pub view Sorting() {
     <p class="prompt" role="status" class.refused={hand.outcome is some(:refused(_))}>{prompt()}</p>
     <Bins is_open={@current is not none}/>
   </section>
+  <p class="help muted">
+    "Drag each piece to a bin, or tap the piece and then the bin. Take-back is for whatever returns to a shop or a recycling yard. "
+    <span class="wide-only">
+      "Keys: "
+      <kbd>"1"</kbd>
+      " to "
+      <kbd>"6"</kbd>
+      " throw, "
+      <kbd>"P"</kbd>
+      " pulls off and "
+      <kbd>"U"</kbd>
+      " undoes."
+    </span>
+  </p>
 }
 
 fn prompt() -> Text {
+  // A lid that's dragged straight off has no tag yet to say what it's made of.
+  if carrying.held is some(held) { return "{held.part.name}: {held.part.traits()}" }
   if hand.outcome is some(:refused(reason)) { return reason }
   piece = hand.in_hand else return ""
   if piece.role == :body and hand.pieces.any(other => other.is_attached) {
