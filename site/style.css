@@ -5,6 +5,10 @@
 :root {
   --font-size: 16px;
   --font-heading: "Iowan Old Style", Charter, Georgia, "Liberation Serif", serif;
+  --tile: light-dark(#e2efe8, #263832);
+  --grout: light-dark(#f7fbf8, #1d2b27);
+  --floor: light-dark(#f3ecdf, #4a453d);
+  --plate: #e9f2ed;
   --radius: 0.625rem;
   --raised: 0 1px 2px rgb(0 0 0 / 8%), 0 8px 24px rgb(60 40 10 / 12%);
 }
@@ -32,6 +36,31 @@ button.large { height: auto; padding: 0.625rem 1.375rem; font-size: 1.0625rem; f
 }
 
 .masthead h1 { margin: 0; font-size: 1.75rem }
+
+[role="tabpanel"] { padding: 0; outline: none }
+
+.screen-header {
+  display: flex;
+  flex-wrap: wrap;
+  justify-content: space-between;
+  align-items: center;
+  gap: 0.75rem 2rem;
+  padding: 0.5rem 0.25rem;
+}
+
+.screen-header h2 { font-size: 1.5rem }
+
+.eyebrow {
+  margin: 0 0 0.375rem;
+  color: var(--muted-foreground);
+  font-size: 0.75rem;
+  font-weight: 600;
+  letter-spacing: 0.08em;
+  text-transform: uppercase;
+}
+
+/* A drawing's dark outline needs a pale ground, even in dark mode. */
+.plate { flex: none; border-radius: 22%; background: var(--plate) }
 
 .library { position: absolute }
 

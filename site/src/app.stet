@@ -1,15 +1,36 @@
 import site
+import widgets/tabs
+import ./navigation { Screen }
 import ./views/drawing { Library }
 import ./views/keys
+import ./views/rules { Rules }
 import ./views/sorting { Sorting }
 
 // The page works in any folder of the cooperative's site.
 const config = site.Config { base: "./" }
 
 view Page() {
-  <div class="page" on.keydown={keys.press(event)}>
+  <div class="page" on.keydown={if navigation.screen == :sorting { keys.press(event) }}>
     <Library/>
-    <header class="masthead"><h1>"Which bin is it?"</h1></header>
-    <main><Sorting/></main>
+    <header id="masthead" class="masthead">
+      <h1>"Which bin is it?"</h1>
+      <tabs.Tabs
+        id="screens"
+        aria-label="Screens"
+        items={Screen.all}
+        selected={navigation.screen}
+        on.select={navigation.show(value)}
+      >
+        view label(screen) { {screen.label} }
+      </tabs.Tabs>
+    </header>
+    <main>
+      <tabs.Panel id="screens">
+        match navigation.screen {
+          :sorting => <Sorting/>
+          :rules => <Rules/>
+        }
+      </tabs.Panel>
+    </main>
   </div>
 }

@@ -40,8 +40,8 @@ pub fn counterexamples(finding: Finding, answers: [Answer]) -> List<Part> {
   claim result.is_empty()
     == finding.counterexamples.all(part => not standing.of(part, answers).needs_practice())
 
-  var open = finding.counterexamples.filter(part => standing.of(part, answers).needs_practice())
-  open.sort_by(part => standing.of(part, answers) != :untried)
+  var open = standing.in_order(finding.counterexamples, answers)
+  open.retain(part => standing.of(part, answers).needs_practice())
   open.truncate(counterexamples_per_round)
   open
 }

@@ -2,6 +2,7 @@
 import storage
 import ./cooperative
 import ./deal
+import ./diagnosis
 import ./drill { Drill }
 import ./waste { Bin }
 
@@ -10,6 +11,7 @@ live store = storage.slot("drill", Drill())
 pub live progress = @store.value
 pub live round = @progress.round
 pub live answers = @progress.answers(cooperative.list)
+pub live findings = diagnosis.findings(@answers, cooperative.list)
 
 pub fn begin_objects() {
   hand = deal.objects(cooperative.list, @answers, Random.below(1_000_000_000))

@@ -19,3 +19,10 @@ pub fn of(part: Part, answers: [Answer]) -> Standing {
 pub fn Standing.needs_practice(self) -> Bool { self is :untried | :missed }
 
 pub fn Standing.was_ever_wrong(self) -> Bool { self is :missed | :corrected }
+
+// The parts with the untried ones first, and those that were always known last.
+pub fn in_order(parts: [Part], answers: [Answer]) -> List<Part> {
+  claim is_permutation(result, parts)
+
+  parts.sorted_by(part => Int(of(part, answers)))
+}

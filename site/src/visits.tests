@@ -3,6 +3,7 @@ import json
 import test_tabs { BrowserTab, open_blank_tab }
 import ./drill { Drill }
 import ./examples { small_list }
+import ./waste { Bin }
 
 pub fn open_with(progress: Drill) -> BrowserTab {
   tab = open_blank_tab()
@@ -17,6 +18,20 @@ pub fn open_round(names: List<Text>) -> BrowserTab {
   var progress = Drill()
   progress.begin(none, names)
   open_with(progress)
+}
+
+// The resident has finished a round for each of these answers.
+pub fn after(answers: [(Str, Bin)]) -> Drill {
+  var progress = Drill()
+  for (name, bin) in answers {
+    item = small_list().item_with(name) else panic("{name} isn't on the small list")
+    progress.begin(none, ["{item.body.name}"])
+    for part in item.parts() { progress.pull_off(part.name) }
+    progress.throw(small_list(), name, bin)
+  }
+
+  progress.begin(none, [])
+  progress
 }
 
 // The answers that the page has saved, each as in "Cup yellow".

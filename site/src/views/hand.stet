@@ -1,5 +1,6 @@
 // What the resident is doing at the counter, which isn't saved.
 import ../cooperative
+import ../navigation
 import ../resident
 import ../round { Piece }
 import ../waste { Bin, Part }
@@ -24,7 +25,13 @@ pub live in_hand = {
   }
 }
 
-pub fn clear() { (@picked, @outcome) = (none, none) }
+fn clear() { (@picked, @outcome) = (none, none) }
+
+pub fn begin_objects() {
+  clear()
+  resident.begin_objects()
+  navigation.show(:sorting)
+}
 
 // Takes a piece in hand, pulling it off if it's attached.
 pub fn pick(piece: Piece) {

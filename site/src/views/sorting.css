@@ -1,9 +1,6 @@
 .kitchen {
   --wall: clamp(11rem, 100dvh - 28.5rem, 24rem);
   --cupboard: 6.25rem;
-  --tile: light-dark(#e2efe8, #263832);
-  --grout: light-dark(#f7fbf8, #1d2b27);
-  --floor: light-dark(#f3ecdf, #4a453d);
   overflow: clip;
   border: 1px solid var(--border);
   border-radius: 1.25rem;

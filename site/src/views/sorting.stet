@@ -1,6 +1,7 @@
 // The screen where a resident sorts.
 import icons { Icon }
 import ../cooperative
+import ../navigation
 import ../resident
 import ./bins { Bins }
 import ./carrying
@@ -53,11 +54,6 @@ fn prompt() -> Text {
   "{piece.part.name}: which bin is it?"
 }
 
-pub fn begin_objects() {
-  hand.clear()
-  resident.begin_objects()
-}
-
 view RoundBar() {
   live lineup = resident.round.lineup(cooperative.list)
   live done = @lineup.count(item => resident.round.is_done_with(item))
@@ -85,7 +81,7 @@ view Welcome() {
       <p>
         "Throw a few things away, just as you would at home. Then see the rule that you were following, and what breaks it."
       </p>
-      <button class="primary large" on.click={begin_objects()}>"Start sorting"</button>
+      <button class="primary large" on.click={hand.begin_objects()}>"Start sorting"</button>
     </div>
     <div class="shelf">
       for part in @shelf[..min(@shelf.size, 7)] { <Drawing part={part}/> }
@@ -96,6 +92,15 @@ view Welcome() {
 view RoundOver() {
   <div class="notice">
     <h2>"The counter is clear."</h2>
-    <button autofocus on.click={begin_objects()}>"Sort more things"</button>
+    <p>
+      if resident.findings.is_empty() {
+        "No rule stands out yet, but you can see how you did."
+      } else {
+        "There is a pattern in the way you sort."
+      }
+    </p>
+    <button class="primary large" autofocus on.click={navigation.show(:rules)}>
+      if resident.findings.is_empty() { "See how I did" } else { "Show me my rule" }
+    </button>
   </div>
 }

@@ -1,0 +1,21 @@
+// What the page has to tell a resident about their answers.
+import ./catalog { Catalog }
+import ./deal
+import ./finding { Answer, Finding }
+import ./inference
+
+// The resident's habits. Those with counterexamples left to try come first, and among them the one
+// that has led to the most mistakes.
+pub fn findings(answers: [Answer], list: Catalog) -> List<Finding> {
+  claim result.size == inference.habits(answers).size
+  claim every found in result {
+    found.explained.size == answers.count(answer => answer.follows(found.rule))
+      and found.covered() == answers.count(answer => found.rule.condition.fits(answer.part))
+      and found.explained.size >= 3
+      and found.explained.size >= 3 * found.contrary.size
+  }
+
+  inference.habits(answers)
+    .map(rule => Finding.of(rule, answers, list))
+    .sorted_by(found => (deal.counterexamples(found, answers).is_empty(), -found.mistakes()))
+}

@@ -1,0 +1,32 @@
+.quote { display: grid; gap: 0.375rem }
+.quote > * { margin: 0 }
+.quote h3 { font-size: var(--quote-size, 1.5rem); line-height: 1.15; text-wrap: balance }
+.count { color: var(--muted-foreground) }
+.count strong { color: var(--foreground) }
+
+.bin-chip {
+  display: inline-block;
+  padding: 0.0625rem 0.5rem;
+  border-radius: 1rem;
+  background: var(--bin);
+  color: var(--on-bin);
+  font-size: 0.75rem;
+  font-weight: 600;
+  line-height: 1.5;
+  white-space: nowrap;
+  print-color-adjust: exact;
+}
+
+.tile {
+  display: grid;
+  justify-items: center;
+  align-content: start;
+  gap: 0.25rem;
+  margin: 0;
+  font-size: 0.8125rem;
+  line-height: 1.2;
+  text-align: center;
+  overflow-wrap: anywhere;
+}
+
+.tile .plate { width: 100%; padding: 10% }

@@ -1,0 +1,31 @@
+// The small pieces that rules and parts are shown with.
+import ../finding { Finding }
+import ../waste { Bin, Part }
+import ./drawing { Drawing }
+
+// A rule is never stated anywhere but here, so it always comes with its count.
+pub view RuleQuote(finding: Finding, ...div) {
+  <div class="quote" data-bin={finding.rule.bin} ...>
+    <h3>"“{finding.rule.sentence()}”"</h3>
+    <p class="count">
+      "It explains "
+      <strong>
+        "{finding.explained.size} of your {finding.covered().with_noun("answer", "answers")}"
+      </strong>
+      " about such things."
+    </p>
+  </div>
+}
+
+pub view BinChip(bin: Bin) {
+  <span class="bin-chip" data-bin={bin}>{bin.label}</span>
+}
+
+// A part in a `<ul class="tiles">`, with `children` under its name.
+pub view Tile(part: Part, children: view(), ...li) {
+  <li class="tile" ...>
+    <Drawing part={part} class="plate"/>
+    <span class="name">{part.name}</span>
+    children()
+  </li>
+}

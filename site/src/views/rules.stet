@@ -1,0 +1,48 @@
+// The screen that tells a resident which rules they follow.
+import ../cooperative
+import ../inference
+import ../navigation
+import ../resident
+import ./hand
+import ./rule_card { RuleCard }
+
+pub view Rules() {
+  live right = resident.answers.count(answer => answer.is_right())
+
+  <div class="stack rules">
+    <header class="screen-header">
+      <hgroup>
+        <h2>"Your rules"</h2>
+        if not resident.answers.is_empty() {
+          <p class="score">
+            "The cooperative’s list agrees with {@right} of your {resident.answers.size.with_noun("answer", "answers")}."
+          </p>
+        }
+      </hgroup>
+      <KeepSorting/>
+    </header>
+    for at, finding in resident.findings key finding.rule.sentence() {
+      <RuleCard finding={finding} is_first={at == 0}/>
+    }
+    if resident.findings.is_empty() {
+      <div class="empty">
+        <h3>
+          if resident.answers.is_empty() { "Nothing sorted yet" } else { "No rule stands out yet" }
+        </h3>
+        <p>
+          "A rule shows up here once it explains at least {inference.min_answers} of your answers, and you have mostly kept to it."
+        </p>
+      </div>
+    }
+  </div>
+}
+
+view KeepSorting() {
+  if resident.round.current(cooperative.list) is not none {
+    <button on.click={navigation.show(:sorting)}>"Back to the counter"</button>
+  } else {
+    <button on.click={hand.begin_objects()}>
+      if resident.answers.is_empty() { "Start sorting" } else { "Sort more things" }
+    </button>
+  }
+}
