@@ -3,6 +3,7 @@ import ./catalog { Catalog }
 import ./deal
 import ./finding { Answer, Finding }
 import ./inference
+import ./rule { Rule }
 
 // The resident's habits. Those with counterexamples left to try come first, and among them the one
 // that has led to the most mistakes.
@@ -18,4 +19,19 @@ pub fn findings(answers: [Answer], list: Catalog) -> List<Finding> {
   inference.habits(answers)
     .map(rule => Finding.of(rule, answers, list))
     .sorted_by(found => (deal.counterexamples(found, answers).is_empty(), -found.mistakes()))
+}
+
+// The rules that the resident has tested, and that no longer describe their answers best. One that
+// explains nothing, because the caretaker has changed the list, is left out.
+pub fn former(tested: [Rule], answers: [Answer], list: Catalog) -> List<Finding> {
+  claim every found in result {
+    found.explained.size == answers.count(answer => answer.follows(found.rule))
+      and found.covered() == answers.count(answer => found.rule.condition.fits(answer.part))
+  }
+
+  habits = inference.habits(answers)
+  tested
+    .filter(rule => not habits.has(rule))
+    .map(rule => Finding.of(rule, answers, list))
+    .filter(found => not found.explained.is_empty())
 }

@@ -4,6 +4,7 @@ import ./cooperative
 import ./deal
 import ./diagnosis
 import ./drill { Drill }
+import ./finding { Finding }
 import ./waste { Bin }
 
 live store = storage.slot("drill", Drill())
@@ -12,10 +13,16 @@ pub live progress = @store.value
 pub live round = @progress.round
 pub live answers = @progress.answers(cooperative.list)
 pub live findings = diagnosis.findings(@answers, cooperative.list)
+pub live former = diagnosis.former(@progress.tested, @answers, cooperative.list)
 
 pub fn begin_objects() {
   hand = deal.objects(cooperative.list, @answers, Random.below(1_000_000_000))
   @store.change(it => it.begin(none, hand.map(item => "{item.body.name}")))
+}
+
+pub fn begin_counterexamples(finding: Finding) {
+  hand = deal.counterexamples(finding, @answers)
+  @store.change(it => it.begin(finding.rule, hand.map(part => "{part.name}")))
 }
 
 pub fn pull_off(name: Str) { @store.change(it => it.pull_off(name)) }

@@ -17,6 +17,8 @@
   print-color-adjust: exact;
 }
 
+.mark { display: inline-flex; align-items: center; gap: 0.125rem; font-size: 0.95em; font-weight: 600 }
+
 .tile {
   display: grid;
   justify-items: center;

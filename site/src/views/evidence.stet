@@ -1,5 +1,6 @@
 // The small pieces that rules and parts are shown with.
-import ../finding { Finding }
+import icons { Icon }
+import ../finding { Answer, Finding }
 import ../waste { Bin, Part }
 import ./drawing { Drawing }
 
@@ -19,6 +20,15 @@ pub view RuleQuote(finding: Finding, ...div) {
 
 pub view BinChip(bin: Bin) {
   <span class="bin-chip" data-bin={bin}>{bin.label}</span>
+}
+
+// Whether the list agrees with an answer.
+pub view Mark(answer: Answer) {
+  if answer.is_right() {
+    <span class="mark success"><Icon name={icons.check}/>"Right"</span>
+  } else {
+    <span class="mark danger"><Icon name={icons.x}/>"Not {answer.chosen.label.lower_ascii()}"</span>
+  }
 }
 
 // A part in a `<ul class="tiles">`, with `children` under its name.

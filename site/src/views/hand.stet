@@ -1,5 +1,6 @@
 // What the resident is doing at the counter, which isn't saved.
 import ../cooperative
+import ../finding { Answer, Finding }
 import ../navigation
 import ../resident
 import ../round { Piece }
@@ -13,7 +14,19 @@ pub type Outcome = landed(Part, Bin) | refused(Text)
 pub var outcome: Outcome? = none
 pub var turn = 0
 
-pub live pieces = resident.round.pieces(cooperative.list)
+// A counterexample is marked as soon as it's thrown, and the next waits until that has been read.
+pub live verdict: Answer? = match @outcome {
+  some(:landed(part, _))
+    if resident.round.testing is not none and resident.round.sorted.has(part.name) =>
+      resident.answers.last_where(answer => answer.part.name == part.name)
+  else => none
+}
+
+pub live pieces: List<Piece> = if @verdict is none {
+  resident.round.pieces(cooperative.list)
+} else {
+  []
+}
 
 // The piece that a press on a bin throws. Unless one was picked, loose lids and sleeves go first.
 pub live in_hand = {
@@ -25,11 +38,17 @@ pub live in_hand = {
   }
 }
 
-fn clear() { (@picked, @outcome) = (none, none) }
+pub fn clear() { (@picked, @outcome) = (none, none) }
 
 pub fn begin_objects() {
   clear()
   resident.begin_objects()
+  navigation.show(:sorting)
+}
+
+pub fn begin_counterexamples(finding: Finding) {
+  clear()
+  resident.begin_counterexamples(finding)
   navigation.show(:sorting)
 }
 

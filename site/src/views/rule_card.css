@@ -20,6 +20,9 @@ h4 { font-size: 1rem }
 .broken { grid-area: broken; padding: 1rem 1.25rem 1.25rem; border-radius: 1rem; background: var(--floor) }
 .broken:has(.holds) { background: var(--tile) }
 
+.broken button { justify-self: start; margin-top: 0.25rem }
+.broken button:not(.primary) { background: var(--card) }
+
 .holds { display: flex; gap: 0.5rem }
 .holds :global(svg) { flex: none; width: 1.5rem; height: 1.5rem; color: var(--primary-text) }
 
@@ -34,7 +37,6 @@ h4 { font-size: 1rem }
 
 .broken .tiles { --plate: #fffdf8; grid-template-columns: repeat(auto-fill, minmax(max(5.25rem, 22%), 1fr)) }
 
-.mark { display: inline-flex; align-items: center; gap: 0.125rem; font-size: 0.75rem; font-weight: 600 }
 .unknown { padding: 0.125rem 0.5rem; border: 1px dashed; border-radius: 1rem; color: var(--muted-foreground); font-size: 0.75rem }
 
 @media (max-width: 50rem) {

@@ -1,18 +1,18 @@
 // One of the resident's rules, with its evidence on one side and what breaks it on the other.
 import icons { Icon }
+import ../deal
 import ../finding { Answer, Finding }
 import ../resident
 import ../standing
-import ./evidence { BinChip, RuleQuote, Tile }
+import ./evidence { BinChip, Mark, RuleQuote, Tile }
+import ./hand
 
 const max_counterexamples_shown = 8
 
-pub view RuleCard(finding: Finding, is_first: Bool) {
+pub view RuleCard(finding: Finding, lead: Str, is_first: Bool = false) {
   <article class="rule-card" class.first={is_first} data-bin={finding.rule.bin}>
     <header>
-      <p class="eyebrow">
-        if is_first { "You seem to follow this rule" } else { "And this one" }
-      </p>
+      <p class="eyebrow">{lead}</p>
       <RuleQuote finding={finding}/>
     </header>
     <section class="followed">
@@ -33,6 +33,7 @@ pub view RuleCard(finding: Finding, is_first: Bool) {
       } else {
         <h4>"What breaks it"</h4>
         <Counterexamples finding={finding}/>
+        <Offer finding={finding} is_main={is_first}/>
       }
     </section>
   </article>
@@ -41,15 +42,7 @@ pub view RuleCard(finding: Finding, is_first: Bool) {
 view AnswerTiles(answers: List<Answer>, ...ul) {
   <ul class="tiles" ...>
     for at, answer in answers key at {
-      <Tile part={answer.part}>
-        if answer.is_right() {
-          <span class="mark success"><Icon name={icons.check}/>"Right"</span>
-        } else {
-          <span class="mark danger">
-            <Icon name={icons.x}/>"Not {answer.chosen.label.lower_ascii()}"
-          </span>
-        }
-      </Tile>
+      <Tile part={answer.part}><Mark answer={answer}/></Tile>
     }
   </ul>
 }
@@ -78,5 +71,19 @@ view Counterexamples(finding: Finding) {
   </ul>
   if @parts.size > max_counterexamples_shown {
     <p class="more muted">"… and {@parts.size - max_counterexamples_shown} more."</p>
+  }
+}
+
+view Offer(finding: Finding, is_main: Bool) {
+  live offered = deal.counterexamples(finding, resident.answers).size
+
+  if @offered == 0 {
+    <p class="holds">
+      <Icon name={icons.badge_check}/>"You have put each of them in its right bin."
+    </p>
+  } else {
+    <button class="large" class.primary={is_main} on.click={hand.begin_counterexamples(finding)}>
+      "Sort {@offered.with_noun("counterexample", "counterexamples")}"
+    </button>
   }
 }

@@ -22,9 +22,13 @@ pub view Rules() {
       <KeepSorting/>
     </header>
     for at, finding in resident.findings key finding.rule.sentence() {
-      <RuleCard finding={finding} is_first={at == 0}/>
+      lead = if at == 0 { "You seem to follow this rule" } else { "And this one" }
+      <RuleCard finding={finding} lead={lead} is_first={at == 0}/>
     }
-    if resident.findings.is_empty() {
+    for finding in resident.former key finding.rule.sentence() {
+      <RuleCard finding={finding} lead="You tested this one earlier"/>
+    }
+    if resident.findings.is_empty() and resident.former.is_empty() {
       <div class="empty">
         <h3>
           if resident.answers.is_empty() { "Nothing sorted yet" } else { "No rule stands out yet" }

@@ -71,3 +71,52 @@ test "a round of the sample leads to a rule, with only some of its many countere
   tab.press("u")
   expect tab.texts(css(".score")) == score
 }
+
+test "counterexamples are marked one at a time, and the rule's count follows" {
+  tab = open_rules(by_material)
+  tab.click("Sort 3 counterexamples")
+  expect tab.texts(css(".tag strong, .count strong")) == ["3 of your 4 answers", "Duck"]
+  tab.click("Black")
+  expect tab.texts(css(".verdict .mark, .verdict h2")) == ["Right", "Duck: it goes in black."]
+
+  // Nothing can be thrown or undone behind the verdict.
+  for key in ["1", "u"] { tab.press(key) }
+  expect tab.is_disabled("Yellow") and tab.texts(css(".count strong")) == ["3 of your 5 answers"]
+  tab.press("enter")
+  tab.click("Yellow")
+  expect tab.texts(css(".verdict .mark, .verdict h2"))
+    == ["Not yellow", "Dryer: it goes to take-back."]
+  expect tab.texts(css(".prompt")) == ["You chose yellow, and the list says take-back."]
+  expect tab.texts(css(".count strong, .progress")) == ["4 of your 6 answers", "2 of 3 sorted"]
+}
+
+test "a resident who learns the exceptions moves on to a better rule" {
+  tab = open_rules([
+    ("Cup", :yellow), ("Bag", :yellow), ("Tub", :yellow), ("Band", :blue), ("Carton", :blue),
+  ])
+  tab.click("Sort 3 counterexamples")
+  for bin in ["Black", "Black", "Take-back"] {
+    tab.click(bin)
+    tab.click("Next")
+  }
+
+  tab.click("Show my rules now")
+  expect tab.texts(css(".eyebrow, .quote h3, .count strong")) == [
+    "You seem to follow this rule",
+    "“Any plastic packaging goes in yellow.”",
+    "3 of your 3 answers",
+    "You tested this one earlier",
+    "“Anything plastic goes in yellow.”",
+    "3 of your 6 answers",
+  ]
+  expect tab.is_visible("You have put each of them in its right bin.")
+}
+
+test "a counterexample that's a sleeve comes without its object" {
+  tab = open_rules([
+    ("Cup", :yellow), ("Foil", :yellow), ("Carton", :yellow), ("Peel", :brown), ("News", :blue),
+  ])
+  expect tab.texts(css(".quote h3")) == ["“Any packaging goes in yellow.”"]
+  tab.click("Sort 2 counterexamples")
+  expect tab.texts(css(".tag strong")) == ["Band"]
+}

@@ -1,5 +1,5 @@
 .kitchen {
-  --wall: clamp(11rem, 100dvh - 28.5rem, 24rem);
+  --wall: clamp(11rem, 100dvh - 28.5rem - var(--banner, 0rem), 24rem);
   --cupboard: 6.25rem;
   overflow: clip;
   border: 1px solid var(--border);
@@ -19,6 +19,22 @@
     linear-gradient(var(--grout) 3px, transparent 3px) 0 var(--wall) / 4rem 4rem,
     var(--tile);
 }
+
+.on-trial {
+  --quote-size: 1.25rem;
+  display: flex;
+  flex-wrap: wrap;
+  justify-content: space-between;
+  align-items: center;
+  gap: 0.125rem 2rem;
+  padding: 0.5rem 1rem;
+  background: var(--card);
+  font-size: 0.875rem;
+}
+
+.on-trial :global(.quote) { gap: 0 }
+.on-trial > p { margin: 0; color: var(--primary-text); font-weight: 600 }
+.kitchen:has(.on-trial) { --banner: 3.75rem }
 
 .round-bar {
   position: absolute;

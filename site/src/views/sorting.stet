@@ -1,21 +1,32 @@
 // The screen where a resident sorts.
 import icons { Icon }
 import ../cooperative
+import ../finding { Finding }
 import ../navigation
 import ../resident
 import ./bins { Bins }
 import ./carrying
 import ./counter { Counter }
 import ./drawing { Drawing }
+import ./evidence { RuleQuote }
 import ./hand
+import ./verdict { Verdict }
 
 pub view Sorting() {
   live current = resident.round.current(cooperative.list)
 
   <section class="kitchen" aria-label="Kitchen">
+    if resident.round.testing is some(rule) {
+      <div class="on-trial">
+        <RuleQuote finding={Finding.of(rule, resident.answers, cooperative.list)}/>
+        <p>"Everything in this round breaks it."</p>
+      </div>
+    }
     <div class="scene">
       if not resident.round.names.is_empty() { <RoundBar/> }
-      if @current is some(item) {
+      if hand.verdict is some(answer) {
+        <Verdict answer={answer}/>
+      } else if @current is some(item) {
         <Counter key={item.body.name} item={item}/>
       } else if resident.round.names.is_empty() {
         <Welcome/>
@@ -24,7 +35,7 @@ pub view Sorting() {
       }
     </div>
     <p class="prompt" role="status" class.refused={hand.outcome is some(:refused(_))}>{prompt()}</p>
-    <Bins is_open={@current is not none}/>
+    <Bins is_open={hand.in_hand is not none}/>
   </section>
   <p class="help muted">
     "Drag each piece to a bin, or tap the piece and then the bin. Take-back is for whatever returns to a shop or a recycling yard. "
@@ -46,6 +57,10 @@ fn prompt() -> Text {
   // A lid that's dragged straight off has no tag yet to say what it's made of.
   if carrying.held is some(held) { return "{held.part.name}: {held.part.traits()}" }
   if hand.outcome is some(:refused(reason)) { return reason }
+  if hand.verdict is some(answer) {
+    return "You chose {answer.chosen.label.lower_ascii()}, and the list says {answer.part.bin.label.lower_ascii()}."
+  }
+
   piece = hand.in_hand else return ""
   if piece.role == :body and hand.pieces.any(other => other.is_attached) {
     return "{piece.part.name}: this one comes apart."
@@ -65,9 +80,11 @@ view RoundBar() {
       </span>
       "{@done} of {@lineup.size} sorted"
     </p>
-    <button class="small" disabled={not resident.progress.can_undo()} on.click={hand.undo()}>
-      <Icon name={icons.undo_2}/>"Undo"
-    </button>
+    if resident.round.testing is none {
+      <button class="small" disabled={not resident.progress.can_undo()} on.click={hand.undo()}>
+        <Icon name={icons.undo_2}/>"Undo"
+      </button>
+    }
   </header>
 }
 
@@ -90,17 +107,17 @@ view Welcome() {
 }
 
 view RoundOver() {
+  (message, next_step) = if resident.round.testing is not none {
+    ("Those answers count too, so your rule may have changed.", "Show my rules now")
+  } else if resident.findings.is_empty() {
+    ("No rule stands out yet, but you can see how you did.", "See how I did")
+  } else {
+    ("There is a pattern in the way you sort.", "Show me my rule")
+  }
+
   <div class="notice">
     <h2>"The counter is clear."</h2>
-    <p>
-      if resident.findings.is_empty() {
-        "No rule stands out yet, but you can see how you did."
-      } else {
-        "There is a pattern in the way you sort."
-      }
-    </p>
-    <button class="primary large" autofocus on.click={navigation.show(:rules)}>
-      if resident.findings.is_empty() { "See how I did" } else { "Show me my rule" }
-    </button>
+    <p>{message}</p>
+    <button class="primary large" autofocus on.click={navigation.show(:rules)}>{next_step}</button>
   </div>
 }
