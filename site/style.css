@@ -76,3 +76,10 @@ button.large { height: auto; padding: 0.625rem 1.375rem; font-size: 1.0625rem; f
 @media (prefers-reduced-motion: reduce) {
   * { animation: none !important; transition: none !important }
 }
+
+@page { margin: 12mm }
+
+@media print {
+  .page { padding: 0 }
+  .screen-only { display: none !important }
+}

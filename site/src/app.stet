@@ -1,8 +1,10 @@
 import site
+import widgets/dialog
 import widgets/tabs
 import ./navigation { Screen }
 import ./views/drawing { Library }
 import ./views/keys
+import ./views/kitchen_card { KitchenCard }
 import ./views/rules { Rules }
 import ./views/sorting { Sorting }
 
@@ -12,7 +14,7 @@ const config = site.Config { base: "./" }
 view Page() {
   <div class="page" on.keydown={if navigation.screen == :sorting { keys.press(event) }}>
     <Library/>
-    <header id="masthead" class="masthead">
+    <header id="masthead" class="masthead screen-only">
       <h1>"Which bin is it?"</h1>
       <tabs.Tabs
         id="screens"
@@ -29,8 +31,10 @@ view Page() {
         match navigation.screen {
           :sorting => <Sorting/>
           :rules => <Rules/>
+          :card => <KitchenCard/>
         }
       </tabs.Panel>
     </main>
+    <dialog.ConfirmDialog/>
   </div>
 }

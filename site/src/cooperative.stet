@@ -10,4 +10,4 @@ Saved is Json
 
 live store = storage.slot("list", Saved {})
 
-pub live list = @store.value.own else list_file.sample
+pub live list = @store.value.own else list_file.sample()

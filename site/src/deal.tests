@@ -1,6 +1,6 @@
 import ./examples { answer, brush, dryer, duck, plastic_is_yellow, small_list }
 import ./inference
-import ./list_file { sample }
+import ./list_file
 import ./waste { Bin, Material }
 
 fn answered_by(choose: fn(Part) -> Bin, hand: [Item]) -> List<Answer> {
@@ -16,6 +16,7 @@ table by_material(material: Material) -> Bin {
 }
 
 test "four rounds go through the sample once, and a fifth is still full" (seed: Int) {
+  sample = list_file.sample()
   var answers: List<Answer> = []
   for round in 0..4 {
     hand = objects(sample, answers, seed +% round)
@@ -34,6 +35,7 @@ test "a short list is dealt whole" {
 }
 
 test "one round is enough to catch a resident who sorts by material" {
+  sample = list_file.sample()
   for seed in 0..200 {
     answers = answered_by(part => by_material(part.material), objects(sample, [], seed))
     expect inference.habits(answers).has(plastic_is_yellow)

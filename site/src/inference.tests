@@ -47,7 +47,7 @@ test "choices with no pattern give no rule" {
 }
 
 test "a planted rule is recovered from the sample, whatever it is" {
-  parts = list_file.sample.parts
+  parts = list_file.sample().parts
   for planted in simple_rules().filter(rule => rule.bin == :yellow) {
     if parts.count(part => planted.condition.fits(part)) < min_answers { continue }
     answers =

@@ -24,7 +24,10 @@ pub data Unusable { reason: Text }
 
 const sample_file: Str = embed "sample.csv"
 
-pub const sample = read(sample_file)
+// The list that the page comes with.
+pub fn sample() -> Catalog {
+  read(sample_file) catch refusal { panic("sample.csv can't be used: {refusal.reason}") }
+}
 
 pub fn rows(list: Catalog) -> List<Row> {
   list.items.flat_map(item => Role.all.filter_map(role => row_for(item, role)))

@@ -10,13 +10,14 @@ fn reason_for(text: Str) -> Text {
 }
 
 test "the sample has 48 objects, with something for every bin and a reason for every part" {
-  expect (sample.items.size, sample.parts.size) == (48, 62)
-  expect Bin.all.all(bin => sample.parts.any(part => part.bin == bin))
-  expect sample.parts.all(part => not part.note.is_blank())
+  list = sample()
+  expect (list.items.size, list.parts.size) == (48, 62)
+  expect Bin.all.all(bin => list.parts.any(part => part.bin == bin))
+  expect list.parts.all(part => not part.note.is_blank())
 }
 
 test "a list reads back as it was written" {
-  list = each(sample, small_list())
+  list = each(sample(), small_list())
   expect read(write(list)) == list
 }
 

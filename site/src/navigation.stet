@@ -3,6 +3,7 @@
 pub table Screen | label: Str {
   sorting        | "Sort"
   rules          | "Your rules"
+  card           | "Kitchen card"
 }
 
 pub var screen = Screen.sorting

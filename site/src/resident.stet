@@ -5,15 +5,32 @@ import ./deal
 import ./diagnosis
 import ./drill { Drill }
 import ./finding { Finding }
+import ./reminder
 import ./waste { Bin }
 
 live store = storage.slot("drill", Drill())
+live saved_name = storage.slot("name", "")
 
+pub live name = @saved_name.value
 pub live progress = @store.value
 pub live round = @progress.round
 pub live answers = @progress.answers(cooperative.list)
 pub live findings = diagnosis.findings(@answers, cooperative.list)
 pub live former = diagnosis.former(@progress.tested, @answers, cooperative.list)
+
+// The rules that the resident has worked on matter most to them.
+pub live card = reminder.of(
+  (@former + @findings).sorted_by(found => not @progress.tested.has(found.rule)),
+  @answers,
+  cooperative.list,
+)
+
+pub fn rename(typed: Str) { @saved_name.set(typed) }
+
+pub fn start_over() {
+  @store.set(Drill())
+  rename("")
+}
 
 pub fn begin_objects() {
   hand = deal.objects(cooperative.list, @answers, Random.below(1_000_000_000))
@@ -25,11 +42,11 @@ pub fn begin_counterexamples(finding: Finding) {
   @store.change(it => it.begin(finding.rule, hand.map(part => "{part.name}")))
 }
 
-pub fn pull_off(name: Str) { @store.change(it => it.pull_off(name)) }
+pub fn pull_off(part_name: Str) { @store.change(it => it.pull_off(part_name)) }
 
-pub fn throw(name: Str, chosen: Bin) {
+pub fn throw(part_name: Str, chosen: Bin) {
   list = cooperative.list
-  @store.change(it => it.throw(list, name, chosen))
+  @store.change(it => it.throw(list, part_name, chosen))
 }
 
 pub fn undo() { @store.change(it => it.undo()) }

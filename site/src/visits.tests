@@ -1,6 +1,6 @@
 // Opens the page part-way through a visit, with the tests' small list.
 import json
-import test_tabs { BrowserTab, open_blank_tab }
+import test_tabs { BrowserTab, css, open_blank_tab }
 import ./drill { Drill }
 import ./examples { small_list }
 import ./waste { Bin }
@@ -38,4 +38,16 @@ pub fn after(answers: [(Str, Bin)]) -> Drill {
 pub fn saved_throws(tab: BrowserTab) -> List<Text> {
   progress = json.decode<Drill>(tab.stored(:local, "drill") else "")
   progress.throws.map(it => "{it.name} {it.chosen.name}")
+}
+
+pub fn show_screen(tab: BrowserTab, label: Str) { tab.click(css("[role=tab]", text: label)) }
+
+// Sorts a round of the sample as a resident would who goes by material alone.
+pub fn sort_by_material(tab: BrowserTab) {
+  keys = [("Plastic", "1"), ("Metal", "1"), ("Paper", "2"), ("Organic", "3"), ("Glass", "5")]
+  while tab.is_enabled("Black") {
+    tab.press("p")
+    traits = tab.texts(css(".in-hand small"))[0]
+    tab.press(keys.first_where(it => traits.starts_with(it.0)).map(it => it.1) else "4")
+  }
 }

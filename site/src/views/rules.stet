@@ -1,4 +1,5 @@
 // The screen that tells a resident which rules they follow.
+import widgets/dialog
 import ../cooperative
 import ../inference
 import ../navigation
@@ -19,7 +20,13 @@ pub view Rules() {
           </p>
         }
       </hgroup>
-      <KeepSorting/>
+      <div class="row">
+        if not resident.answers.is_empty() {
+          <button class="ghost" on.click={await start_over()}>"New resident"</button>
+          <button on.click={navigation.show(:card)}>"Make my kitchen card"</button>
+        }
+        <KeepSorting/>
+      </div>
     </header>
     for at, finding in resident.findings key finding.rule.sentence() {
       lead = if at == 0 { "You seem to follow this rule" } else { "And this one" }
@@ -49,4 +56,17 @@ view KeepSorting() {
       if resident.answers.is_empty() { "Start sorting" } else { "Sort more things" }
     </button>
   }
+}
+
+fn start_over() {
+  is_sure = await dialog.confirm(
+    "Start over for a new resident?",
+    detail: "These answers and the kitchen card will be erased. The cooperative’s list stays.",
+    accept: "Start over",
+    is_destructive: true,
+  )
+  if not is_sure { return }
+  hand.clear()
+  resident.start_over()
+  navigation.show(:sorting)
 }

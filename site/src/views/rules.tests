@@ -1,12 +1,12 @@
 import test_tabs { BrowserTab, css, open_tab }
-import ../visits { after, open_with }
+import ../visits { after, open_with, saved_throws, show_screen }
 import ../waste { Bin }
 
 with test_tabs
 
 fn open_rules(answers: [(Str, Bin)]) -> BrowserTab {
   tab = open_with(after(answers))
-  tab.click(css("[role=tab]", text: "Your rules"))
+  show_screen(tab, "Your rules")
   tab
 }
 
@@ -119,4 +119,21 @@ test "a counterexample that's a sleeve comes without its object" {
   expect tab.texts(css(".quote h3")) == ["“Any packaging goes in yellow.”"]
   tab.click("Sort 2 counterexamples")
   expect tab.texts(css(".tag strong")) == ["Band"]
+}
+
+test "starting over asks first, and then leaves nothing of the last resident" {
+  tab = open_rules(by_material)
+  tab.click("Make my kitchen card")
+  tab.type("Whose kitchen is it for?", "Aylin")
+  show_screen(tab, "Your rules")
+  tab.click("New resident")
+  tab.click("Cancel")
+  expect saved_throws(tab).size == 8
+  tab.click("New resident")
+  tab.click("Start over")
+  expect saved_throws(tab).is_empty()
+  tab.click("Start sorting")
+  for key in ["p", "1"] { tab.press(key) }
+  show_screen(tab, "Kitchen card")
+  expect tab.is_visible("For your kitchen")
 }

@@ -1,0 +1,92 @@
+// What goes on a resident's kitchen card.
+import ./catalog { Catalog }
+import ./finding { Answer, Finding }
+import ./standing
+import ./waste { Part }
+
+// This much fits on one sheet of A4.
+const max_warnings = 3
+const max_exceptions = 4
+const max_sound_rules = 2
+const max_slips = 6
+
+// A rule that doesn't always hold, with some of its counterexamples.
+pub data Warning { finding: Finding, exceptions: List<Part> }
+
+pub data Reminder {
+  warnings: List<Warning>,
+  sound_rules: List<Finding>,
+  // The parts that the resident got wrong and that no warning shows, and how many more didn't fit.
+  slips: List<Part>,
+  more_slips: Int,
+}
+
+// `findings` has the most important first.
+pub fn of(findings: [Finding], answers: [Answer], list: Catalog) -> Reminder {
+  claim every warning in result.warnings {
+    findings.has(warning.finding)
+      and warning.exceptions.all(part => warning.finding.rule.is_broken_by(part))
+  }
+
+  claim every found in result.sound_rules { found.counterexamples.is_empty() }
+
+  // The card never blames a resident for a part that they always got right.
+  claim every part in result.slips {
+    list.parts.has(part)
+      and answers.any(answer => answer.part == part and answer.chosen != part.bin)
+  }
+
+  warnings = warnings_for(findings, answers)
+  slips = list.parts.filter(
+    part => standing.of(part, answers).was_ever_wrong() and not is_shown(part, warnings)
+  )
+  Reminder {
+    warnings,
+    sound_rules: at_most(
+      max_sound_rules,
+      findings.filter(found => found.counterexamples.is_empty()),
+    ),
+    slips: at_most(max_slips, by_urgency(slips, answers)),
+    more_slips: max(0, slips.size - max_slips),
+  }
+}
+
+fn warnings_for(findings: [Finding], answers: [Answer]) -> List<Warning> {
+  var warnings: List<Warning> = []
+  for finding in findings {
+    unshown = finding.counterexamples.filter(part => not is_shown(part, warnings))
+    if warnings.size == max_warnings or unshown.is_empty() { continue }
+    warnings.push(Warning {
+      finding,
+      exceptions: at_most(max_exceptions, by_urgency(unshown, answers)),
+    })
+  }
+
+  warnings
+}
+
+// A rule such as "Everything goes in black" mustn't hang in a kitchen as if it had a few
+// exceptions.
+pub fn is_mostly_wrong(finding: Finding, list: Catalog) -> Bool {
+  2 * finding.counterexamples.size > list.parts.count(part => finding.rule.condition.fits(part))
+}
+
+fn is_shown(part: Part, warnings: [Warning]) -> Bool {
+  warnings.any(warning => warning.exceptions.has(part))
+}
+
+table urgency(fared: standing.Standing) -> Int {
+  :missed    => 3
+  :corrected => 2
+  :untried   => 1
+  :known     => 0
+}
+
+fn by_urgency(parts: [Part], answers: [Answer]) -> List<Part> {
+  parts.sorted_by(part => -urgency(standing.of(part, answers)))
+}
+
+fn at_most<T: Copy + Owned>(limit: Size, take items: List<T>) -> List<T> {
+  items.truncate(limit)
+  items
+}

@@ -1,0 +1,35 @@
+import ./diagnosis
+import ./examples { answer, bag, brush, dryer, duck, peel, plastic_is_yellow, small_list }
+import ./list_file
+import ./rule { Condition, Rule }
+import ./waste { Bin }
+
+test "a resident's own mistakes lead, and a mistake that no rule covers follows" {
+  answers = [
+    answer(brush, :black),
+    answer(dryer, :yellow),
+    answer(peel, :black),
+    answer(bag, :yellow),
+  ]
+  card = of([Finding.of(plastic_is_yellow, answers, small_list())], answers, small_list())
+  expect card.warnings.map(warning => warning.exceptions) == [[dryer, duck, brush]]
+  expect (card.slips, card.more_slips) == ([peel], 0)
+}
+
+test "a rule whose exceptions are all on the card already is left off" {
+  narrower = Rule { condition: Condition { material: :plastic, dirt: :clean }, bin: :yellow }
+  findings = [plastic_is_yellow, narrower].map(rule => Finding.of(rule, [], small_list()))
+  expect of(findings, [], small_list()).warnings.map(warning => warning.finding.rule)
+    == [plastic_is_yellow]
+}
+
+test "every mistake is printed or counted, and nothing is printed twice" (throws: List<(u8, Bin)>) {
+  sample = list_file.sample()
+  answers = throws.map(((at, bin)) => answer(sample.parts[Int(at) % sample.parts.size], bin))
+  card = of(diagnosis.findings(answers, sample), answers, sample)
+  printed = card.warnings.flat_map(warning => warning.exceptions) + card.slips
+  expect Set.of(printed.map(part => part.name)).size == printed.size
+
+  wrong = sample.parts.filter(part => answers.any(it => it.part == part and it.chosen != part.bin))
+  expect wrong.count(part => not printed.has(part)) == card.more_slips
+}

@@ -1,0 +1,77 @@
+import test_tabs { BrowserTab, css, open_tab }
+import ../visits { after, open_with, show_screen, sort_by_material }
+import ../waste { Bin }
+
+with test_tabs
+
+fn open_card(answers: [(Str, Bin)]) -> BrowserTab {
+  tab = open_with(after(answers))
+  show_screen(tab, "Kitchen card")
+  tab
+}
+
+test "the card has the rule, its count, and the list's bin for each exception and slip" {
+  tab = open_card([
+    ("Bag", :yellow), ("Tub", :yellow), ("Dryer", :yellow), ("Peel", :black), ("News", :blue),
+    ("Band", :blue),
+  ])
+  expect tab.texts(css(".sheet .quote"))
+    == ["“Anything plastic goes in yellow.” It explains 3 of your 3 answers about such things."]
+  expect tab.texts(css(".warning-section .title"))
+    == ["Dryer Take-back", "Brush Black", "Duck Black"]
+  expect tab.texts(css(".slips .title")) == ["Peel Brown"]
+  expect tab.texts(css(".stamp, .more")) == ["Except"]
+}
+
+test "a rule that fails for most things is stamped as such" {
+  tab = open_card([("Bag", :black), ("News", :black), ("Tub", :black)])
+  expect tab.texts(css(".quote h3, .stamp, .more"))
+    == ["“Everything goes in black.”", "Mostly wrong", "… and 5 more."]
+}
+
+test "a resident who made no mistake is told which rule to keep" {
+  tab = open_card([
+    ("Cup", :yellow), ("Bag", :yellow), ("Tub", :yellow), ("Duck", :black), ("Brush", :black),
+    ("Band", :blue), ("Carton", :blue),
+  ])
+  expect tab.texts(css(".sound h3")) == ["“Any plastic packaging goes in yellow.”"]
+  expect tab.is_visible("Nothing has caught you out so far.")
+}
+
+test "the card is blank until something has been sorted" {
+  expect open_card([]).is_visible("Your card is still blank")
+}
+
+test "the name is kept after a reload" {
+  tab = open_card([("Bag", :yellow)])
+  tab.type("Whose kitchen is it for?", "Flat 12")
+  tab.reload()
+  show_screen(tab, "Kitchen card")
+  expect tab.is_visible("For Flat 12’s kitchen")
+}
+
+test "a full card prints alone, on one sheet of A4" {
+  set_time_limit(120s)
+  tab = open_tab("/")
+  tab.click("Start sorting")
+  sort_by_material(tab)
+  tab.click("Show me my rule")
+  for _ in 0..3 {
+    tab.click("Sort more things")
+    sort_by_material(tab)
+    tab.click("Show me my rule")
+  }
+
+  show_screen(tab, "Kitchen card")
+
+  // Plastic has 7 exceptions and paper has 6, and the card has room for 4 of each.
+  expect tab.texts(css(".warning-section .more")) == ["… and 3 more.", "… and 2 more."]
+  expect (tab.count(css(".warning-section")), tab.count(css(".slips li"))) == (3, 6)
+
+  // This is A4 inside its margins of 12 mm.
+  tab.resize(703, 1032)
+  tab.set_printing(true)
+  expect not tab.is_visible("Print the card") and not tab.is_visible(css("h1"))
+  sheet = tab.bounding_box(css(".sheet"))
+  expect sheet.y + sheet.height <= 1032.0
+}
