@@ -2,6 +2,7 @@ import site
 import widgets/dialog
 import widgets/tabs
 import ./navigation { Screen }
+import ./views/caretaker { Caretaker }
 import ./views/drawing { Library }
 import ./views/keys
 import ./views/kitchen_card { KitchenCard }
@@ -32,6 +33,7 @@ view Page() {
           :sorting => <Sorting/>
           :rules => <Rules/>
           :card => <KitchenCard/>
+          :caretaker => <Caretaker/>
         }
       </tabs.Panel>
     </main>

@@ -1,6 +1,7 @@
 // The list as a CSV file, with a row for each part. A lid's or a sleeve's row names the object that
 // it's on, so the rows may be in any order.
 import csv
+import fields
 import ./catalog { Catalog, NameTaken }
 import ./picture { Picture }
 import ./waste { Bin, Dirt, Item, Material, Name, Note, Part, Purpose, Role }
@@ -18,6 +19,7 @@ pub data Row {
 }
 
 Row is csv.Csv
+pub Row is fields.Fields
 
 // Why a file can't be used, in a sentence for the caretaker.
 pub data Unusable { reason: Text }

@@ -4,6 +4,7 @@ pub table Screen | label: Str {
   sorting        | "Sort"
   rules          | "Your rules"
   card           | "Kitchen card"
+  caretaker      | "Caretaker"
 }
 
 pub var screen = Screen.sorting

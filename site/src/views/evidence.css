@@ -32,3 +32,7 @@
 }
 
 .tile .plate { width: 100%; padding: 10% }
+
+.part-label { display: flex; align-items: center; gap: 0.75rem; padding-block: 0.25rem; overflow-wrap: anywhere }
+.part-label .plate { width: 3rem; height: 3rem; padding: 0.25rem; stroke-width: 2.2 }
+.part-label p, .part-label small { margin: 0; color: var(--muted-foreground); font-size: 0.8125rem; font-weight: normal }

@@ -39,3 +39,14 @@ pub view Tile(part: Part, children: view(), ...li) {
     children()
   </li>
 }
+
+// A part in a table's cell.
+pub view PartLabel(part: Part, detail: Str) {
+  <div class="part-label">
+    <Drawing part={part} class="plate"/>
+    <div>
+      <strong>{part.name}</strong> " " <small>{detail}</small>
+      <p>{part.note}</p>
+    </div>
+  </div>
+}

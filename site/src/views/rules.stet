@@ -4,6 +4,7 @@ import ../cooperative
 import ../inference
 import ../navigation
 import ../resident
+import ./answer_table { AnswerTable }
 import ./hand
 import ./rule_card { RuleCard }
 
@@ -44,6 +45,10 @@ pub view Rules() {
           "A rule shows up here once it explains at least {inference.min_answers} of your answers, and you have mostly kept to it."
         </p>
       </div>
+    }
+    if not resident.answers.is_empty() {
+      <header class="screen-header"><h2>"All your answers"</h2></header>
+      <AnswerTable/>
     }
   </div>
 }

@@ -137,3 +137,12 @@ test "starting over asks first, and then leaves nothing of the last resident" {
   show_screen(tab, "Kitchen card")
   expect tab.is_visible("For your kitchen")
 }
+
+test "every answer is listed beside the list's bin, with the wrong ones first" {
+  tab = open_rules([("Bag", :yellow), ("Duck", :yellow), ("Duck", :black)])
+  expect tab.texts(css("tbody tr")) == [
+    "Duck Plastic · Household · Clean Yellow Black Not yellow",
+    "Bag Plastic · Packaging · Clean Yellow Yellow Right",
+    "Duck Plastic · Household · Clean Black Black Right",
+  ]
+}
