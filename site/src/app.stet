@@ -1,6 +1,7 @@
 import site
 import widgets/dialog
 import widgets/tabs
+import widgets/toasts
 import ./navigation { Screen }
 import ./views/caretaker { Caretaker }
 import ./views/drawing { Library }
@@ -38,5 +39,6 @@ view Page() {
       </tabs.Panel>
     </main>
     <dialog.ConfirmDialog/>
+    <toasts.ToastList class="screen-only"/>
   </div>
 }

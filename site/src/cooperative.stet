@@ -3,11 +3,30 @@ import json { Json }
 import storage
 import ./catalog { Catalog }
 import ./list_file
+import ./waste { Item }
 
 // `own` is none until the caretaker changes something.
 data Saved { own: Catalog? = none }
 Saved is Json
 
+fn Saved.current(self) -> Catalog { @own else list_file.sample() }
+
 live store = storage.slot("list", Saved {})
 
-pub live list = @store.value.own else list_file.sample()
+pub live list = @store.value.current()
+
+pub fn put(item: Item, replacing: Str?) {
+  @store.change(saved => {
+    var edited = saved.current()
+    edited.put(item, replacing)
+    saved.own = edited
+  })
+}
+
+pub fn remove(name: Str) {
+  @store.change(saved => {
+    var edited = saved.current()
+    edited.remove(name)
+    saved.own = edited
+  })
+}

@@ -1,8 +1,15 @@
 // The screen where the caretaker keeps the cooperative's list.
+import icons { Icon }
 import ../cooperative
+import ../waste { Item }
+import ./editor { Editor }
 import ./list_table { ListTable }
 
+type Editing = new_object | existing(Item)
+
 pub view Caretaker() {
+  var editing: Editing? = none
+
   list = cooperative.list
 
   <div class="stack">
@@ -13,7 +20,17 @@ pub view Caretaker() {
           "{list.items.size.with_noun("object", "objects")} in {list.parts.size.with_noun("part", "parts")}. This list alone decides which bin is right."
         </p>
       </hgroup>
+      <div class="row">
+        <button class="primary" on.click={@editing = :new_object}>
+          <Icon name={icons.plus}/>"Add an object"
+        </button>
+      </div>
     </header>
-    <ListTable/>
+    <ListTable on.choose={@editing = list.item_with(value).map(item => Editing.existing(item))}/>
+    match @editing {
+      some(:new_object) => <Editor original={none} on.close={@editing = none}/>
+      some(:existing(item)) => <Editor original={item} on.close={@editing = none}/>
+      none => {}
+    }
   </div>
 }

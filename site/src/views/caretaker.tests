@@ -1,4 +1,4 @@
-import test_tabs { BrowserTab, css, wait }
+import test_tabs { BrowserTab, css, open_tab, wait }
 import ../visits { after, open_with, show_screen }
 import ../waste { Bin }
 
@@ -23,4 +23,103 @@ test "each part has a row, and a lid says what it's on" {
   tab.type(css("input[type=search]"), "dryer")
   wait(1s)
   expect rows(tab) == ["Dryer Plastic Electrical Clean Take-back"]
+}
+
+test "an object with a lid can be added, once each part has a name and a bin" {
+  tab = open_list()
+  tab.click("Add an object")
+  tab.click("Save")
+  expect tab.texts(css("[role=alert].alert")) == ["Give the object a name of up to 40 characters."]
+  tab.type("Name", " Mustard jar ")
+  tab.type("Material", "Glass")
+  tab.type("Dirt", "Very dirty")
+  tab.click("Save")
+  expect tab.is_visible("Choose the right bin for the object.")
+  tab.type("Right bin", "Glass bank (Altglas)")
+  tab.click("It has a lid that comes off")
+  tab.type(css("[aria-label=Lid] .double input"), "Mustard lid")
+  tab.click("Save")
+  expect tab.is_visible("Choose the right bin for the lid.")
+  tab.type(css("[aria-label=Lid] .double select"), "Yellow (Gelbe Tonne)")
+  tab.click("Save")
+  tab.reload()
+  show_screen(tab, "Caretaker")
+  expect rows(tab)[12..] == [
+    "Mustard jar Glass Packaging Very dirty Glass bank",
+    "Mustard lid Lid of Mustard jar Plastic Packaging Clean Yellow",
+  ]
+}
+
+test "a name that's taken is refused, and Cancel changes nothing" {
+  tab = open_list()
+  before = rows(tab)
+  tab.click("Edit Bag")
+  tab.type("Name", "FOIL")
+  tab.click("Save")
+  expect tab.is_visible("“FOIL” is on the list already, and a part can have only one bin.")
+  tab.click("Cancel")
+  expect rows(tab) == before
+  tab.click("Edit Bag")
+  expect tab.value("Name") == "Bag"
+}
+
+test "a lid's row opens its object, where the lid can be taken off the list" {
+  tab = open_list()
+  tab.click("Edit Foil")
+  expect tab.is_visible("Edit “Cup”")
+  tab.click("It has a lid that comes off")
+  tab.click("Save")
+  expect tab.has_text(css(".totals"), "10 objects in 11 parts.")
+}
+
+test "a new bin on the list changes the marks and the counterexamples, but not the rule" {
+  tab = open_list(answers: [
+    ("Bag", :yellow), ("Tub", :yellow), ("Duck", :yellow), ("News", :blue), ("Band", :blue),
+  ])
+  tab.click("Edit Duck")
+  tab.type("Right bin", "Yellow (Gelbe Tonne)")
+  tab.click("Save")
+  show_screen(tab, "Your rules")
+  expect tab.has_text(css(".score"), "agrees with 5 of your 5 answers")
+  expect tab.texts(css(".quote h3, .count strong, .broken .name"))
+    == ["“Anything plastic goes in yellow.”", "3 of your 3 answers", "Brush", "Dryer"]
+}
+
+test "a removal can be undone, which brings its answers back" {
+  tab = open_list(answers: [("Foil", :yellow), ("Bag", :black)])
+  tab.click("Edit Cup")
+  tab.click("Remove this object")
+  expect tab.has_text(css(".totals"), "9 objects in 9 parts.")
+  show_screen(tab, "Your rules")
+  expect tab.has_text(css(".score"), "agrees with 0 of your 1 answer.")
+  tab.click("Undo")
+  expect tab.has_text(css(".score"), "agrees with 1 of your 2 answers.")
+}
+
+test "edits in two tabs are both kept" {
+  first = open_list()
+  second = open_tab("/")
+  show_screen(second, "Caretaker")
+  first.click("Edit Bag")
+  second.click("Edit Tub")
+  first.type("Name", "Sack")
+  second.type("Name", "Pot")
+  first.click("Save")
+  second.click("Save")
+  expect first.texts(css("tbody strong"))[3..5] == ["Sack", "Pot"]
+}
+
+test "an emptied list says so on the counter" {
+  tab = open_list()
+  for name in tab.texts(css("tbody strong")).filter(name => name != "Foil" and name != "Band") {
+    tab.click("Edit {name}")
+    tab.click("Remove this object")
+    wait(11s)
+  }
+
+  expect tab.is_visible("The list is empty. Add an object to begin.")
+  show_screen(tab, "Sort")
+  expect tab.is_visible(
+    "The cooperative’s list is empty. The caretaker has to add something first."
+  )
 }

@@ -34,7 +34,7 @@
 
 .attached .drawing { translate: var(--towards-object) calc(4% + 0.4rem) }
 .shapes { pointer-events: visiblePainted; cursor: grab; animation: arrive 320ms ease-out }
-.placed { transition: transform 300ms ease-out }
+.shapes :global(.placed) { transition: transform 300ms ease-out }
 .attached .shapes:hover { filter: brightness(1.08) }
 
 .lifted .drawing { opacity: 0.15 }

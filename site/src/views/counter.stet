@@ -4,7 +4,7 @@ import ../picture { Picture }
 import ../round { Piece }
 import ../waste { Item }
 import ./carrying
-import ./drawing { Drawing, Shapes }
+import ./drawing { Drawing, Placed }
 import ./hand
 
 pub view Counter(item: Item) {
@@ -66,28 +66,4 @@ view Tag(piece: Piece) {
       <small id="traits-{piece.role.name}" class="muted">{piece.part.traits()}</small>
     }
   </button>
-}
-
-// Scales a lid or a sleeve to fit its object, and puts it there or down on the counter.
-view Placed(piece: Piece, on_object: Picture) {
-  (width, height, y) = match piece.role {
-    :body => (1.0, 1.0, 50.0)
-    :lid => {
-      fitted = on_object.neck / 60.0
-      loose = fitted.clamp(0.4, 0.9)
-      if piece.is_attached { (fitted, fitted, on_object.mouth) } else { (loose, loose, 87.0) }
-    }
-    :sleeve => {
-      middle = if piece.is_attached { on_object.waist } else { 96.0 - on_object.belt / 2.0 }
-      (on_object.girth / 60.0, on_object.belt / 50.0, middle)
-    }
-  }
-
-  <g
-    class="placed"
-    transform="translate(50 {y}) scale({width} {height}) translate(-50 -50)"
-    stroke-width={2.4 / (width + height)}
-  >
-    <Shapes part={piece.part}/>
-  </g>
 }

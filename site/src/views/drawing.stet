@@ -4,7 +4,9 @@ import ./art/covers { Covers }
 import ./art/household { Household }
 import ./art/leftovers { Leftovers }
 import ./art/paper { Paper }
-import ../waste { Material, Part }
+import ../picture { Picture }
+import ../round { Piece }
+import ../waste { Item, Material, Part, Role }
 
 // The colour of a drawing that could be of any material, such as a cap or a tray.
 table tint(material: Material) -> Literal {
@@ -20,7 +22,7 @@ table tint(material: Material) -> Literal {
 }
 
 // The part's shapes with its dirt on them, for inside an `<svg class="drawing">`.
-pub view Shapes(part: Part) {
+view Shapes(part: Part) {
   <use href="#art-{part.picture.name}" style.color={tint(part.material)}/>
   if part.dirt != :clean {
     <use href="#art-{part.dirt.name}" x="46" y={part.picture.waist}/>
@@ -29,6 +31,43 @@ pub view Shapes(part: Part) {
 
 pub view Drawing(part: Part, ...svg) {
   <svg class="drawing" viewBox="0 0 100 100" aria-hidden="true" ...><Shapes part={part}/></svg>
+}
+
+// An object with its lid and its sleeve on.
+pub view Assembled(item: Item, ...svg) {
+  <svg class="drawing" viewBox="0 0 100 100" aria-hidden="true" ...>
+    for role in Role.all {
+      part = item.part(role) else continue
+      <Placed
+        piece={Piece { part, role, is_attached: role != :body }}
+        on_object={item.body.picture}
+      />
+    }
+  </svg>
+}
+
+// Scales a lid or a sleeve to fit its object, and puts it there or down on the counter.
+pub view Placed(piece: Piece, on_object: Picture) {
+  (width, height, y) = match piece.role {
+    :body => (1.0, 1.0, 50.0)
+    :lid => {
+      fitted = on_object.neck / 60.0
+      loose = fitted.clamp(0.4, 0.9)
+      if piece.is_attached { (fitted, fitted, on_object.mouth) } else { (loose, loose, 87.0) }
+    }
+    :sleeve => {
+      middle = if piece.is_attached { on_object.waist } else { 96.0 - on_object.belt / 2.0 }
+      (on_object.girth / 60.0, on_object.belt / 50.0, middle)
+    }
+  }
+
+  <g
+    class="placed"
+    transform="translate(50 {y}) scale({width} {height}) translate(-50 -50)"
+    stroke-width={2.4 / (width + height)}
+  >
+    <Shapes part={piece.part}/>
+  </g>
 }
 
 // The page draws this once, and every Drawing refers to it. Each picture is 100 by 100 and stands

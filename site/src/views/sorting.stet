@@ -7,7 +7,7 @@ import ../resident
 import ./bins { Bins }
 import ./carrying
 import ./counter { Counter }
-import ./drawing { Drawing }
+import ./drawing { Assembled }
 import ./evidence { RuleQuote }
 import ./hand
 import ./verdict { Verdict }
@@ -90,7 +90,7 @@ view RoundBar() {
 
 view Welcome() {
   // Every seventh object makes a varied row, whatever the caretaker has listed.
-  live shelf = cooperative.list.items.chunks(7).map(chunk => chunk[0].body)
+  live shelf = cooperative.list.items.chunks(7).map(chunk => chunk[0])
 
   <div class="welcome">
     <div class="notice">
@@ -98,10 +98,16 @@ view Welcome() {
       <p>
         "Throw a few things away, just as you would at home. Then see the rule that you were following, and what breaks it."
       </p>
-      <button class="primary large" on.click={hand.begin_objects()}>"Start sorting"</button>
+      if cooperative.list.items.is_empty() {
+        <p class="alert">
+          "The cooperative’s list is empty. The caretaker has to add something first."
+        </p>
+      } else {
+        <button class="primary large" on.click={hand.begin_objects()}>"Start sorting"</button>
+      }
     </div>
     <div class="shelf">
-      for part in @shelf[..min(@shelf.size, 7)] { <Drawing part={part}/> }
+      for item in @shelf[..min(@shelf.size, 7)] key item.body.name { <Assembled item={item}/> }
     </div>
   </div>
 }

@@ -1,0 +1,114 @@
+// An object as the caretaker is typing it, which may be incomplete.
+import unicode
+import ./picture { Picture }
+import ./waste { Bin, Dirt, Item, Material, Name, Note, Part, Purpose, Role }
+
+// A lid that's switched off keeps what was typed, in case it's switched on again.
+pub data PartDraft {
+  role: Role,
+  is_included: Bool,
+  picture: Picture,
+  name: Text = "",
+  material: Material = :plastic,
+  purpose: Purpose = :packaging,
+  dirt: Dirt = :clean,
+  // There's no default, since the right bin is never the page's to guess.
+  bin: Bin? = none,
+  note: Text = "",
+}
+
+pub data Draft {
+  body: PartDraft = PartDraft { role: :body, is_included: true, picture: :lump },
+  lid: PartDraft = PartDraft { role: :lid, is_included: false, picture: :cap },
+  sleeve: PartDraft = PartDraft {
+    role: :sleeve,
+    is_included: false,
+    picture: :band,
+    material: :paper,
+  },
+}
+
+// What has to be put right before the draft can be saved, in a sentence for the caretaker.
+pub data Incomplete { reason: Text }
+
+pub fn Draft.of(item: Item) -> Draft {
+  var draft = Draft {}
+  draft.body.fill_in(item.body)
+  if item.lid is some(lid) { draft.lid.fill_in(lid) }
+  if item.sleeve is some(sleeve) { draft.sleeve.fill_in(sleeve) }
+  draft
+}
+
+fn PartDraft.fill_in(edit self, part: Part) {
+  Part { name, material, purpose, dirt, bin, picture, note } = part
+  self = PartDraft {
+    role: @role,
+    is_included: true,
+    picture,
+    name,
+    material,
+    purpose,
+    dirt,
+    bin,
+    note,
+  }
+}
+
+pub fn Draft.finish(self) -> Item {
+  claim if succeeds {
+    @body.bin == result.body.bin
+      and result.lid?.bin == (if @lid.is_included { @lid.bin } else { none })
+      and result.sleeve?.bin == (if @sleeve.is_included { @sleeve.bin } else { none })
+  }
+
+  Item {
+    body: @body.finish(),
+    lid: if @lid.is_included { @lid.finish() } else { none },
+    sleeve: if @sleeve.is_included { @sleeve.finish() } else { none },
+  }
+}
+
+fn PartDraft.finish(self) -> Part {
+  what = @role.label.lower_ascii()
+  name = Name.of(unicode.trim(@name)) else fail Incomplete {
+    reason: "Give the {what} a name of up to {waste.max_name_length} characters.",
+  }
+
+  bin = @bin else fail Incomplete { reason: "Choose the right bin for the {what}." }
+  note = Note.of(unicode.trim(@note)) else fail Incomplete {
+    reason: "Keep the {what}’s reason to {waste.max_note_length} characters.",
+  }
+
+  Part { name, material: @material, purpose: @purpose, dirt: @dirt, bin, picture: @picture, note }
+}
+
+// The object as it would be drawn. Its names and bins are only stand-ins.
+pub fn Draft.preview(self) -> Item {
+  Item {
+    body: @body.preview(),
+    lid: if @lid.is_included { @lid.preview() } else { none },
+    sleeve: if @sleeve.is_included { @sleeve.preview() } else { none },
+  }
+}
+
+fn PartDraft.preview(self) -> Part {
+  Part {
+    name: "Preview",
+    material: @material,
+    purpose: @purpose,
+    dirt: @dirt,
+    bin: :black,
+    picture: @picture,
+  }
+}
+
+// The pictures that suit the part, with any other that a file has given it.
+pub fn PartDraft.pictures(self) -> List<Picture> {
+  suitable: List<Picture> = match @role {
+    :body => Picture.all
+    :lid => [:cap, :crown_cap, :flat_lid, :foil_lid, :coffee_lid]
+    :sleeve => [:band, :paper_label, :film]
+  }
+
+  Picture.all.filter(it => it == @picture or suitable.has(it)).sorted_by(it => it.label)
+}

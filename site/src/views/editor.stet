@@ -1,0 +1,128 @@
+// The dialog in which the caretaker adds, changes or removes an object.
+import widgets/dialog
+import widgets/toasts
+import ../catalog { NameTaken }
+import ../cooperative
+import ../draft { Draft, Incomplete, PartDraft }
+import ../waste { Bin, Dirt, Item, Material, Purpose }
+import ./drawing { Assembled }
+
+// `original` is none for a new object.
+pub view Editor(original: Item?, on.close) {
+  var typed = if original is some(item) { Draft.of(item) } else { Draft {} }
+  var problem: Text? = none
+
+  fn save() {
+    cooperative.put(@typed.finish(), original?.body.name) catch refusal {
+      @problem = match refusal {
+        Incomplete(incomplete) => incomplete.reason
+        NameTaken(taken) =>
+          "“{taken.name}” is on the list already, and a part can have only one bin."
+      }
+
+      return
+    }
+
+    toasts.show("Saved “{@typed.body.name.trim()}”.", kind: :success)
+    on.close()
+  }
+
+  // A click outside an AlertDialog doesn't close it, so it can't lose what has been typed.
+  <dialog.AlertDialog class="editor" aria-labelledby="editor-title" on.close={on.close()}>
+    <form on.submit={save()} on.input={@problem = none}>
+      <div class="heading">
+        <Assembled item={@typed.preview()} class="plate"/>
+        <h2 id="editor-title">
+          if original is some(item) { "Edit “{item.body.name}”" } else { "Add an object" }
+        </h2>
+      </div>
+      <PartFields part={edit @typed.body}/>
+      <PartFields part={edit @typed.lid}/>
+      <PartFields part={edit @typed.sleeve}/>
+      if @problem is some(reason) { <p class="alert danger" role="alert">{reason}</p> }
+      <footer>
+        if original is some(item) {
+          <button
+            type="button"
+            class="ghost danger remove"
+            on.click={
+              remove(item)
+              on.close()
+            }
+          >
+            "Remove this object"
+          </button>
+        }
+        <button type="button" on.click={on.close()}>"Cancel"</button>
+        <button class="primary">"Save"</button>
+      </footer>
+    </form>
+  </dialog.AlertDialog>
+}
+
+action remove(item: Item) {
+  overlap if running
+
+  cooperative.remove(item.body.name)
+  if not await toasts.show_with_button("Removed “{item.body.name}”.", "Undo") { return }
+  cooperative.put(item, none) catch taken {
+    toasts.show("It can’t come back, since “{taken.name}” is on the list again.", kind: :error)
+  }
+}
+
+view PartFields(edit part: PartDraft) {
+  <div class="part" role="group" aria-label={@part.role.label}>
+    if @part.role != :body {
+      <label class="switch">
+        <input type="checkbox" role="switch" checked={edit @part.is_included}/>
+        "It has a {@part.role.name} that comes off"
+      </label>
+    }
+    if @part.is_included {
+      <label class="double">
+        "Name" <input maxlength={waste.max_name_length} value={edit @part.name}/>
+      </label>
+      <label class="double">
+        "Right bin"
+        <select value={edit @part.bin}>
+          <option value="">"Choose…"</option>
+          for bin in Bin.all {
+            <option value={bin.name}>"{bin.label} ({bin.german})"</option>
+          }
+        </select>
+      </label>
+      <TraitFields part={edit @part}/>
+      <label class="whole">
+        "Reason, for residents to read"
+        <input maxlength={waste.max_note_length} placeholder="Optional" value={edit @part.note}/>
+      </label>
+    }
+  </div>
+}
+
+view TraitFields(edit part: PartDraft) {
+  <label>
+    "Material"
+    <select value={edit @part.material}>
+      for material in Material.all { <option value={material.name}>{material.label}</option> }
+    </select>
+  </label>
+  <label>
+    "Purpose"
+    <select value={edit @part.purpose}>
+      for purpose in Purpose.all { <option value={purpose.name}>{purpose.label}</option> }
+    </select>
+  </label>
+  <label>
+    "Dirt"
+    <select value={edit @part.dirt}>
+      for dirt in Dirt.all { <option value={dirt.name}>{dirt.label}</option> }
+    </select>
+  </label>
+  <label>
+    "Picture"
+    <select value={edit @part.picture}>
+      for picture in @part.pictures() { <option value={picture.name}>{picture.label}</option> }
+    </select>
+  </label>
+}
