@@ -2,6 +2,7 @@ import site
 import widgets/dialog
 import widgets/tabs
 import widgets/toasts
+import ./cooperative
 import ./navigation { Screen }
 import ./views/caretaker { Caretaker }
 import ./views/drawing { Library }
@@ -28,6 +29,11 @@ view Page() {
         view label(screen) { {screen.label} }
       </tabs.Tabs>
     </header>
+    if cooperative.is_unreadable {
+      <p class="alert danger" role="alert">
+        "The cooperative’s saved list couldn’t be read, so the bins here may not be the right ones."
+      </p>
+    }
     <main>
       <tabs.Panel id="screens">
         match navigation.screen {

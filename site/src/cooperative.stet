@@ -14,6 +14,11 @@ fn Saved.current(self) -> Catalog { @own else list_file.sample() }
 live store = storage.slot("list", Saved {})
 
 pub live list = @store.value.current()
+pub live is_edited = @store.value.own is not none or @is_unreadable
+pub live is_unreadable = @store.is_unreadable
+
+// With none, the page goes back to its sample.
+pub fn replace_with(own: Catalog?) { @store.set(Saved { own }) }
 
 pub fn put(item: Item, replacing: Str?) {
   @store.change(saved => {

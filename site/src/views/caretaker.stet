@@ -3,6 +3,7 @@ import icons { Icon }
 import ../cooperative
 import ../waste { Item }
 import ./editor { Editor }
+import ./list_files { ListFiles }
 import ./list_table { ListTable }
 
 type Editing = new_object | existing(Item)
@@ -21,12 +22,16 @@ pub view Caretaker() {
         </p>
       </hgroup>
       <div class="row">
+        <ListFiles/>
         <button class="primary" on.click={@editing = :new_object}>
           <Icon name={icons.plus}/>"Add an object"
         </button>
       </div>
     </header>
     <ListTable on.choose={@editing = list.item_with(value).map(item => Editing.existing(item))}/>
+    <p class="muted">
+      "Changes are saved in this browser only. To use the list on another device, download it and open it there."
+    </p>
     match @editing {
       some(:new_object) => <Editor original={none} on.close={@editing = none}/>
       some(:existing(item)) => <Editor original={item} on.close={@editing = none}/>

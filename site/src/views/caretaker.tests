@@ -123,3 +123,49 @@ test "an emptied list says so on the counter" {
     "The cooperative’s list is empty. The caretaker has to add something first."
   )
 }
+
+fn open_file(tab: BrowserTab, contents: [u8]) {
+  tab.add_file("list.csv", "text/csv", contents)
+  tab.type(css("input[type=file]"), "list.csv")
+}
+
+test "a downloaded list can be opened on another device, and the sample restored there" {
+  caretaker = open_list()
+  caretaker.click("Download")
+  phone = open_tab("/", browser: "phone")
+  show_screen(phone, "Caretaker")
+  open_file(phone, caretaker.downloads()[0].body)
+  phone.click("Cancel")
+  expect phone.has_text(css(".totals"), "48 objects in 62 parts.")
+  open_file(phone, caretaker.downloads()[0].body)
+  expect phone.is_visible("Use the 10 objects in this file?")
+  phone.click("Replace the list")
+  expect rows(phone) == rows(caretaker)
+  phone.click("Restore the sample")
+  phone.click("Replace the list")
+  expect phone.has_text(css(".totals"), "48 objects in 62 parts.")
+}
+
+test "a file that can't be used says why, and leaves the list alone" {
+  tab = open_list()
+  header = "name,role,on,material,purpose,dirt,bin,picture,note\n"
+  open_file(tab, "{header}Jar,body,,glass,packaging,clean,green,jar,\n".bytes)
+  expect tab.has_text(css(".toast"), "line 2")
+  open_file(tab, [0x4d, 0xfc, 0x6c, 0x6c])
+  expect tab.has_text(css(".toast"), "That file can’t be used. Save it as “CSV UTF-8”.")
+  expect tab.has_text(css(".totals"), "10 objects in 12 parts.")
+}
+
+test "a saved list that gives a part two bins isn't used, and the page says so" {
+  tab = open_list()
+  saved = tab.stored(:local, "list") else panic("the list wasn't saved")
+  tab.store(:local, "list", saved.replace("Duck", "Bag"))
+  expect tab.has_text(css(".page > .alert"), "saved list couldn’t be read")
+
+  // An open page keeps the last list that it could read, and a new one falls back to the sample.
+  expect tab.has_text(css(".totals"), "10 objects in 12 parts.")
+  tab.reload()
+  show_screen(tab, "Caretaker")
+  expect tab.has_text(css(".page > .alert"), "saved list couldn’t be read")
+  expect tab.has_text(css(".totals"), "48 objects in 62 parts.")
+}

@@ -1,0 +1,64 @@
+// Moving the list between devices, as a file that a spreadsheet can also edit.
+import browser
+import icons { Icon }
+import uploads
+import widgets/dialog
+import widgets/toasts
+import ../catalog { Catalog }
+import ../cooperative
+import ../list_file { Unusable }
+
+// A browser has only a few megabytes to save the list in.
+const max_file_bytes = 1_000_000
+
+pub view ListFiles() {
+  if cooperative.is_edited {
+    <button class="ghost" on.click={await restore_sample()}>"Restore the sample"</button>
+  }
+  <uploads.FileButton
+    accept=".csv,text/csv"
+    multiple={false}
+    on.files={for file in value { open_file(file) }}
+  >
+    <Icon name={icons.folder_open}/>"Open a list"
+  </uploads.FileButton>
+  <button disabled={cooperative.list.items.is_empty()} on.click={download()}>
+    <Icon name={icons.download}/>"Download"
+  </button>
+}
+
+fn download() {
+  Files.download(File([list_file.write(cooperative.list)], "bin-list.csv"))
+}
+
+fn read_list(file: File) -> Catalog {
+  if Files.size(file) > max_file_bytes { fail Unusable { reason: "It is over 1 MB." } }
+  text = await Files.read_text(file) else fail Unusable { reason: "Save it as “CSV UTF-8”." }
+  list_file.read(text)
+}
+
+action open_file(file: File) {
+  queue if running
+
+  opened = await read_list(file) catch refusal {
+    toasts.show("That file can’t be used. {refusal.reason}", kind: :error, duration: 20s)
+    return
+  }
+
+  if await may_replace("Use the {opened.items.size.with_noun("object", "objects")} in this file?") {
+    cooperative.replace_with(opened)
+  }
+}
+
+fn restore_sample() {
+  if await may_replace("Go back to the sample list?") { cooperative.replace_with(none) }
+}
+
+fn may_replace(question: Str) -> Bool {
+  await dialog.confirm(
+    question,
+    detail: "The list in this browser will be replaced. To keep it, download it first.",
+    accept: "Replace the list",
+    is_destructive: true,
+  )
+}
