@@ -3,6 +3,8 @@
 <head>
   <meta charset="utf-8">
   <meta name="viewport" content="width=device-width, initial-scale=1">
+  <meta name="description" content="A waste sorting drill that finds the rule you really follow, and the things that break it.">
+  <link rel="icon" href="icon.svg">
   <title>Which Bin Is It</title>
   %SCRIPTS%
   %STYLES%

@@ -6,8 +6,7 @@
   --font-size: 16px;
   --font-heading: "Iowan Old Style", Charter, Georgia, "Liberation Serif", serif;
   --tile: light-dark(#e2efe8, #263832);
-  --grout: light-dark(#f7fbf8, #1d2b27);
-  --floor: light-dark(#f3ecdf, #4a453d);
+  --floor: light-dark(#f3ecdf, #2c2823);
   --plate: #e9f2ed;
   --radius: 0.625rem;
   --raised: 0 1px 2px rgb(0 0 0 / 8%), 0 8px 24px rgb(60 40 10 / 12%);
@@ -24,7 +23,7 @@
 h2, h3 { font-family: var(--font-heading); letter-spacing: -0.01em }
 button.large { height: auto; padding: 0.625rem 1.375rem; font-size: 1.0625rem; font-weight: 600 }
 
-.page { max-width: 72rem; margin-inline: auto; padding: 0 clamp(0.375rem, 2vw, 1.5rem) 1rem }
+.page { max-width: 72rem; margin-inline: auto; padding: 0 clamp(0.75rem, 2vw, 1.5rem) 1rem }
 
 .masthead {
   display: flex;
@@ -71,6 +70,13 @@ button.large { height: auto; padding: 0.625rem 1.375rem; font-size: 1.0625rem; f
   stroke-linecap: round;
   stroke-linejoin: round;
   overflow: visible;
+}
+
+@media (max-width: 40rem) {
+  .masthead { gap: 0; padding-block: 0.5rem }
+  .masthead h1 { font-size: 1.25rem }
+  .masthead [role="tablist"] { width: 100%; justify-content: space-between; gap: 0 }
+  .masthead [role="tab"], .screen-header button { font-size: 0.875rem }
 }
 
 @media (prefers-reduced-motion: reduce) {

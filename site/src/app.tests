@@ -1,6 +1,6 @@
 import test_tabs { BrowserTab, css, open_tab, wait }
 import ./picture { Picture }
-import ./visits { open_round, saved_throws }
+import ./visits { open_round, saved_throws, show_screen, sort_by_material }
 
 with test_tabs
 
@@ -147,4 +147,21 @@ test "a piece that a key throws during its drag isn't thrown again, nor is the n
   tab.point_at("Black", 40.0, 40.0)
   tab.pointer_up()
   expect saved_throws(tab) == ["Bag yellow"]
+}
+
+test "on a small phone every bin is in reach, and no screen scrolls sideways" {
+  tab = open_tab("/")
+  tab.resize(360, 620)
+  tab.click("Start sorting")
+  expect tab.bounding_boxes(css(".bin")).all(box => box.y + box.height <= 620.0)
+  sort_by_material(tab)
+  for screen in ["Sort", "Your rules", "Kitchen card", "Caretaker"] {
+    show_screen(tab, screen)
+    expect not tab.overflows_horizontally(css("html"))
+  }
+}
+
+test "nothing that's done at random breaks the page" {
+  set_time_limit(120s)
+  open_round(["Cup", "Bag", "Tub", "Duck"]).run_random_steps(80)
 }

@@ -1,5 +1,7 @@
 // The drawings that a caretaker can choose for a part, which are in views/art/.
 
+pub const ground = 96.0
+
 // Any object may have a lid and a sleeve, so each drawing says where they sit, in hundredths of its
 // size. A lid is centred at the height `mouth` and is `neck` wide. A sleeve is centred at the
 // height `waist`, and is `girth` wide and `belt` high.
@@ -31,14 +33,14 @@ pub table Picture | label: Str       | mouth: F64 | neck: F64 | waist: F64 | gir
   pen             | "Pen"            | 30.0       | 16.0      | 54.0       | 30.0       | 22.0
   paper_roll      | "Paper roll"     | 30.0       | 38.0      | 66.0       | 36.0       | 34.0
   tissue          | "Tissue"         | 43.0       | 30.0      | 68.0       | 62.0       | 26.0
-  toothbrush      | "Toothbrush"     | 30.0       | 16.0      | 58.0       | 30.0       | 22.0
+  toothbrush      | "Toothbrush"     | 30.0       | 16.0      | 50.0       | 30.0       | 22.0
   sponge          | "Sponge"         | 50.0       | 40.0      | 74.0       | 40.0       | 46.0
   bucket          | "Bucket"         | 39.0       | 72.0      | 68.0       | 58.0       | 28.0
   duck            | "Duck"           | 26.0       | 20.0      | 74.0       | 62.0       | 24.0
   pan             | "Pan"            | 56.0       | 66.0      | 72.0       | 60.0       | 24.0
   mug             | "Mug"            | 41.0       | 56.0      | 70.0       | 58.0       | 28.0
   drinking_glass  | "Drinking glass" | 29.0       | 48.0      | 60.0       | 42.0       | 28.0
-  spoon           | "Spoon"          | 30.0       | 16.0      | 54.0       | 26.0       | 22.0
+  spoon           | "Spoon"          | 30.0       | 16.0      | 46.0       | 26.0       | 22.0
   shirt           | "T-shirt"        | 30.0       | 24.0      | 70.0       | 48.0       | 28.0
   hair_dryer      | "Hair dryer"     | 23.0       | 20.0      | 40.0       | 34.0       | 34.0
   bulb            | "Light bulb"     | 17.0       | 24.0      | 46.0       | 52.0       | 26.0
@@ -58,4 +60,14 @@ pub table Picture | label: Str       | mouth: F64 | neck: F64 | waist: F64 | gir
   band            | "Card sleeve"    | 25.0       | 30.0      | 50.0       | 62.0       | 30.0
   paper_label     | "Paper label"    | 27.0       | 30.0      | 50.0       | 62.0       | 30.0
   film            | "Film"           | 25.0       | 30.0      | 50.0       | 62.0       | 30.0
+}
+
+// The height of a drawing's lowest edge. Lids and sleeves are drawn around the centre instead of
+// standing on the ground.
+pub table foot(picture: Picture) -> F64 {
+  :cap or :band or :paper_label or :film => 75.0
+  :crown_cap                             => 66.0
+  :flat_lid                              => 60.0
+  :foil_lid or :coffee_lid               => 56.0
+  else                                   => ground
 }

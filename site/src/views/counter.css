@@ -1,5 +1,5 @@
 .counter {
-  --slot: min(16rem, 31.5vw);
+  --slot: min(16rem, 30.5vw);
   display: grid;
   grid-template: "lid body sleeve" / var(--slot) var(--slot) var(--slot);
   justify-content: center;
@@ -81,6 +81,6 @@
 .attached .tag { border: 2px dashed var(--primary); background: none; color: var(--primary-text) }
 
 @media (max-width: 40rem) {
-  .tag { margin-top: 1.375rem; padding: 0.375rem 0.25rem; font-size: 0.8125rem }
+  .tag { width: 100%; margin-top: 1.375rem; padding: 0.375rem 0.25rem; font-size: 0.8125rem }
   .tag small { font-size: 0.6875rem }
 }

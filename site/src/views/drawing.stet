@@ -48,17 +48,13 @@ pub view Assembled(item: Item, ...svg) {
 
 // Scales a lid or a sleeve to fit its object, and puts it there or down on the counter.
 pub view Placed(piece: Piece, on_object: Picture) {
-  (width, height, y) = match piece.role {
-    :body => (1.0, 1.0, 50.0)
-    :lid => {
-      fitted = on_object.neck / 60.0
-      loose = fitted.clamp(0.4, 0.9)
-      if piece.is_attached { (fitted, fitted, on_object.mouth) } else { (loose, loose, 87.0) }
-    }
-    :sleeve => {
-      middle = if piece.is_attached { on_object.waist } else { 96.0 - on_object.belt / 2.0 }
-      (on_object.girth / 60.0, on_object.belt / 50.0, middle)
-    }
+  (width, height) = scale(piece, on_object)
+  y = if not piece.is_attached {
+    picture.ground - (picture.foot(piece.part.picture) - 50.0) * height
+  } else if piece.role == :lid {
+    on_object.mouth
+  } else {
+    on_object.waist
   }
 
   <g
@@ -68,6 +64,19 @@ pub view Placed(piece: Piece, on_object: Picture) {
   >
     <Shapes part={piece.part}/>
   </g>
+}
+
+fn scale(piece: Piece, on_object: Picture) -> (F64, F64) {
+  match piece.role {
+    :body => (1.0, 1.0)
+    :lid => {
+      // A bottle's cap grows a little once it's off, or it would be hard to pick up.
+      fitted = on_object.neck / 60.0
+      size = if piece.is_attached { fitted } else { fitted.clamp(0.4, 0.9) }
+      (size, size)
+    }
+    :sleeve => (on_object.girth / 60.0, on_object.belt / 50.0)
+  }
 }
 
 // The page draws this once, and every Drawing refers to it. Each picture is 100 by 100 and stands

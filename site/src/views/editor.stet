@@ -20,6 +20,7 @@ pub view Editor(original: Item?, on.close) {
           "“{taken.name}” is on the list already, and a part can have only one bin."
       }
 
+      Window.scroll_into_view("problem")
       return
     }
 
@@ -39,7 +40,9 @@ pub view Editor(original: Item?, on.close) {
       <PartFields part={edit @typed.body}/>
       <PartFields part={edit @typed.lid}/>
       <PartFields part={edit @typed.sleeve}/>
-      if @problem is some(reason) { <p class="alert danger" role="alert">{reason}</p> }
+      if @problem is some(reason) {
+        <p id="problem" class="alert danger" role="alert">{reason}</p>
+      }
       <footer>
         if original is some(item) {
           <button

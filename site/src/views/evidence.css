@@ -9,6 +9,7 @@
   padding: 0.0625rem 0.5rem;
   border-radius: 1rem;
   background: var(--bin);
+  box-shadow: inset 0 0 0 1px rgb(255 255 255 / 18%);
   color: var(--on-bin);
   font-size: 0.75rem;
   font-weight: 600;

@@ -41,5 +41,7 @@ h4 { font-size: 1rem }
 
 @media (max-width: 50rem) {
   .rule-card { grid-template: "rule" "followed" "broken" / minmax(0, 1fr); padding: 1rem 0.75rem 0.75rem }
+  .unknown { padding-inline: 0.25rem; white-space: nowrap }
   .broken { padding-inline: 0.75rem }
+  .tiles, .broken .tiles { grid-template-columns: repeat(auto-fill, minmax(4.5rem, 1fr)); column-gap: 0.375rem }
 }

@@ -1,10 +1,13 @@
+/* The kitchen stays lit in dark mode, where the black bin and the outlines would disappear. */
 .kitchen {
   --wall: clamp(11rem, 100dvh - 28.5rem - var(--banner, 0rem), 24rem);
   --cupboard: 6.25rem;
+  --grout: #f7fbf8;
   overflow: clip;
   border: 1px solid var(--border);
   border-radius: 1.25rem;
   background: var(--floor);
+  color: var(--foreground);
 }
 
 /* The tiled wall and the worktop are painted behind whatever stands on the counter. */
@@ -75,7 +78,7 @@
   text-align: center;
 }
 
-.prompt.refused { color: light-dark(#a52a1a, #ffb4a6); animation: shake 300ms }
+.prompt.refused { color: #a52a1a; animation: shake 300ms }
 
 @keyframes shake {
   25% { translate: -6px }
@@ -116,7 +119,10 @@
 .kitchen:has(.welcome) .prompt { display: none }
 
 @media (max-width: 40rem) {
-  .kitchen { --wall: clamp(11rem, 27dvh, 16rem); --cupboard: 7rem }
+  .kitchen { --wall: clamp(8.5rem, 100dvh - 28rem - var(--banner, 0rem), 16rem); --cupboard: 6.5rem }
+  .kitchen:has(.welcome) { --wall: 7.5rem }
+  .on-trial { --quote-size: 1.0625rem; padding-block: 0.25rem; font-size: 0.75rem }
+  .dots { display: none }
   .prompt { font-size: 1rem }
   .notice { padding-inline: 1rem }
 }

@@ -15,7 +15,7 @@ import ./verdict { Verdict }
 pub view Sorting() {
   live current = resident.round.current(cooperative.list)
 
-  <section class="kitchen" aria-label="Kitchen">
+  <section class="kitchen light" aria-label="Kitchen">
     if resident.round.testing is some(rule) {
       <div class="on-trial">
         <RuleQuote finding={Finding.of(rule, resident.answers, cooperative.list)}/>
