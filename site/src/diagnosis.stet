@@ -12,6 +12,7 @@ pub fn findings(answers: [Answer], list: Catalog) -> List<Finding> {
   claim every found in result {
     found.explained.size == answers.count(answer => answer.follows(found.rule))
       and found.covered() == answers.count(answer => found.rule.condition.fits(answer.part))
+      and found.counterexamples.all(part => list.parts.has(part))
       and found.explained.size >= 3
       and found.explained.size >= 3 * found.contrary.size
   }

@@ -4,7 +4,7 @@ import json { Json }
 import ./catalog { Catalog }
 import ./finding { Answer }
 import ./round { Round }
-import ./rule { Rule }
+import ./rule { Condition, Rule }
 import ./waste { Bin, Role }
 
 pub data Throw { name: Text, chosen: Bin }
@@ -27,6 +27,11 @@ pub fn Drill.answers(self, list: Catalog) -> List<Answer> {
     result.count(answer => answer.follows(rule)) == @throws.count(throw => {
       throw.chosen == rule.bin and list.part(throw.name) is some(part) and rule.condition.fits(part)
     })
+  }
+
+  claim every condition: Condition {
+    result.count(answer => condition.fits(answer.part))
+      == @throws.count(throw => list.part(throw.name) is some(part) and condition.fits(part))
   }
 
   @throws.filter_map(throw => list.part(throw.name)
@@ -79,6 +84,9 @@ pub fn Drill.throw(edit self, list: Catalog, name: Str, chosen: Bin) {
 pub fn Drill.can_undo(self) -> Bool { @round.testing is none and not @round.sorted.is_empty() }
 
 pub fn Drill.undo(edit self) {
+  claim if not old @can_undo() { identical(self, old self) }
+  claim @throws == (old @throws)[..@throws.size] and @throws.size >= old @throws.size - 1
+
   if not @can_undo() { return }
   @round.sorted.pop()
   @throws.pop()

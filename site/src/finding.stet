@@ -54,18 +54,7 @@ pub fn Finding.covered(self) -> Int { @explained.size + @contrary.size }
 // How many times following the rule put something in the wrong bin.
 pub fn Finding.mistakes(self) -> Int { @explained.count(answer => not answer.is_right()) }
 
-// These two say what the rules mean to a resident, without the functions that decide what fits.
-pub proof fn a_counterexample_has_the_traits_that_the_rule_names(finding: Finding) {
-  spec condition = finding.rule.condition
-  claim every part in finding.counterexamples {
-    (condition.material is none or condition.material == part.material)
-      and (condition.purpose is none or condition.purpose == part.purpose)
-      and (if condition.dirt == :clean { part.dirt == :clean })
-      and (if condition.dirt == :dirty { part.dirt != :clean })
-      and (if condition.dirt == :very_dirty { part.dirt == :very_dirty })
-  }
-}
-
+// The harm that a wrong counterexample would do: teaching someone to avoid the bin that's right.
 pub proof fn nobody_is_warned_off_the_right_bin(rule: Rule, answers: [Answer], list: Catalog) {
   claim every part in Finding.of(rule, answers, list).counterexamples {
     list.part(part.name) is some(listed) and listed.bin != rule.bin

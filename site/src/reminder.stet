@@ -28,7 +28,9 @@ pub fn of(findings: [Finding], answers: [Answer], list: Catalog) -> Reminder {
       and warning.exceptions.all(part => warning.finding.rule.is_broken_by(part))
   }
 
-  claim every found in result.sound_rules { found.counterexamples.is_empty() }
+  claim every found in result.sound_rules {
+    findings.has(found) and found.counterexamples.is_empty()
+  }
 
   // The card never blames a resident for a part that they always got right.
   claim every part in result.slips {

@@ -22,6 +22,14 @@ pub data Condition { material: Material? = none, purpose: Purpose? = none, dirt:
 pub data Rule { condition: Condition, bin: Bin }
 
 pub fn Condition.fits(self, part: Part) -> Bool {
+  // Every count and counterexample rests on this, so it's stated without the table above.
+  claim result
+    == ((@material is none or @material == part.material)
+      and (@purpose is none or @purpose == part.purpose)
+      and (if @dirt == :clean { part.dirt == :clean })
+      and (if @dirt == :dirty { part.dirt != :clean })
+      and (if @dirt == :very_dirty { part.dirt == :very_dirty }))
+
   if @material is some(material) and part.material != material { return false }
   if @purpose is some(purpose) and part.purpose != purpose { return false }
   if @dirt is some(test) and not passes(test, part.dirt) { return false }
