@@ -18,7 +18,7 @@ h4 { font-size: 1rem }
 
 .followed { grid-area: followed; padding-block: 1rem }
 .broken { grid-area: broken; padding: 1rem 1.25rem 1.25rem; border-radius: 1rem; background: var(--floor) }
-.broken:has(.holds) { background: var(--tile) }
+.broken:has(.holds) { align-self: start; background: var(--tile) }
 
 .broken button { justify-self: start; margin-top: 0.25rem }
 .broken button:not(.primary) { background: var(--card) }

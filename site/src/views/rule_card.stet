@@ -7,6 +7,7 @@ import ../standing
 import ./evidence { BinChip, Mark, RuleQuote, Tile }
 import ./hand
 
+const max_answers_shown = 10
 const max_counterexamples_shown = 8
 
 pub view RuleCard(finding: Finding, lead: Str, is_first: Bool = false) {
@@ -40,11 +41,16 @@ pub view RuleCard(finding: Finding, lead: Str, is_first: Bool = false) {
 }
 
 view AnswerTiles(answers: List<Answer>, ...ul) {
+  earlier = max(0, answers.size - max_answers_shown)
+
   <ul class="tiles" ...>
-    for at, answer in answers key at {
+    for at, answer in answers[earlier..] key at {
       <Tile part={answer.part}><Mark answer={answer}/></Tile>
     }
   </ul>
+  if earlier > 0 {
+    <p class="earlier muted">"… and {earlier.with_noun("earlier answer", "earlier answers")}."</p>
+  }
 }
 
 view Counterexamples(finding: Finding) {

@@ -146,3 +146,10 @@ test "every answer is listed beside the list's bin, with the wrong ones first" {
     "Duck Plastic · Household · Clean Black Black Right",
   ]
 }
+
+test "a long history shows its latest answers, and counts them all" {
+  tab = open_rules([("Cup", Bin.yellow), ("Tub", :yellow)] + List.filled(10, ("Bag", Bin.yellow)))
+  expect tab.texts(css(".followed .name")) == List.filled(10, "Bag")
+  expect tab.texts(css(".count strong, .earlier"))
+    == ["12 of your 12 answers", "… and 2 earlier answers."]
+}
