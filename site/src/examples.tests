@@ -18,7 +18,12 @@ pub const foil = Part {
 pub const band = Part { ..part("Band", :paper, :packaging, :clean, :blue), picture: :band }
 pub const bag = part("Bag", :plastic, :packaging, :clean, :yellow)
 pub const tub = part("Tub", :plastic, :packaging, :very_dirty, :yellow)
-pub const brush = part("Brush", :plastic, :hygiene, :a_bit_dirty, :black)
+
+pub const brush = Part {
+  ..part("Brush", :plastic, :hygiene, :a_bit_dirty, :black),
+  note: "It never packed anything.",
+}
+
 pub const duck = part("Duck", :plastic, :household, :clean, :black)
 pub const dryer = part("Dryer", :plastic, :electrical, :clean, :take_back)
 pub const news = part("News", :paper, :stationery, :clean, :blue)

@@ -19,6 +19,7 @@ test "the card has the rule, its count, and the list's bin for each exception an
     == ["“Anything plastic goes in yellow.” It explains 3 of your 3 answers about such things."]
   expect tab.texts(css(".warning-section .title"))
     == ["Dryer Take-back", "Brush Black", "Duck Black"]
+  expect tab.has_text(css(".entries li", showing: "Brush"), "It never packed anything.")
   expect tab.texts(css(".slips .title")) == ["Peel Brown"]
   expect tab.texts(css(".stamp, .more")) == ["Except"]
 }
@@ -36,6 +37,20 @@ test "a resident who made no mistake is told which rule to keep" {
   ])
   expect tab.texts(css(".sound h3")) == ["“Any plastic packaging goes in yellow.”"]
   expect tab.is_visible("Nothing has caught you out so far.")
+}
+
+test "a rule that the resident has tested heads the card" {
+  tab = open_card([
+    ("Cup", :yellow), ("Bag", :yellow), ("Duck", :yellow), ("Band", :blue), ("News", :blue),
+    ("Carton", :blue),
+  ])
+  (plastic, paper) = ("“Anything plastic goes in yellow.”", "“Anything paper goes in blue.”")
+  expect tab.texts(css(".quote h3")) == [plastic, paper]
+  show_screen(tab, "Your rules")
+  tab.click("Sort 1 counterexample")
+  tab.click("Blue")
+  show_screen(tab, "Kitchen card")
+  expect tab.texts(css(".quote h3")) == [paper, plastic]
 }
 
 test "the card is blank until something has been sorted" {
@@ -67,6 +82,9 @@ test "a full card prints alone, on one sheet of A4" {
   // Plastic has 7 exceptions and paper has 6, and the card has room for 4 of each.
   expect tab.texts(css(".warning-section .more")) == ["… and 3 more.", "… and 2 more."]
   expect (tab.count(css(".warning-section")), tab.count(css(".slips li"))) == (3, 6)
+
+  // Going by material gets 20 parts wrong, and the three warnings show 4, 4 and 3 of them.
+  expect tab.texts(css(".slips .more")) == ["… and 3 more."]
 
   // This is A4 inside its margins of 12 mm.
   tab.resize(703, 1032)

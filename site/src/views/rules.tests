@@ -153,3 +153,15 @@ test "a long history shows its latest answers, and counts them all" {
   expect tab.texts(css(".count strong, .earlier"))
     == ["12 of your 12 answers", "… and 2 earlier answers."]
 }
+
+test "a rule whose exceptions have been learned gives way to one with some left to try" {
+  tab = open_rules([
+    ("Band", :blue), ("News", :blue), ("Carton", :blue), ("Tissue", :blue), ("Tissue", :blue),
+    ("Tissue", :black), ("Cup", :yellow), ("Bag", :yellow), ("Tub", :yellow),
+  ])
+  expect tab.texts(css(".quote h3"))
+    == ["“Anything plastic goes in yellow.”", "“Anything paper goes in blue.”"]
+  tab.click("Sort 3 counterexamples")
+  tab.click("Yellow")
+  expect tab.texts(css("#reason")) == ["It never packed anything."]
+}
