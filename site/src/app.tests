@@ -22,7 +22,7 @@ test "a first visit starts a round of twelve" {
 test "an object has to come apart, and each piece gets its own answer" {
   tab = open_round(["Cup", "Bag"])
   tab.click("Yellow")
-  expect tab.texts(css(".prompt")) == ["Pull the lid off first. It may not go in the same bin."]
+  expect tab.texts(css(".prompt")) == ["Pull the lid off first. It might belong in another bin."]
   tab.click("Pull off the lid")
   expect tab.texts(css(".in-hand .tag")) == ["Foil Metal · Packaging · A bit dirty"]
   tab.click("Black")

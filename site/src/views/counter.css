@@ -77,7 +77,11 @@
   touch-action: none;
 }
 
-.in-hand .tag { border-color: var(--primary); box-shadow: 0 0 0 3px color-mix(in srgb, var(--primary) 22%, transparent) }
+.in-hand .tag {
+  border-color: var(--primary);
+  box-shadow: 0 0 0 3px color-mix(in srgb, var(--primary) 22%, transparent);
+}
+
 .attached .tag { border: 2px dashed var(--primary); background: none; color: var(--primary-text) }
 
 @media (max-width: 40rem) {

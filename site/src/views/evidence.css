@@ -18,7 +18,13 @@
   print-color-adjust: exact;
 }
 
-.mark { display: inline-flex; align-items: center; gap: 0.125rem; font-size: 0.95em; font-weight: 600 }
+.mark {
+  display: inline-flex;
+  align-items: center;
+  gap: 0.125rem;
+  font-size: 0.95em;
+  font-weight: 600;
+}
 
 .tile {
   display: grid;
@@ -34,6 +40,19 @@
 
 .tile .plate { width: 100%; padding: 10% }
 
-.part-label { display: flex; align-items: center; gap: 0.75rem; padding-block: 0.25rem; overflow-wrap: anywhere }
+.part-label {
+  display: flex;
+  align-items: center;
+  gap: 0.75rem;
+  padding-block: 0.25rem;
+  overflow-wrap: anywhere;
+}
+
 .part-label .plate { width: 3rem; height: 3rem; padding: 0.25rem; stroke-width: 2.2 }
-.part-label p, .part-label small { margin: 0; color: var(--muted-foreground); font-size: 0.8125rem; font-weight: normal }
+
+.part-label p, .part-label small {
+  margin: 0;
+  color: var(--muted-foreground);
+  font-size: 0.8125rem;
+  font-weight: normal;
+}

@@ -63,7 +63,7 @@ pub fn throw(piece: Piece, bin: Bin) {
   @turn += 1
   resident.throw(piece.part.name, bin) catch refusal {
     @outcome = :refused(match refusal {
-      :still_covered(role) => "Pull the {role.name} off first. It may not go in the same bin."
+      :still_covered(role) => "Pull the {role.name} off first. It might belong in another bin."
       :not_on_counter => "That has been sorted already."
     })
 

@@ -29,7 +29,14 @@
 .sheet h2 { font-size: 2rem; line-height: 1.2 }
 .sheet h3 { font-size: 1.25rem }
 
-section { display: grid; gap: 0.375rem; padding-left: 0.875rem; border-left: 0.375rem solid var(--bin, #cfc8ba); break-inside: avoid }
+section {
+  display: grid;
+  gap: 0.375rem;
+  padding-left: 0.875rem;
+  border-left: 0.375rem solid var(--bin, #cfc8ba);
+  break-inside: avoid;
+}
+
 .sound { grid-template-columns: 1fr 1fr; --quote-size: 1rem }
 .sound .eyebrow { grid-column: 1 / -1 }
 
@@ -48,12 +55,28 @@ section { display: grid; gap: 0.375rem; padding-left: 0.875rem; border-left: 0.3
   rotate: -5deg;
 }
 
-.entries { display: grid; grid-template-columns: 1fr 1fr; gap: 0.375rem 1rem; margin: 0; padding: 0; list-style: none }
+.entries {
+  display: grid;
+  grid-template-columns: 1fr 1fr;
+  gap: 0.375rem 1rem;
+  margin: 0;
+  padding: 0;
+  list-style: none;
+}
+
 .entries li { display: flex; align-items: center; gap: 0.625rem; margin: 0 }
 .plate { width: 3.25rem; padding: 0.25rem; stroke-width: 2.2 }
 .note, .more { color: #5c564d; font-size: 0.75rem }
 
-footer { display: flex; flex-wrap: wrap; justify-content: space-between; gap: 0.5rem; padding-top: 0.625rem; border-top: 1px solid #cfc8ba }
+footer {
+  display: flex;
+  flex-wrap: wrap;
+  justify-content: space-between;
+  gap: 0.5rem;
+  padding-top: 0.625rem;
+  border-top: 1px solid #cfc8ba;
+}
+
 footer > span { display: grid; justify-items: center; gap: 0.125rem }
 footer small { font-size: 0.75rem }
 

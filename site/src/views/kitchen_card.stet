@@ -60,7 +60,7 @@ view Sheet() {
     }
     if not card.sound_rules.is_empty() {
       <section class="sound">
-        <p class="eyebrow">"Always true here"</p>
+        <p class="eyebrow">"True for everything on the list"</p>
         for finding in card.sound_rules key finding.rule.sentence() {
           <RuleQuote finding={finding}/>
         }

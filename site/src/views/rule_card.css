@@ -17,7 +17,14 @@ section > * { margin: 0 }
 h4 { font-size: 1rem }
 
 .followed { grid-area: followed; padding-block: 1rem }
-.broken { grid-area: broken; padding: 1rem 1.25rem 1.25rem; border-radius: 1rem; background: var(--floor) }
+
+.broken {
+  grid-area: broken;
+  padding: 1rem 1.25rem 1.25rem;
+  border-radius: 1rem;
+  background: var(--floor);
+}
+
 .broken:has(.holds) { align-self: start; background: var(--tile) }
 
 .broken button { justify-self: start; margin-top: 0.25rem }
@@ -35,13 +42,30 @@ h4 { font-size: 1rem }
   list-style: none;
 }
 
-.broken .tiles { --plate: #fffdf8; grid-template-columns: repeat(auto-fill, minmax(max(5.25rem, 22%), 1fr)) }
+.broken .tiles {
+  --plate: #fffdf8;
+  grid-template-columns: repeat(auto-fill, minmax(max(5.25rem, 22%), 1fr));
+}
 
-.unknown { padding: 0.125rem 0.5rem; border: 1px dashed; border-radius: 1rem; color: var(--muted-foreground); font-size: 0.75rem }
+.unknown {
+  padding: 0.125rem 0.5rem;
+  border: 1px dashed;
+  border-radius: 1rem;
+  color: var(--muted-foreground);
+  font-size: 0.75rem;
+}
 
 @media (max-width: 50rem) {
-  .rule-card { grid-template: "rule" "followed" "broken" / minmax(0, 1fr); padding: 1rem 0.75rem 0.75rem }
+  .rule-card {
+    grid-template: "rule" "followed" "broken" / minmax(0, 1fr);
+    padding: 1rem 0.75rem 0.75rem;
+  }
+
   .unknown { padding-inline: 0.25rem; white-space: nowrap }
   .broken { padding-inline: 0.75rem }
-  .tiles, .broken .tiles { grid-template-columns: repeat(auto-fill, minmax(4.5rem, 1fr)); column-gap: 0.375rem }
+
+  .tiles, .broken .tiles {
+    grid-template-columns: repeat(auto-fill, minmax(4.5rem, 1fr));
+    column-gap: 0.375rem;
+  }
 }

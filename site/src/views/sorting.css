@@ -103,7 +103,14 @@
 .notice > * { margin: 0 }
 
 .welcome { display: grid; grid-template: "shelf" var(--wall) "notice" auto / minmax(0, 1fr); }
-.welcome .notice { grid-area: notice; margin-top: 2.5rem; padding-block: 0; background: none; box-shadow: none }
+
+.welcome .notice {
+  grid-area: notice;
+  margin-top: 2.5rem;
+  padding-block: 0;
+  background: none;
+  box-shadow: none;
+}
 
 .shelf {
   grid-area: shelf;
@@ -113,13 +120,22 @@
   translate: 0 0.8rem;
 }
 
-.shelf :global(svg) { flex: none; width: clamp(6rem, 14vw, 11rem); margin-inline: -1%; stroke-width: 1.3 }
+.shelf :global(svg) {
+  flex: none;
+  width: clamp(6rem, 14vw, 11rem);
+  margin-inline: -1%;
+  stroke-width: 1.3;
+}
 
 .kitchen:has(.welcome) { --wall: clamp(8rem, 100dvh - 32rem, 18rem) }
 .kitchen:has(.welcome) .prompt { display: none }
 
 @media (max-width: 40rem) {
-  .kitchen { --wall: clamp(8.5rem, 100dvh - 28rem - var(--banner, 0rem), 16rem); --cupboard: 6.5rem }
+  .kitchen {
+    --wall: clamp(8.5rem, 100dvh - 28rem - var(--banner, 0rem), 16rem);
+    --cupboard: 6.5rem;
+  }
+
   .kitchen:has(.welcome) { --wall: 7.5rem }
   .on-trial { --quote-size: 1.0625rem; padding-block: 0.25rem; font-size: 0.75rem }
   .dots { display: none }

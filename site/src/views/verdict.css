@@ -15,7 +15,14 @@
 .words { display: grid; justify-items: start; gap: 0.625rem; overflow-wrap: anywhere }
 .words > * { margin: 0 }
 h2 { font-size: clamp(1.125rem, 3vw, 1.625rem); line-height: 1.35 }
-mark { padding: 0 0.375rem; border-radius: 0.375rem; background: var(--bin); color: var(--on-bin); box-decoration-break: clone }
+
+mark {
+  padding: 0 0.375rem;
+  border-radius: 0.375rem;
+  background: var(--bin);
+  color: var(--on-bin);
+  box-decoration-break: clone;
+}
 
 @media (max-width: 40rem) {
   .verdict { gap: 0.75rem; padding: 0.75rem; font-size: 0.875rem }
