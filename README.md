@@ -42,8 +42,8 @@ name, so they stop counting while that name isn't on the list.
 
 **The list alone decides the right bin, and each separable part has exactly one.**
 - Proved: no list has two parts of the same name, whatever their capitals, so looking a part up
-  gives its one entry. Every answer is judged by a part that's on the list now. The editor saves the
-  bin that was chosen for each part, and never a default.
+  gives its one entry. Every answer is judged by a part that's on the list now. An edited object gets
+  the bin that was chosen for each part, and never a default.
 - Proved: an object can be thrown just when nothing is attached to it, and a thrown piece leaves the
   counter. A refused throw changes nothing.
 - Only tested: which pieces count as attached, and reading and writing the CSV file.
@@ -58,8 +58,8 @@ name, so they stop counting while that name isn't on the list.
   sample is enough to catch someone who sorts by material.
 
 **Every counterexample fits the rule's condition but belongs in another bin.**
-- Proved: a rule's counterexamples are exactly the listed parts that do. The same holds for each one
-  that's dealt, on the counter or put on the card, even if the list is edited during a round.
+- Proved: a rule's counterexamples are exactly the listed parts that do. Nothing else is dealt as
+  one, lies on the counter as one or is put on the card as one, even if the list is edited mid-round.
 - Proved: the card only says that a part caught you out if you once put it in a wrong bin.
 - Only tested: that every mistake is on the card or counted under “and N more”, and that a full card
   from the sample fits one sheet. Longer reasons may need a second.

@@ -98,7 +98,6 @@ pub fn habits(answers: [Answer]) -> List<Rule> {
   var found: List<Rule> = []
   var unexplained: List<Answer> = answers
   loop {
-    invariant every rule in found { is_habit(rule, answers, answers) }
     invariant every rule: Rule {
       unexplained.count(it => it.follows(rule)) <= answers.count(it => it.follows(rule))
     }
