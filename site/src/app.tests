@@ -1,6 +1,7 @@
 import test_tabs { BrowserTab, css, open_tab, wait }
 import ./picture { Picture }
 import ./visits { open_round, saved_throws, show_screen, sort_by_material }
+import ./waste { Bin }
 
 with test_tabs
 
@@ -17,6 +18,20 @@ test "a first visit starts a round of twelve" {
   tab.click("Start sorting")
   expect tab.texts(css(".progress")) == ["0 of 12 sorted"]
   expect tab.is_enabled("Yellow") and tab.is_disabled("Undo")
+}
+
+test "each bin has its own names and colour, and takes what a tap or its key sends it" {
+  for at, bin in Bin.all {
+    tab = open_round(["Bag", "News"])
+    button = "#bin-{bin.name}[data-bin={bin.name}]"
+    expect tab.texts(css("{button} small")) == ["{bin.german}"]
+    expect tab.texts(css("{button} strong"))[0].ends_with(bin.label)
+    expect tab.attribute(css(button), "aria-keyshortcuts") == "{at + 1}"
+    tab.click(bin.label)
+    tab.press("{at + 1}")
+    expect saved_throws(tab) == ["Bag {bin.name}", "News {bin.name}"]
+    tab.close()
+  }
 }
 
 test "an object has to come apart, and each piece gets its own answer" {

@@ -1,4 +1,5 @@
 import ./examples { bag, cup, foil, tub }
+import ./reading
 
 fn sentence(condition: Condition, bin: Bin) -> Text { Rule { condition, bin }.sentence() }
 
@@ -12,6 +13,30 @@ test "a rule reads as a plain sentence" {
     == "Any glass packaging goes in the glass bank."
   expect sentence(Condition { material: :paper, dirt: :clean }, :blue)
     == "Any clean paper item goes in blue."
+}
+
+test "every rule's sentence is about just the parts that fit it, and names its bin" {
+  parts = Material.all.flat_map(
+    material => Purpose.all.flat_map(purpose => Dirt.all.map(dirt => Part {
+      ..bag,
+      material,
+      purpose,
+      dirt,
+    }))
+  )
+
+  for material in Material.all.map(it => some(it)) + [none] {
+    for purpose in Purpose.all.map(it => some(it)) + [none] {
+      for dirt in DirtTest.all.map(it => some(it)) + [none] {
+        condition = Condition { material, purpose, dirt }
+        for bin in Bin.all {
+          stated = sentence(condition, bin)
+          expect reading.bin_in(stated) == bin
+          expect parts.all(part => reading.is_about(stated, part) == condition.fits(part))
+        }
+      }
+    }
+  }
 }
 
 test "different rules never read the same" (a: Rule, b: Rule) {

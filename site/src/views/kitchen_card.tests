@@ -53,6 +53,22 @@ test "a rule that the resident has tested heads the card" {
   expect tab.texts(css(".quote h3")) == [paper, plastic]
 }
 
+test "the key at the foot gives each bin's colour and its German name" {
+  tab = open_card([("Bag", :yellow)])
+  expect tab.texts(css(".sheet footer > span")) == [
+    "Yellow Gelbe Tonne",
+    "Blue Altpapier",
+    "Brown Biotonne",
+    "Black Restmüll",
+    "Glass bank Altglas",
+    "Take-back Rückgabe",
+  ]
+
+  for bin in Bin.all {
+    expect tab.texts(css(".sheet footer [data-bin={bin.name}]")) == ["{bin.label}"]
+  }
+}
+
 test "the card is blank until something has been sorted" {
   expect open_card([]).is_visible("Your card is still blank")
 }
