@@ -4,6 +4,7 @@ import widgets/tabs
 import widgets/toasts
 import ./cooperative
 import ./navigation { Screen }
+import ./printer { BrowserPrinter, Printer }
 import ./views/caretaker { Caretaker }
 import ./views/drawing { Library }
 import ./views/keys
@@ -13,6 +14,8 @@ import ./views/sorting { Sorting }
 
 // The page works in any folder of the cooperative's site.
 const config = site.Config { base: "./" }
+
+with Printer = BrowserPrinter {}
 
 view Page() {
   <div class="page" on.keydown={if navigation.screen == :sorting { keys.press(event) }}>

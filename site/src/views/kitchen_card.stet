@@ -2,6 +2,7 @@
 import icons { Icon }
 import ../cooperative
 import ../navigation
+import ../printer { Printer }
 import ../reminder { Warning }
 import ../resident
 import ../waste { Bin, Part }
@@ -26,7 +27,7 @@ pub view KitchenCard() {
           on.input={resident.rename(value)}
         />
       </label>
-      <button class="primary large" on.click={Window.print()}>
+      <button class="primary large" on.click={Printer.print_page()}>
         <Icon name={icons.printer}/>"Print the card"
       </button>
     </div>

@@ -1,4 +1,5 @@
 import test_tabs { BrowserTab, css, open_tab }
+import ../printer { Printer }
 import ../visits { after, open_with, show_screen, sort_by_material }
 import ../waste { Bin }
 
@@ -79,6 +80,21 @@ test "the name is kept after a reload" {
   tab.reload()
   show_screen(tab, "Kitchen card")
   expect tab.is_visible("For Flat 12’s kitchen")
+}
+
+data FakePrinter {}
+
+FakePrinter is Printer {
+  fn print_page(self) {}
+}
+
+test "the button prints the card, and nothing else does" with Printer = FakePrinter {} {
+  tab = open_card([("Bag", :yellow)])
+  tab.type("Whose kitchen is it for?", "Aylin")
+  expect Printer.print_page.calls.is_empty()
+  tab.click("Print the card")
+  expect Printer.print_page.calls.size == 1
+  expect tab.is_visible("For Aylin’s kitchen")
 }
 
 test "a full card prints alone, on one sheet of A4" {
