@@ -37,6 +37,8 @@ test "a file that would give a part two bins, or none, is refused" {
     == "“Jar” is listed twice, and a part can have only one bin."
   expect reason_for(header + jar.replace("glass,jar", ",jar")).contains("bin")
   expect reason_for(header + jar.replace("glass,jar", "green,jar")).contains("bin")
+  expect reason_for(header.replace("note", "note,bin") + jar.replace("jar,", "jar,,black"))
+    == "two columns have the same name, on line 1"
 }
 
 test "a file whose parts don't fit together is refused" {

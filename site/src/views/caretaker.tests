@@ -96,6 +96,18 @@ test "a removal can be undone, which brings its answers back" {
   expect tab.has_text(css(".score"), "agrees with 1 of your 2 answers.")
 }
 
+test "a removal can't be undone once its name has been given to another part" {
+  tab = open_list()
+  tab.click("Edit Duck")
+  tab.click("Remove this object")
+  tab.click("Edit Bag")
+  tab.type("Name", "Duck")
+  tab.click("Save")
+  tab.click("Undo")
+  expect tab.is_visible("It can’t come back, since “Duck” is on the list again.")
+  expect rows(tab).filter(row => row.starts_with("Duck")) == ["Duck Plastic Packaging Clean Yellow"]
+}
+
 test "edits in two tabs are both kept" {
   first = open_list()
   second = open_tab("/")
@@ -124,6 +136,8 @@ test "an emptied list says so on the counter" {
   )
 }
 
+const header = "name,role,on,material,purpose,dirt,bin,picture,note\n"
+
 fn open_file(tab: BrowserTab, contents: [u8]) {
   tab.add_file("list.csv", "text/csv", contents)
   tab.type(css("input[type=file]"), "list.csv")
@@ -148,12 +162,35 @@ test "a downloaded list can be opened on another device, and the sample restored
 
 test "a file that can't be used says why, and leaves the list alone" {
   tab = open_list()
-  header = "name,role,on,material,purpose,dirt,bin,picture,note\n"
   open_file(tab, "{header}Jar,body,,glass,packaging,clean,green,jar,\n".bytes)
   expect tab.has_text(css(".toast"), "line 2")
   open_file(tab, [0x4d, 0xfc, 0x6c, 0x6c])
   expect tab.has_text(css(".toast"), "That file can’t be used. Save it as “CSV UTF-8”.")
   expect tab.has_text(css(".totals"), "10 objects in 12 parts.")
+}
+
+test "a file of 1 MB can be opened, and one that's a byte longer can't" {
+  tab = open_list()
+  jar = "{header}Jar,body,,glass,packaging,clean,glass,jar,"
+  open_file(tab, jar.pad_end(1_000_001).bytes)
+  expect tab.has_text(css(".toast"), "That file can’t be used. It is over 1 MB.")
+  expect not tab.is_visible("Replace the list")
+  open_file(tab, jar.pad_end(1_000_000).bytes)
+  tab.click("Replace the list")
+  expect rows(tab) == ["Jar Glass Packaging Clean Glass bank"]
+}
+
+test "the most objects that 1 MB can hold are still there after a reload" {
+  set_time_limit(120s)
+  var text: Text = header
+  for number in 0..24_000 { text.add("T{number},body,,wood,hygiene,clean,blue,cup,\n") }
+  expect 990_000 < text.size <= 1_000_000
+  tab = open_list()
+  open_file(tab, text.bytes)
+  tab.click("Replace the list")
+  tab.reload()
+  show_screen(tab, "Caretaker")
+  expect tab.has_text(css(".totals"), "24,000 objects in 24,000 parts.")
 }
 
 test "a saved list that gives a part two bins isn't used, and the page says so" {
