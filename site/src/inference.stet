@@ -10,12 +10,62 @@ const max_traits = 2
 // Two answers that agree may well be chance.
 pub const min_answers = 3
 
+// The spec functions restate README.md's "How a rule is found". They repeat the code's numbers on
+// purpose, and call none of its helpers, so that one slip can't change both.
+
+spec fn goes_along(answer: Answer, rule: Rule) -> Bool {
+  rule.condition.fits(answer.part) and answer.chosen == rule.bin
+}
+
+spec fn times_followed(rule: Rule, answers: [Answer]) -> Int {
+  answers.count(answer => goes_along(answer, rule))
+}
+
+spec fn times_broken(rule: Rule, answers: [Answer]) -> Int {
+  answers.count(answer => rule.condition.fits(answer.part) and answer.chosen != rule.bin)
+}
+
+spec fn traits_named(rule: Rule) -> Int {
+  Condition { material, purpose, dirt } = rule.condition
+  Int(material is not none) + Int(purpose is not none) + Int(dirt is not none)
+}
+
+// The answers that none of the rules explains.
+spec fn left_by(rules: [Rule], answers: [Answer]) -> [Answer] {
+  claim every rule: Rule {
+    times_followed(rule, result) <= times_followed(rule, answers)
+  }
+
+  last = rules.last() else return answers
+  left_by(rules[..rules.size - 1], answers).filter(answer => not goes_along(answer, last))
+}
+
+// Up to two traits, three of the answers that are `left`, and kept three times in four.
+spec fn qualifies(rule: Rule, answers: [Answer], left: [Answer]) -> Bool {
+  followed = times_followed(rule, answers)
+  traits_named(rule) <= 2
+    and times_followed(rule, left) >= 3
+    and 4 * followed >= 3 * (followed + times_broken(rule, answers))
+}
+
+spec fn score(rule: Rule, answers: [Answer], left: [Answer]) -> Int {
+  times_followed(rule, left) - 2 * times_broken(rule, answers)
+}
+
+// No other habit scores more, or as much with fewer traits.
+spec fn is_best(rule: Rule, answers: [Answer], left: [Answer]) -> Bool {
+  qualifies(rule, answers, left) and every other: Rule {
+    if qualifies(other, answers, left) {
+      lead = score(rule, answers, left) - score(other, answers, left)
+      lead > 0 or (lead == 0 and traits_named(rule) <= traits_named(other))
+    }
+  }
+}
+
 // Of two rules that fit equally well, the earlier wins. People mostly sort by material, then by
 // purpose, and last by dirt.
 fn simple_rules() -> List<Rule> {
-  claim every rule: Rule {
-    result.has(rule) == (rule.condition.trait_count() <= max_traits)
-  }
+  claim every rule: Rule { result.has(rule) == (traits_named(rule) <= 2) }
 
   conditions = all_conditions().filter(condition => condition.trait_count() <= max_traits)
   choices = pairs(conditions, Bin.all)
@@ -57,6 +107,8 @@ fn is_kept(rule: Rule, answers: [Answer]) -> Bool {
 }
 
 fn is_habit(rule: Rule, answers: [Answer], unexplained: [Answer]) -> Bool {
+  claim qualifies(rule, answers, unexplained) == (result and traits_named(rule) <= 2)
+
   unexplained.count(it => it.follows(rule)) >= min_answers and is_kept(rule, answers)
 }
 
@@ -67,15 +119,9 @@ fn merit(rule: Rule, answers: [Answer], unexplained: [Answer]) -> Int {
 
 // The habit that best accounts for `unexplained`, which are some of the `answers`.
 fn best_rule(answers: [Answer], unexplained: [Answer]) -> Rule? {
-  claim if result is some(best) {
-    best.condition.trait_count() <= max_traits and is_habit(best, answers, unexplained)
-  }
-
-  // No simple habit is overlooked, fits better, or fits as well with fewer traits.
-  claim every other: Rule {
-    if other.condition.trait_count() <= max_traits and is_habit(other, answers, unexplained) {
-      result is some(best) and rank(best, answers, unexplained) <= rank(other, answers, unexplained)
-    }
+  claim if result is some(best) { is_best(best, answers, unexplained) }
+  claim if result is none {
+    every rule: Rule { not qualifies(rule, answers, unexplained) }
   }
 
   simple_rules()
@@ -85,6 +131,8 @@ fn best_rule(answers: [Answer], unexplained: [Answer]) -> Rule? {
 
 // The lowest rank is the best.
 fn rank(rule: Rule, answers: [Answer], unexplained: [Answer]) -> (Int, Int) {
+  claim result.0 == -score(rule, answers, unexplained) and result.1 == traits_named(rule)
+
   (-merit(rule, answers, unexplained), rule.condition.trait_count())
 }
 
@@ -92,24 +140,27 @@ fn rank(rule: Rule, answers: [Answer], unexplained: [Answer]) -> (Int, Int) {
 // "anything plastic" isn't followed by "any clean plastic item".
 pub fn habits(answers: [Answer]) -> List<Rule> {
   // Nobody is told that they follow a rule on little evidence, or one that they often break.
-  claim every rule in result { is_habit(rule, answers, answers) }
-  claim result.is_empty() == (best_rule(answers, answers) is none)
+  claim every rule in result { qualifies(rule, answers, answers) }
+  claim every at, rule in result { is_best(rule, answers, left_by(result[..at], answers)) }
+
+  // The search stops when no habit is left, and no sooner.
+  claim every rule: Rule { not qualifies(rule, answers, left_by(result, answers)) }
+  claim terminates
 
   var found: List<Rule> = []
   var unexplained: List<Answer> = answers
   loop {
-    invariant every rule: Rule {
-      unexplained.count(it => it.follows(rule)) <= answers.count(it => it.follows(rule))
-    }
-
-    invariant if found.is_empty() {
-      unexplained == answers
-    } else {
-      best_rule(answers, answers) is not none
-    }
+    invariant unexplained == left_by(found, answers)
+    invariant every at, it in found { is_best(it, answers, left_by(found[..at], answers)) }
+    invariant every it in found { qualifies(it, answers, answers) }
+    decreases unexplained.size
 
     rule = best_rule(answers, unexplained) else return found
+    spec before = unexplained
+    spec earlier = found
     found.push(rule)
     unexplained.retain(answer => not answer.follows(rule))
+    prove found[..found.size - 1] == earlier
+    prove unexplained == before.filter(answer => not goes_along(answer, rule))
   }
 }

@@ -61,3 +61,21 @@ test "the right bins have no say in what's inferred" (answers: List<Answer>, bin
   relisted = answers.map(it => answer(Part { ..it.part, bin }, it.chosen))
   expect habits(relisted) == habits(answers)
 }
+
+test "a resident with a habit for each of six materials is told all six" {
+  habit_of: List<(Material, Bin, Int)> = [
+    (:plastic, :yellow, 3), (:paper, :blue, 4), (:glass, :glass, 5), (:metal, :take_back, 6),
+    (:organic, :brown, 7), (:wood, :black, 8),
+  ]
+  answers = habit_of.flat_map(
+    ((material, bin, times)) => List.filled(times, answer(Part { ..bag, material }, bin))
+  )
+  expect sentences(answers) == [
+    "Anything wooden goes in black.",
+    "Anything organic goes in brown.",
+    "Anything metal goes to take-back.",
+    "Anything glass goes in the glass bank.",
+    "Anything paper goes in blue.",
+    "Anything plastic goes in yellow.",
+  ]
+}

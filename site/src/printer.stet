@@ -1,4 +1,5 @@
-// Printing. A test can't see the browser's print dialog open, so it puts a fake in this port's place.
+// Printing. A test can't see the browser's print dialog open, so it puts a fake in this port's
+// place.
 
 pub port Printer {
   print_page()

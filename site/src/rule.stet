@@ -37,6 +37,8 @@ pub fn Condition.fits(self, part: Part) -> Bool {
 }
 
 pub fn Condition.trait_count(self) -> Int {
+  claim result == Int(@material is not none) + Int(@purpose is not none) + Int(@dirt is not none)
+
   [@material is not none, @purpose is not none, @dirt is not none].count(is_set => is_set)
 }
 
