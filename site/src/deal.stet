@@ -37,8 +37,12 @@ fn cross_section(take items: List<Item>, count: Int, edit rng: random.Rng) -> Li
 // The counterexamples that the resident has yet to get right, starting with those that are new.
 pub fn counterexamples(finding: Finding, answers: [Answer]) -> List<Part> {
   claim result.all(part => finding.rule.is_broken_by(part))
+  claim every part in result {
+    finding.counterexamples.has(part) and standing.of(part, answers) is :untried | :missed
+  }
+
   claim result.is_empty()
-    == finding.counterexamples.all(part => not standing.of(part, answers).needs_practice())
+    == finding.counterexamples.all(part => standing.of(part, answers) is :corrected | :known)
 
   var open = standing.in_order(finding.counterexamples, answers)
   open.retain(part => standing.of(part, answers).needs_practice())

@@ -9,6 +9,11 @@ import ./rule { Rule }
 // that has led to the most mistakes.
 pub fn findings(answers: [Answer], list: Catalog) -> List<Finding> {
   claim result.size == inference.habits(answers).size
+  claim every rule: Rule {
+    result.any(found => found.rule == rule) == inference.habits(answers).has(rule)
+  }
+
+  claim every found in result { found.is_true_to(answers, list) }
   claim every found in result {
     found.explained.size == answers.count(answer => answer.follows(found.rule))
       and found.covered() == answers.count(answer => found.rule.condition.fits(answer.part))
@@ -17,14 +22,23 @@ pub fn findings(answers: [Answer], list: Catalog) -> List<Finding> {
       and found.explained.size >= 3 * found.contrary.size
   }
 
-  inference.habits(answers)
-    .map(rule => Finding.of(rule, answers, list))
-    .sorted_by(found => (deal.counterexamples(found, answers).is_empty(), -found.mistakes()))
+  unordered = inference.habits(answers).map(rule => Finding.of(rule, answers, list))
+  prove every found in unordered { found.explained.size >= 3 }
+  prove every found in unordered { found.explained.size >= 3 * found.contrary.size }
+  unordered.sorted_by(found => (deal.counterexamples(found, answers).is_empty(), -found.mistakes()))
 }
 
 // The rules that the resident has tested, and that no longer describe their answers best. One that
 // explains nothing, because the caretaker has changed the list, is left out.
 pub fn former(tested: [Rule], answers: [Answer], list: Catalog) -> List<Finding> {
+  claim every rule: Rule {
+    result.any(found => found.rule == rule)
+      == (tested.has(rule)
+        and not inference.habits(answers).has(rule)
+        and answers.any(answer => rule.condition.fits(answer.part) and answer.chosen == rule.bin))
+  }
+
+  claim every found in result { found.is_true_to(answers, list) }
   claim every found in result {
     found.explained.size == answers.count(answer => answer.follows(found.rule))
       and found.covered() == answers.count(answer => found.rule.condition.fits(answer.part))

@@ -28,8 +28,17 @@ pub type Finding {
   }
   claim every part in @counterexamples { @rule.condition.fits(part) and part.bin != @rule.bin }
 
+// Whether a finding has all of its rule's evidence and counterexamples, and nothing else.
+pub spec fn Finding.is_true_to(self, answers: [Answer], list: Catalog) -> Bool {
+  Rule { condition, bin } = @rule
+  @explained == answers.filter(answer => condition.fits(answer.part) and answer.chosen == bin)
+    and @contrary == answers.filter(answer => condition.fits(answer.part) and answer.chosen != bin)
+    and @counterexamples == list.parts.filter(part => condition.fits(part) and part.bin != bin)
+}
+
 pub fn Finding.of(rule: Rule, answers: [Answer], list: Catalog) -> Finding {
   claim result.rule == rule
+  claim result.is_true_to(answers, list)
   claim result.explained.size
     == answers.count(answer => rule.condition.fits(answer.part) and answer.chosen == rule.bin)
   claim result.covered() == answers.count(answer => rule.condition.fits(answer.part))
@@ -52,7 +61,11 @@ pub fn Finding.of(rule: Rule, answers: [Answer], list: Catalog) -> Finding {
 pub fn Finding.covered(self) -> Int { @explained.size + @contrary.size }
 
 // How many times following the rule put something in the wrong bin.
-pub fn Finding.mistakes(self) -> Int { @explained.count(answer => not answer.is_right()) }
+pub fn Finding.mistakes(self) -> Int {
+  claim result == @explained.count(answer => answer.part.bin != @rule.bin)
+
+  @explained.count(answer => not answer.is_right())
+}
 
 // The harm that a wrong counterexample would do: teaching someone to avoid the bin that's right.
 pub proof fn nobody_is_warned_off_the_right_bin(rule: Rule, answers: [Answer], list: Catalog) {

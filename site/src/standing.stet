@@ -7,6 +7,12 @@ import ./waste { Part }
 pub type Standing = untried | missed | corrected | known
 
 pub fn of(part: Part, answers: [Answer]) -> Standing {
+  spec tries = answers.filter(answer => answer.part == part)
+  claim (result == :untried) == tries.is_empty()
+  claim (result == :missed) == (tries.last() is some(last) and last.chosen != part.bin)
+  claim result.was_ever_wrong()
+    == answers.any(answer => answer.part == part and answer.chosen != part.bin)
+
   latest = answers.last_where(answer => answer.part == part) else return :untried
   if not latest.is_right() { return :missed }
   if answers.any(answer => answer.part == part and not answer.is_right()) {
