@@ -21,11 +21,30 @@ pub data Reminder {
   more_slips: Int,
 }
 
+spec fn is_printed(part: Part, warnings: [Warning]) -> Bool {
+  any warning in warnings { warning.exceptions.has(part) }
+}
+
+spec fn was_missorted(part: Part, answers: [Answer]) -> Bool {
+  answers.any(answer => answer.part == part and answer.chosen != part.bin)
+}
+
 // `findings` has the most important first.
 pub fn of(findings: [Finding], answers: [Answer], list: Catalog) -> Reminder {
   claim every warning in result.warnings {
     findings.has(warning.finding)
       and warning.exceptions.all(part => warning.finding.rule.is_broken_by(part))
+  }
+
+  claim every warning in result.warnings {
+    not warning.exceptions.is_empty()
+      and warning.exceptions.all(part => warning.finding.counterexamples.has(part))
+  }
+
+  // While there's room, a rule is only left off if all that breaks it is on the card already.
+  claim result.warnings.size == 3 or every found in findings {
+    result.warnings.any(warning => warning.finding == found)
+      or found.counterexamples.all(part => is_printed(part, result.warnings))
   }
 
   claim every found in result.sound_rules {
@@ -36,6 +55,22 @@ pub fn of(findings: [Finding], answers: [Answer], list: Catalog) -> Reminder {
   claim every part in result.slips {
     list.parts.has(part)
       and answers.any(answer => answer.part == part and answer.chosen != part.bin)
+  }
+
+  // Every part that they got wrong is under a warning, among the slips, or counted as one more.
+  spec unwarned = list.parts.filter(
+    part => was_missorted(part, answers) and not is_printed(part, result.warnings)
+  )
+  claim result.slips.all(part => unwarned.has(part))
+  claim result.slips.size == min(6, unwarned.size)
+  claim result.more_slips == unwarned.size - result.slips.size
+  claim if result.more_slips == 0 { is_permutation(result.slips, unwarned) }
+
+  // A card with no warning and no slip says that nothing has caught the resident out.
+  claim if result.warnings.is_empty() and result.slips.is_empty() {
+    every answer in answers {
+      if list.parts.has(answer.part) { answer.chosen == answer.part.bin }
+    }
   }
 
   warnings = warnings_for(findings, answers)

@@ -33,3 +33,10 @@ test "every mistake is printed or counted, and nothing is printed twice" (throws
   wrong = sample.parts.filter(part => answers.any(it => it.part == part and it.chosen != part.bin))
   expect wrong.count(part => not printed.has(part)) == card.more_slips
 }
+
+test "a rule is mostly wrong once more than half of what fits it belongs elsewhere" {
+  var list = small_list()
+  expect not is_mostly_wrong(Finding.of(plastic_is_yellow, [], list), list)  // 3 of 6
+  list.remove("Bag")
+  expect is_mostly_wrong(Finding.of(plastic_is_yellow, [], list), list)  // 3 of 5
+}
