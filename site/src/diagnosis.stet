@@ -1,6 +1,7 @@
 // What the page has to tell a resident about their answers.
 import ./catalog { Catalog }
 import ./deal
+import ./drill { Drill }
 import ./finding { Answer, Finding }
 import ./inference
 import ./rule { Rule }
@@ -49,4 +50,17 @@ pub fn former(tested: [Rule], answers: [Answer], list: Catalog) -> List<Finding>
     .filter(rule => not habits.has(rule))
     .map(rule => Finding.of(rule, answers, list))
     .filter(found => not found.explained.is_empty())
+}
+
+// This goes all the way from the saved throws to the two numbers in "explains 3 of your 4 answers".
+pub proof fn counts_are_of_real_throws(progress: Drill, list: Catalog) {
+  spec answers = progress.answers(list)
+  claim every found in findings(answers, list) + former(progress.tested, answers, list) {
+    Rule { condition, bin } = found.rule
+    found.covered()
+        == progress.throws.count(it => list.part(it.name) is some(part) and condition.fits(part))
+      and found.explained.size == progress.throws.count(it => {
+        it.chosen == bin and list.part(it.name) is some(part) and condition.fits(part)
+      })
+  }
 }

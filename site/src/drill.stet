@@ -23,6 +23,12 @@ pub fn Drill.new() -> Drill { Drill {} }
 // A throw stops counting while its part isn't on the list.
 pub fn Drill.answers(self, list: Catalog) -> List<Answer> {
   claim result.all(answer => list.parts.has(answer.part))
+  claim every answer: Answer {
+    result.has(answer)
+      == (list.parts.has(answer.part)
+        and @throws.has(Throw { name: answer.part.name, chosen: answer.chosen }))
+  }
+
   claim every rule: Rule {
     result.count(answer => answer.follows(rule)) == @throws.count(throw => {
       throw.chosen == rule.bin and list.part(throw.name) is some(part) and rule.condition.fits(part)
@@ -40,6 +46,10 @@ pub fn Drill.answers(self, list: Catalog) -> List<Answer> {
 
 pub fn Drill.begin(edit self, testing: Rule?, take names: List<Text>) {
   claim @throws == old @throws
+  claim @round == Round { testing, names }
+  claim every rule: Rule {
+    @tested.has(rule) == (old @tested.has(rule) or testing == rule)
+  }
 
   @round = Round { testing, names }
   if testing is some(rule) and not @tested.has(rule) { @tested.push(rule) }
@@ -47,6 +57,10 @@ pub fn Drill.begin(edit self, testing: Rule?, take names: List<Text>) {
 
 pub fn Drill.pull_off(edit self, name: Str) {
   claim @throws == old @throws
+  claim identical(@round, Round { ..old @round, pulled: @round.pulled })
+  claim every other: Text {
+    @round.pulled.has(other) == (other == name or old @round.pulled.has(other))
+  }
 
   if not @round.pulled.has(name) { @round.pulled.push(name) }
 }
@@ -64,6 +78,15 @@ pub fn Drill.throw(edit self, list: Catalog, name: Str, chosen: Bin) {
     identical(self, old self)
   } else {
     @throws == old @throws + [Throw { name, chosen }]
+  }
+
+  claim if succeeds { @round.sorted == old @round.sorted + [name] }
+
+  // No object goes in a bin with its lid or its sleeve still on.
+  claim if succeeds and (old @round).current(list) is some(item) and item.body.name == name {
+    every cover in item.parts() {
+      cover == item.body or old @round.pulled.has(cover.name) or old @round.sorted.has(cover.name)
+    }
   }
 
   // A double click or a second tab can't make one part count twice in a round.
@@ -84,7 +107,13 @@ pub fn Drill.throw(edit self, list: Catalog, name: Str, chosen: Bin) {
 pub fn Drill.can_undo(self) -> Bool { @round.testing is none and not @round.sorted.is_empty() }
 
 pub fn Drill.undo(edit self) {
-  claim if not old @can_undo() { identical(self, old self) }
+  claim if (old @round).testing is none and not (old @round).sorted.is_empty() {
+    @round.sorted == (old @round.sorted)[..old @round.sorted.size - 1]
+      and @throws.size == max(0, old @throws.size - 1)
+  } else {
+    identical(self, old self)
+  }
+
   claim @throws == (old @throws)[..@throws.size] and @throws.size >= old @throws.size - 1
 
   if not @can_undo() { return }

@@ -26,6 +26,18 @@ pub fn Round.lineup(self, list: Catalog) -> List<Item> {
     )
   }
 
+  // An object comes as the list has it, and nothing that was dealt is skipped while it's still due.
+  claim if @testing is none { result.all(item => list.items.has(item)) }
+  claim every name in @names {
+    match @testing {
+      none =>
+        list.items.any(item => item.body.name == name) == result.any(item => item.body.name == name)
+      some(rule) => if list.part(name) is some(body) and rule.is_broken_by(body) {
+        result.has(Item { body })
+      }
+    }
+  }
+
   match @testing {
     none => @names.filter_map(name => list.items.first_where(item => item.body.name == name))
     some(rule) => @names
@@ -54,6 +66,23 @@ pub fn Round.pieces(self, list: Catalog) -> List<Piece> {
       list.parts.has(piece.part) and rule.condition.fits(piece.part) and piece.part.bin != rule.bin
     }
   }
+
+  // Each part of the object is there until it's thrown. A lid or a sleeve is attached until it's
+  // pulled off, unless the object itself has gone.
+  claim every piece: Piece {
+    result.has(piece)
+      == (@current(list) is some(item)
+        and item.part(piece.role) == piece.part
+        and not @sorted.has(piece.part.name)
+        and piece.is_attached
+          == (piece.role != :body
+            and not @pulled.has(piece.part.name)
+            and not @sorted.has(item.body.name)))
+  }
+
+  // The counter is only clear once every part of every object has had its answer.
+  claim result.is_empty()
+    == @lineup(list).all(item => item.parts().all(part => @sorted.has(part.name)))
 
   item = @current(list) else return []
   Role.all.filter_map(role => @piece(item, role))

@@ -74,6 +74,10 @@ pub data Item { body: Part, lid: Part? = none, sleeve: Part? = none }
 pub Item is Json
 
 pub fn Item.part(self, role: Role) -> Part? {
+  claim if role == :body { result == @body }
+  claim if role == :lid { result == @lid }
+  claim if role == :sleeve { result == @sleeve }
+
   match role {
     :body => @body
     :lid => @lid
