@@ -41,6 +41,9 @@ pub fn Catalog.part(self, name: Str) -> Part? {
 
 // The object that has a part of this name.
 pub fn Catalog.item_with(self, name: Str) -> Item? {
+  claim (result is none) == (@part(name) is none)
+  claim if result is some(item) { @items.has(item) and item.parts().any(it => it.name == name) }
+
   @items.first_where(item => item.parts().any(part => part.name == name))
 }
 
@@ -49,6 +52,15 @@ pub fn Catalog.item_with(self, name: Str) -> Item? {
 pub fn Catalog.put(edit self, item: Item, replacing: Str?) {
   claim if fails { identical(self, old self) } else { @items.has(item) }
   claim every other in old @items { replacing == other.body.name or @items.has(other) }
+
+  // Nothing else changes, and an edit is only refused for repeating a name.
+  spec wanted = match (old @items).find_where(other => replacing == other.body.name) {
+    some(at) => (old @items).with_item_at(at, item)
+    none => old @items + [item]
+  }
+
+  claim succeeds == has_distinct_names(wanted.flat_map(it => it.parts()))
+  claim if succeeds { @items == wanted }
 
   var items = @items
   match items.find_where(other => replacing == other.body.name) {
@@ -73,6 +85,9 @@ pub Catalog is StandIn {
   fn stand_in(self) -> List<Item> { @items }
 
   fn from_stand_in(take items: List<Item>) -> Catalog? {
+    claim (result is not none) == has_distinct_names(items.flat_map(item => item.parts()))
+    claim if result is some(list) { list.items == items }
+
     Catalog.of(items) catch _ { return none }
   }
 }

@@ -31,7 +31,35 @@ pub data Draft {
 // What has to be put right before the draft can be saved, in a sentence for the caretaker.
 pub data Incomplete { reason: Text }
 
+// Whether the form shows this part, or is switched off where there's none.
+spec fn PartDraft.shows(self, part: Part?) -> Bool {
+  it = part else return not @is_included
+  @is_included and @has_choices_of(it) and @name == it.name and @note == it.note
+}
+
+// Whether this is the part that was typed, apart from spaces at the ends.
+spec fn PartDraft.gives(self, part: Part) -> Bool {
+  @has_choices_of(part) and part.name == unicode.trim(@name) and part.note == unicode.trim(@note)
+}
+
+spec fn PartDraft.has_choices_of(self, part: Part) -> Bool {
+  @bin == part.bin
+    and (@material, @purpose, @dirt) == (part.material, part.purpose, part.dirt)
+    and @picture == part.picture
+}
+
+spec fn PartDraft.is_complete(self) -> Bool {
+  name = unicode.trim(@name)
+  @bin is not none
+    and not name.is_blank()
+    and name.char_count() <= 40
+    and unicode.trim(@note).char_count() <= 140
+}
+
 pub fn Draft.of(item: Item) -> Draft {
+  claim result.body.shows(item.body)
+  claim result.lid.shows(item.lid) and result.sleeve.shows(item.sleeve)
+
   var draft = Draft {}
   draft.body.fill_in(item.body)
   if item.lid is some(lid) { draft.lid.fill_in(lid) }
@@ -60,6 +88,17 @@ pub fn Draft.finish(self) -> Item {
       and result.lid?.bin == (if @lid.is_included { @lid.bin } else { none })
       and result.sleeve?.bin == (if @sleeve.is_included { @sleeve.bin } else { none })
   }
+
+  claim if succeeds {
+    @body.gives(result.body)
+      and (if result.lid is some(lid) { @lid.gives(lid) })
+      and (if result.sleeve is some(sleeve) { @sleeve.gives(sleeve) })
+  }
+
+  claim succeeds
+    == (@body.is_complete()
+      and (if @lid.is_included { @lid.is_complete() })
+      and (if @sleeve.is_included { @sleeve.is_complete() }))
 
   Item {
     body: @body.finish(),
