@@ -31,7 +31,33 @@ pub fn sample() -> Catalog {
   read(sample_file) catch refusal { panic("sample.csv can't be used: {refusal.reason}") }
 }
 
+// Whether the row has all that the list says about one of the object's parts.
+spec fn Row.describes(self, item: Item) -> Bool {
+  part = item.part(@role) else return false
+  (@name, @bin, @note) == (part.name, part.bin, part.note)
+    and (@material, @purpose, @dirt) == (part.material, part.purpose, part.dirt)
+    and @picture == part.picture
+    and (@role == :body or @on == item.body.name)
+}
+
+spec fn Row.is_in(self, items: [Item]) -> Bool {
+  any item in items { @describes(item) }
+}
+
+spec fn has_rows_for(all_rows: [Row], item: Item) -> Bool {
+  every role: Role {
+    item.part(role) is none or any row in all_rows { row.role == role and row.describes(item) }
+  }
+}
+
+// Every row is about a part of these objects, and every part has a row.
+spec fn agree(all_rows: [Row], items: [Item]) -> Bool {
+  all_rows.all(row => row.is_in(items)) and items.all(item => has_rows_for(all_rows, item))
+}
+
 pub fn rows(list: Catalog) -> List<Row> {
+  claim agree(result, list.items)
+
   list.items.flat_map(item => Role.all.filter_map(role => row_for(item, role)))
 }
 
@@ -59,10 +85,27 @@ pub fn write(list: Catalog) -> Text {
 
 pub fn read(text: Str) -> Catalog {
   all_rows = decode(text) catch e { fail Unusable { reason: "{e}" } }
+  assemble(all_rows)
+}
+
+fn assemble(all_rows: [Row]) -> Catalog {
+  claim if succeeds { agree(all_rows, result.items) }
+
   if all_rows.is_empty() { fail Unusable { reason: "It lists no objects." } }
 
   var items = all_rows.filter(row => row.role == :body).map(row => Item { body: row.part() })
-  for row in all_rows.filter(row => row.role != :body) { attach(edit items, row) }
+  covers = all_rows.filter(row => row.role != :body)
+  for at, row in covers {
+    invariant every it in all_rows {
+      if it.role == :body { it.is_in(items) }
+    }
+
+    invariant every it in covers[..at] { it.is_in(items) }
+    invariant every item in items { has_rows_for(all_rows, item) }
+
+    attach(edit items, row)
+  }
+
   Catalog.of(items) catch NameTaken(taken) {
     fail Unusable { reason: "“{taken.name}” is listed twice, and a part can have only one bin." }
   }
@@ -79,6 +122,21 @@ fn decode(text: Str) -> List<Row> {
 }
 
 fn attach(edit items: List<Item>, row: Row) {
+  proved require row.role != :body
+  claim if succeeds { row.is_in(items) }
+  claim every other: Row {
+    if other.is_in(old items) { other.is_in(items) }
+  }
+
+  claim items.size == old items.size
+  claim every at, item in items {
+    every role: Role {
+      item.body == (old items)[at].body
+        and (item.part(role) == (old items)[at].part(role)
+          or (role == row.role and row.describes(item)))
+    }
+  }
+
   at = items.find_where(item => item.body.name == row.on) else fail Unusable {
     reason: "“{row.name}” is on “{row.on}”, which isn't an object in the file.",
   }

@@ -1,3 +1,4 @@
+import unicode
 import ./examples { cup, small_list }
 
 const header = "name,role,on,material,purpose,dirt,bin,picture,note\n"
@@ -46,4 +47,51 @@ test "a file whose parts don't fit together is refused" {
   expect reason_for(header + lid) == "“Lid” is on “Jar”, which isn't an object in the file."
   expect reason_for(header + jar + lid + lid.replace("Lid", "Cork"))
     == "“Jar” has more than one lid."
+}
+
+type Word = Text where it.char_count() <= 30
+
+test "any list that the editor could make reads back" (items: List<Item>, words: List<Word>) {
+  // A number keeps the names apart, and the editor trims what's typed.
+  named = List.filled_by(items.size, at => {
+    item = items[at]
+    word = words.get(at) else ""
+    Item {
+      body: typed(item.body, "{word} {at}"),
+      lid: item.lid.map(part => typed(part, "{word} {at}L")),
+      sleeve: item.sleeve.map(part => typed(part, "{word} {at}S")),
+    }
+  })
+
+  list = Catalog.of([Item { body: cup }] + named)
+  expect read(write(list)) == list
+}
+
+fn typed(part: Part, name: Str) -> Part {
+  Part { ..part, name: unicode.trim(name), note: unicode.trim(part.note) }
+}
+
+test "each column of a file ends up in its own place" {
+  list =
+    read(header + "Band,sleeve,Jar,paper,stationery,a_bit_dirty,blue,band,It tears off.\n" + jar)
+  expect list.items.map(item => (item.lid, item.sleeve)) == [
+    (
+      none,
+      Part {
+        name: "Band",
+        material: :paper,
+        purpose: :stationery,
+        dirt: :a_bit_dirty,
+        bin: :blue,
+        picture: :band,
+        note: "It tears off.",
+      },
+    ),
+  ]
+}
+
+test "a spreadsheet finds the umlauts, and runs no name as a formula" {
+  file = write(Catalog.of([Item { body: Part { ..cup, name: "=1+1", note: "Müll" } }]))
+  row = `"'=1+1","body","","plastic","packaging","a_bit_dirty","yellow","cup","Müll"`
+  expect file == "\u{feff}{header.trim()}\r\n{row}\r\n"
 }
