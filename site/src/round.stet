@@ -1,6 +1,7 @@
 // One round of sorting. It holds only names, and looks each one up when it's needed, so it follows
 // the list even if the caretaker edits that halfway through.
 import ./catalog { Catalog }
+import ./finding { Answer }
 import ./rule { Rule }
 import ./waste { Item, Part, Role }
 
@@ -86,6 +87,20 @@ pub fn Round.pieces(self, list: Catalog) -> List<Piece> {
 
   item = @current(list) else return []
   Role.all.filter_map(role => @piece(item, role))
+}
+
+// The answer to mark, if the part of this name has been thrown as a counterexample and still is one.
+pub fn Round.verdict(self, answers: [Answer], name: Str) -> Answer? {
+  claim if result is some(answer) {
+    result == answers.last_where(it => it.part.name == name)
+      and @testing is some(rule)
+      and rule.condition.fits(answer.part)
+      and answer.part.bin != rule.bin
+  }
+
+  rule = try @testing
+  answer = try answers.last_where(it => it.part.name == name)
+  if @sorted.has(name) and rule.is_broken_by(answer.part) { answer } else { none }
 }
 
 fn Round.piece(self, item: Item, role: Role) -> Piece? {

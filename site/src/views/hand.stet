@@ -16,9 +16,7 @@ pub var turn = 0
 
 // A counterexample is marked as soon as it's thrown, and the next waits until that has been read.
 pub live verdict: Answer? = match @outcome {
-  some(:landed(part, _))
-    if resident.round.testing is not none and resident.round.sorted.has(part.name) =>
-      resident.answers.last_where(answer => answer.part.name == part.name)
+  some(:landed(part, _)) => resident.round.verdict(resident.answers, part.name)
   else => none
 }
 

@@ -90,6 +90,20 @@ test "counterexamples are marked one at a time, and the rule's count follows" {
   expect tab.texts(css(".count strong, .progress")) == ["4 of your 6 answers", "2 of 3 sorted"]
 }
 
+test "a verdict goes once the list no longer makes its part a counterexample" {
+  tab = open_rules(by_material)
+  tab.click("Sort 3 counterexamples")
+  tab.click("Black")
+  expect tab.texts(css(".verdict h2")) == ["Duck: it goes in black."]
+  show_screen(tab, "Caretaker")
+  tab.click("Edit Duck")
+  tab.type("Right bin", "Yellow (Gelbe Tonne)")
+  tab.click("Save")
+  show_screen(tab, "Sort")
+  expect tab.is_visible("Everything in this round breaks it.")
+  expect tab.texts(css(".verdict h2, .tag strong")) == ["Dryer"]
+}
+
 test "a resident who learns the exceptions moves on to a better rule" {
   tab = open_rules([
     ("Cup", :yellow), ("Bag", :yellow), ("Tub", :yellow), ("Band", :blue), ("Carton", :blue),
