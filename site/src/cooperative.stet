@@ -17,6 +17,9 @@ pub live list = @store.value.current()
 pub live is_edited = @store.value.own is not none or @is_unreadable
 pub live is_unreadable = @store.is_unreadable
 
+// If the browser has no room, a change lasts only until a reload, and the page shows a notice.
+pub live is_saved = not @store.has_failed
+
 // With none, the page goes back to its sample.
 pub fn replace_with(own: Catalog?) { @store.set(Saved { own }) }
 

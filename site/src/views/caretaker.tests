@@ -63,6 +63,23 @@ test "a name that's taken is refused, and Cancel changes nothing" {
   expect tab.value("Name") == "Bag"
 }
 
+test "an edit is only called saved if the browser had room for it" {
+  tab = open_list()
+  tab.set_storage_full(true)
+  tab.click("Edit Bag")
+  tab.type("Name", "Sack")
+  tab.click("Save")
+  expect tab.is_visible("Your changes couldn't be saved on this device.")
+  expect not tab.is_visible("Saved “Sack”.")
+  tab.set_storage_full(false)
+  tab.click("Edit Sack")
+  tab.click("Save")
+  expect tab.is_visible("Saved “Sack”.")
+  tab.reload()
+  show_screen(tab, "Caretaker")
+  expect rows(tab)[3] == "Sack Plastic Packaging Clean Yellow"
+}
+
 test "a lid's row opens its object, where the lid can be taken off the list" {
   tab = open_list()
   tab.click("Edit Foil")

@@ -24,7 +24,7 @@ pub view Editor(original: Item?, on.close) {
       return
     }
 
-    toasts.show("Saved “{@typed.body.name.trim()}”.", kind: :success)
+    if cooperative.is_saved { toasts.show("Saved “{@typed.body.name.trim()}”.", kind: :success) }
     on.close()
   }
 
