@@ -15,9 +15,46 @@ spec fn has_distinct_names(parts: [Part]) -> Bool {
   }
 }
 
+// A page shows a run of spaces as one, and doesn't show a soft hyphen and its like at all.
+fn as_shown(name: Str) -> Text {
+  var visible = ""
+  for character in unicode.name_key(name).chars {
+    if not unicode.is_default_ignorable(character) { visible.push_char(character) }
+  }
+
+  unicode.words(visible).join(" ")
+}
+
+spec fn can_tell_apart(parts: [Part]) -> Bool {
+  has_distinct_names(parts) and every later in 0..parts.size {
+    every earlier in 0..later { as_shown(parts[earlier].name) != as_shown(parts[later].name) }
+  }
+}
+
 pub data NameTaken { name: Text }
 
+// To a resident, two names that only differ in what isn't shown would be one part with two bins.
 pub fn Catalog.of(take items: List<Item>) -> Catalog {
+  claim succeeds == can_tell_apart(items.flat_map(item => item.parts()))
+  claim if succeeds { result.items == items }
+
+  list = Catalog.restore(items)
+  shown = list.parts.map(part => as_shown(part.name))
+  var seen = Set<Text>()
+  for at, name in shown {
+    invariant every other: Text { seen.has(other) == shown[..at].has(other) }
+    invariant every later in 0..at {
+      every earlier in 0..later { shown[earlier] != shown[later] }
+    }
+
+    if not seen.add(name) { fail NameTaken { name: list.parts[at].name } }
+  }
+
+  list
+}
+
+// This allows names that look alike, since a list that was saved with some must stay readable.
+fn Catalog.restore(take items: List<Item>) -> Catalog {
   claim succeeds == has_distinct_names(items.flat_map(item => item.parts()))
   claim if succeeds { result.items == items }
 
@@ -59,7 +96,7 @@ pub fn Catalog.put(edit self, item: Item, replacing: Str?) {
     none => old @items + [item]
   }
 
-  claim succeeds == has_distinct_names(wanted.flat_map(it => it.parts()))
+  claim succeeds == can_tell_apart(wanted.flat_map(it => it.parts()))
   claim if succeeds { @items == wanted }
 
   var items = @items
@@ -74,7 +111,7 @@ pub fn Catalog.put(edit self, item: Item, replacing: Str?) {
 pub fn Catalog.remove(edit self, name: Str) {
   claim @items == (old @items).filter(item => item.body.name != name)
 
-  self = Catalog.of(@items.filter(item => item.body.name != name)) catch _ {
+  self = Catalog.restore(@items.filter(item => item.body.name != name)) catch _ {
     panic("removing an object can't repeat a name")
   }
 }
@@ -88,6 +125,6 @@ pub Catalog is StandIn {
     claim (result is not none) == has_distinct_names(items.flat_map(item => item.parts()))
     claim if result is some(list) { list.items == items }
 
-    Catalog.of(items) catch _ { return none }
+    Catalog.restore(items) catch _ { return none }
   }
 }

@@ -13,6 +13,20 @@ test "a part can't be listed twice, however its name is typed" {
   expect Catalog.from_stand_in([yoghurt, twin]) is none
 }
 
+test "a new name can't differ from another just in what a page doesn't show" {
+  jar = Item { body: Part { ..cup, name: "Jam jar" } }
+  name = each("Jam  jar", "Jam\u{a0}jar", "Jam\njar", "Jam j\u{ad}ar", "jam jar\u{200b}")
+  twin = Item { body: Part { ..cup, name, bin: :black } }
+  expect Catalog.of([jar, twin]) fails NameTaken { .. }
+  expect Catalog.of([jar, Item { body: Part { ..cup, name: "Jamjar" } }]) succeeds
+
+  // A list that was saved before this rule can still be read, and put right.
+  var saved = Catalog.from_stand_in([jar, twin, yoghurt]) else panic("the list was lost")
+  saved.remove("Cup")
+  saved.put(Item { body: brush }, name)
+  expect saved.parts == [jar.body, brush]
+}
+
 test "an object's own parts need different names" {
   expect Catalog.of([Item { body: cup, lid: cup }]) fails NameTaken { name: "Cup" }
 }

@@ -89,7 +89,8 @@ pub fn Round.pieces(self, list: Catalog) -> List<Piece> {
   Role.all.filter_map(role => @piece(item, role))
 }
 
-// The answer to mark, if the part of this name has been thrown as a counterexample and still is one.
+// The answer to mark, if the part of this name has been thrown as a counterexample and still is
+// one.
 pub fn Round.verdict(self, answers: [Answer], name: Str) -> Answer? {
   claim if result is some(answer) {
     result == answers.last_where(it => it.part.name == name)

@@ -24,7 +24,10 @@ pub view Editor(original: Item?, on.close) {
       return
     }
 
-    if cooperative.is_saved { toasts.show("Saved “{@typed.body.name.trim()}”.", kind: :success) }
+    if cooperative.is_saved {
+      toasts.show("Saved “{@typed.body.name.trim()}”.", kind: :success)
+    }
+
     on.close()
   }
 
