@@ -1,13 +1,14 @@
 // Opens the page part-way through a visit, with the tests' small list.
 import json
 import test_tabs { BrowserTab, css, open_blank_tab }
+import ./catalog { Catalog }
 import ./drill { Drill }
 import ./examples { small_list }
 import ./waste { Bin }
 
-pub fn open_with(progress: Drill) -> BrowserTab {
+pub fn open_with(progress: Drill, list: Catalog = small_list()) -> BrowserTab {
   tab = open_blank_tab()
-  tab.store(:local, "list", json.fill(`{"own": ?}`, small_list()))
+  tab.store(:local, "list", json.fill(`{"own": ?}`, list))
   tab.store(:local, "drill", json.encode(progress))
   tab.visit("/")
   tab
@@ -21,13 +22,13 @@ pub fn open_round(names: List<Text>) -> BrowserTab {
 }
 
 // The resident has finished a round for each of these answers.
-pub fn after(answers: [(Str, Bin)]) -> Drill {
+pub fn after(answers: [(Str, Bin)], list: Catalog = small_list()) -> Drill {
   var progress = Drill()
   for (name, bin) in answers {
-    item = small_list().item_with(name) else panic("{name} isn't on the small list")
+    item = list.item_with(name) else panic("{name} isn't on the list")
     progress.begin(none, ["{item.body.name}"])
     for part in item.parts() { progress.pull_off(part.name) }
-    progress.throw(small_list(), name, bin)
+    progress.throw(list, name, bin)
   }
 
   progress.begin(none, [])
