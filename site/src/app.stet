@@ -5,6 +5,7 @@ import widgets/toasts
 import ./cooperative
 import ./navigation { Screen }
 import ./printer { BrowserPrinter, Printer }
+import ./resident
 import ./views/caretaker { Caretaker }
 import ./views/drawing { Library }
 import ./views/keys
@@ -16,6 +17,15 @@ import ./views/sorting { Sorting }
 const config = site.Config { base: "./" }
 
 with Printer = BrowserPrinter {}
+
+// Neither the list nor a resident's answers are thrown away without asking, from any screen.
+claim before cooperative.replace_with(_) { dialog.confirm returned true }
+claim before resident.start_over() { dialog.confirm returned true }
+
+// Nothing that a resident does on the other screens can change which bin is right.
+claim never uses cooperative.put except [Caretaker]
+claim never uses cooperative.remove except [Caretaker]
+claim never uses cooperative.replace_with except [Caretaker]
 
 view Page() {
   <div class="page" on.keydown={if navigation.screen == :sorting { keys.press(event) }}>
