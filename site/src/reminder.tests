@@ -40,3 +40,24 @@ test "a rule is mostly wrong once more than half of what fits it belongs elsewhe
   list.remove("Bag")
   expect is_mostly_wrong(Finding.of(plastic_is_yellow, [], list), list)  // 3 of 5
 }
+
+test "slips that are still wrong come before those that were put right" {
+  answers = [answer(bag, :black), answer(bag, :yellow), answer(peel, :black)]
+  expect of([], answers, small_list()).slips == [peel, bag]
+}
+
+test "an exception that once caught the resident out comes before those that never did" {
+  answers = [answer(brush, :black), answer(dryer, :yellow), answer(dryer, :take_back)]
+  card = of([Finding.of(plastic_is_yellow, answers, small_list())], answers, small_list())
+  expect card.warnings.map(warning => warning.exceptions) == [[dryer, duck, brush]]
+}
+
+test "the card has room for the first two rules that always hold" {
+  sound: List<Rule> = [
+    Rule { condition: Condition { material: :organic }, bin: :brown },
+    Rule { condition: Condition { material: :metal }, bin: :yellow },
+    Rule { condition: Condition { purpose: :hygiene }, bin: :black },
+  ]
+  findings = ([plastic_is_yellow] + sound).map(rule => Finding.of(rule, [], small_list()))
+  expect of(findings, [], small_list()).sound_rules.map(found => found.rule) == sound[..2]
+}

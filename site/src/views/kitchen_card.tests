@@ -54,6 +54,27 @@ test "a rule that the resident has tested heads the card" {
   expect tab.texts(css(".quote h3")) == [paper, plastic]
 }
 
+test "a rule that the resident has tested and outgrown stays on the card" {
+  tab = open_card([
+    ("Cup", :yellow), ("Bag", :yellow), ("Tub", :yellow), ("Band", :blue), ("Carton", :blue),
+  ])
+  show_screen(tab, "Your rules")
+  tab.click("Sort 3 counterexamples")
+  for bin in ["Black", "Black", "Take-back"] {
+    tab.click(bin)
+    tab.click("Next")
+  }
+
+  show_screen(tab, "Kitchen card")
+  expect tab.texts(css(".warning-section h3")) == ["“Anything plastic goes in yellow.”"]
+  expect tab.texts(css(".sound h3")) == ["“Any plastic packaging goes in yellow.”"]
+}
+
+test "one mistake is enough for the card not to say that there was none" {
+  expect open_card([("Peel", :brown)]).is_visible("Nothing has caught you out so far.")
+  expect not open_card([("Peel", :black)]).is_visible("Nothing has caught you out so far.")
+}
+
 test "the key at the foot gives each bin's colour and its German name" {
   tab = open_card([("Bag", :yellow)])
   expect tab.texts(css(".sheet footer > span")) == [
@@ -120,7 +141,9 @@ test "a full card prints alone, on one sheet of A4" {
 
   // This is A4 inside its margins of 12 mm.
   tab.resize(703, 1032)
+  on_screen = tab.texts(css(".sheet"))
   tab.set_printing(true)
+  expect tab.texts(css(".sheet")) == on_screen and tab.is_visible(css(".sheet footer"))
   expect not tab.is_visible("Print the card") and not tab.is_visible(css("h1"))
   sheet = tab.bounding_box(css(".sheet"))
   expect sheet.y + sheet.height <= 1032.0
