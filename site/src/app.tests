@@ -20,6 +20,15 @@ test "a first visit starts a round of twelve" {
   expect tab.is_enabled("Yellow") and tab.is_disabled("Undo")
 }
 
+test "the next resident gets another round" {
+  tab = open_tab("/")
+  tab.click("Start sorting")
+  first = tab.stored(:local, "drill")
+  tab.store(:local, "drill", none)
+  tab.click("Start sorting")
+  expect tab.stored(:local, "drill") != first
+}
+
 test "each bin has its own names and colour, and takes what a tap or its key sends it" {
   for at, bin in Bin.all {
     tab = open_round(["Bag", "News"])
@@ -57,6 +66,25 @@ test "undo puts the last piece back in hand, even after the round's end" {
   tab.click("Undo")
   expect tab.is_visible("Bag: which bin is it?") and tab.is_disabled("Undo")
   expect saved_throws(tab).is_empty()
+}
+
+test "a look at the rules halfway through a round leads back to that round" {
+  tab = open_round(["Bag", "News"])
+  tab.click("Yellow")
+  show_screen(tab, "Your rules")
+  tab.click("Back to the counter")
+  expect tab.texts(css(".progress, .prompt")) == ["1 of 2 sorted", "News: which bin is it?"]
+}
+
+test "a piece is drawn with its own picture, and with just the dirt that its tag names" {
+  (name, drawn) = each(
+    ("Bag", ["lump"][..]),
+    ("Peel", ["lump", "a_bit_dirty"][..]),
+    ("Tub", ["lump", "very_dirty"][..]),
+  )
+  tab = open_round(["{name}"])
+  expect tab.count(css(".piece .placed use")) == drawn.size
+  expect drawn.all(art => tab.count(css(".piece [href='#art-{art}']")) == 1)
 }
 
 test "a double click on a bin throws one thing" {

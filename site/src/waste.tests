@@ -16,3 +16,27 @@ test "every bin has its own English and German name" {
     "take_back: Take-back, Rückgabe",
   ]
 }
+
+const style_sheet: Str = embed "../style.css"
+
+fn paint(bin: Bin) -> (Int, Int, Int) {
+  rule = style_sheet.cut_text("[data-bin=\"{bin.name}\"] \{ --bin: #").1 else panic("no colour")
+  color = rule[..6].parse_digits(16) else panic("not a hex colour")
+  (color >> 16, (color >> 8) & 255, color & 255)
+}
+
+// A resident will know the real bins by their colours, so any shade will do, but not another
+// colour.
+test "each bin is painted in the colour that it's named for" {
+  for bin in Bin.all {
+    (red, green, blue) = paint(bin)
+    expect match bin {
+      :yellow => min(red, green) > 180 and blue < 100
+      :blue => blue > max(red, green) + 50
+      :brown => 170 > red > green > blue and red > blue + 50
+      :black => max(red, max(green, blue)) < 90
+      :glass => green > max(red, blue)
+      :take_back => red > 170 and max(green, blue) < 100
+    }
+  }
+}

@@ -50,6 +50,31 @@ test "an object with a lid can be added, once each part has a name and a bin" {
   ]
 }
 
+test "each of the editor's fields reaches the list, for a sleeve too" {
+  tab = open_list()
+  tab.click("Edit Bag")
+  tab.click("It has a sleeve that comes off")
+  for at, typed in [
+    "Tag", "Black (Restmüll)", "Fabric", "Hygiene", "A bit dirty", "Film", "Sewn.",
+  ] {
+    tab.type(css("[aria-label=Sleeve] > label:nth-of-type({at + 2}) > :is(input, select)"), typed)
+  }
+
+  tab.click("Save")
+  expect rows(tab)[3..5] == [
+    "Bag Plastic Packaging Clean Yellow",
+    "Tag Sleeve of Bag Sewn. Fabric Hygiene A bit dirty Black",
+  ]
+  expect tab.count(css("tbody tr:nth-child(5) [href='#art-film']")) == 1
+}
+
+test "the list can be narrowed to one bin" {
+  tab = open_list()
+  tab.click("Filter by Bin")
+  tab.click("Blue")
+  expect tab.texts(css("tbody strong")) == ["Band", "News", "Carton"]
+}
+
 test "a name that's taken is refused, and Cancel changes nothing" {
   tab = open_list()
   before = rows(tab)
@@ -163,6 +188,7 @@ fn open_file(tab: BrowserTab, contents: [u8]) {
 test "a downloaded list can be opened on another device, and the sample restored there" {
   caretaker = open_list()
   caretaker.click("Download")
+  expect caretaker.downloads().map(file => file.name) == ["bin-list.csv"]
   phone = open_tab("/", browser: "phone")
   show_screen(phone, "Caretaker")
   open_file(phone, caretaker.downloads()[0].body)
@@ -174,6 +200,7 @@ test "a downloaded list can be opened on another device, and the sample restored
   expect rows(phone) == rows(caretaker)
   phone.click("Restore the sample")
   phone.click("Replace the list")
+  expect not phone.is_visible("Restore the sample")
   expect phone.has_text(css(".totals"), "48 objects in 62 parts.")
 }
 

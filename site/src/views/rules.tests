@@ -124,6 +124,7 @@ test "a resident who learns the exceptions moves on to a better rule" {
     "3 of your 6 answers",
   ]
   expect tab.is_visible("You have put each of them in its right bin.")
+  expect tab.texts(css(".broken li")) == ["Brush Black", "Duck Black", "Dryer Take-back"]
 }
 
 test "a counterexample that's a sleeve comes without its object" {
@@ -175,6 +176,7 @@ test "a rule whose exceptions have been learned gives way to one with some left 
   ])
   expect tab.texts(css(".quote h3"))
     == ["“Anything plastic goes in yellow.”", "“Anything paper goes in blue.”"]
+  expect tab.texts(css(".rule-card:not(.first) .broken li")) == ["Tissue Black"]
   tab.click("Sort 3 counterexamples")
   tab.click("Yellow")
   expect tab.texts(css("#reason")) == ["It never packed anything."]
