@@ -42,30 +42,50 @@ name, so they stop counting while that name isn't on the list.
 
 **The list alone decides the right bin, and each separable part has exactly one.**
 - Proved: no list has two parts of the same name, whatever their capitals, so looking a part up
-  gives its one entry. Every answer is judged by a part that's on the list now. An edited object gets
-  the bin that was chosen for each part, and never a default.
-- Proved: an object can be thrown just when nothing is attached to it, and a thrown piece leaves the
-  counter. A refused throw changes nothing.
-- Only tested: which pieces count as attached, and reading and writing the CSV file.
+  gives its one entry. Every answer is judged by a part that's on the list now.
+- Proved: an edit saves what was typed and chosen for each part, never a default bin, and changes no
+  other object. It's refused just for a missing name or bin, a text that's too long, or a name
+  that's taken.
+- Proved: a list and the rows of its file have the same parts, with the same bins, on the same
+  objects. That holds for a download, and for any file that's accepted.
+- Proved: each part of a dealt object stays on the counter until it's thrown. The object can be
+  thrown just when its lid and its sleeve are off. A refused throw changes nothing.
+- Proved: only the caretaker's screen calls the functions that change the list. Replacing the whole
+  list, or starting over for a new resident, needs a yes in a dialog.
+- Only tested: turning rows into CSV text and back, that a good file is accepted, and the 1 MB limit.
+- Only tested: which names count as taken because they look alike, as with a doubled space or a soft
+  hyphen. An older saved list that has such a pair still loads, but takes no edit that leaves both.
 
 **An inferred rule is shown with the true count of answers that it explains.**
 - Proved: in “explains 3 of your 4 answers”, the second number counts the throws of listed parts that
   fit the rule's condition, and the first counts those of them that went in the rule's bin.
-- Proved: a rule is only called a habit on three answers or more, kept three times in four. If any
-  rule of up to two traits meets that test, one is reported. Each step of the search picks a rule
-  that no other habit beats on the score above.
-- Only tested: the wording of a rule, the order that rules are shown in, and that a round from the
-  sample is enough to catch someone who sorts by material.
+- Proved: the search follows “How a rule is found”, with those numbers. Each step takes a best habit,
+  and the search ends just when none is left, however many there are. Every habit is passed on to
+  the screen, and so is every rule tested earlier that still explains an answer.
+- Tested for all 1,680 rules that can be written: a rule's sentence names its bin, and describes
+  just the parts that fit its condition.
+- Only tested: the order that rules are shown in, which of two equally good rules wins, and that a
+  round from the sample is enough to catch someone who sorts by material.
 
 **Every counterexample fits the rule's condition but belongs in another bin.**
 - Proved: a rule's counterexamples are exactly the listed parts that do. Nothing else is dealt as
-  one, lies on the counter as one or is put on the card as one, even if the list is edited mid-round.
-- Proved: the card only says that a part caught you out if you once put it in a wrong bin.
-- Only tested: that every mistake is on the card or counted under “and N more”, and that a full card
-  from the sample fits one sheet. Longer reasons may need a second.
+  one, lies on the counter as one, is marked as one or is put on the card as one, even if the list is
+  edited mid-round.
+- Proved: the card only says that a part caught you out if you once put it in a wrong bin. Every
+  listed part that you did get wrong is on the card, or counted under “and N more”.
+- Only tested: the order of the card's entries, its stamps and its key, and that a full card from the
+  sample fits one sheet. Longer reasons may need a second.
+- “Print the card” is tested to call the `Printer` port, whose provider is proved to ask the browser
+  to print. No test opens the print dialog.
 
-The proofs are about the files in site/src that have no vars or views, and about calls that return.
-What the page draws from them is only tested, as are dragging, the keys and saving.
+**Where the proofs stop.** Apart from the rules about who changes the list, asking first and
+printing, which rest on Stet's experimental model of a page, they're about the files in site/src that
+have no vars or views. They cover calls that return, and only the search is proved to end. What
+resident.stet passes to them and what the page draws from them is only tested, as are dragging, the
+keys and saving. audit.tests checks that stretch for twelve made-up residents and lists: it reads
+each rule's sentence off the screen, and works out its count and counterexamples again. No test
+judges whether a drawing looks like its object. A saved list is checked for repeated names at run
+time, whenever it's loaded.
 
 ## The code
 
@@ -74,7 +94,7 @@ What the page draws from them is only tested, as are dragging, the keys and savi
 | waste, picture, catalog, list_file, draft | The cooperative's list, its file and its editing |
 | rule, finding, inference, diagnosis | Rules, their evidence, and fitting them |
 | drill, round, deal, standing, reminder | A resident's rounds, and their card |
-| cooperative, resident, navigation | The page's state |
+| cooperative, resident, navigation, printer | The page's state, and printing |
 | views/ | The screens, with the drawings in views/art/ |
 
 It uses Stet's look, tabs, dialogs, toasts, shortcuts, icons, file button and data tables, and
