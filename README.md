@@ -60,8 +60,8 @@ name, so they stop counting while that name isn't on the list.
 - Proved: in “explains 3 of your 4 answers”, the second number counts the throws of listed parts that
   fit the rule's condition, and the first counts those of them that went in the rule's bin.
 - Proved: the search follows “How a rule is found”, with those numbers. Each step takes a best habit,
-  and the search ends just when none is left, however many there are. Every habit is passed on to
-  the screen, and so is every rule tested earlier that still explains an answer.
+  and the search ends just when none is left, however many there are. The rules that are worked out
+  for the screen are all of those habits, and each rule tested earlier that still explains an answer.
 - Tested for all 1,680 rules that can be written: a rule's sentence names its bin, and describes
   just the parts that fit its condition.
 - Only tested: the order that rules are shown in, which of two equally good rules wins, and that a
