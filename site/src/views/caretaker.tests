@@ -163,6 +163,42 @@ test "edits in two tabs are both kept" {
   expect first.texts(css("tbody strong"))[3..5] == ["Sack", "Pot"]
 }
 
+test "an editor that was left open can't save or remove an object that has changed since" {
+  change = each("a lid's bin", "its name", "removal")
+  button = each("Save", "Remove this object")
+  first = open_list()
+  second = open_tab("/")
+  show_screen(second, "Caretaker")
+  first.click("Edit Cup")
+  second.click("Edit Cup")
+  match change {
+    "a lid's bin" => second.type(css("[aria-label=Lid] .double select"), "Black (Restmüll)")
+    "its name" => second.type(css("[aria-label=Object] .double input"), "Pot")
+    else => {}
+  }
+
+  second.click(if change == "removal" { "Remove this object" } else { "Save" })
+  saved = second.stored(:local, "list")
+  reason = css("[aria-label=Object] .whole input")
+  first.type(reason, "Scrape it out.")
+  first.click(button)
+  expect first.stored(:local, "list") == saved
+  expect first.texts(css("#problem"))
+    == ["“Cup” has been changed or removed in another tab. Cancel to see the list as it is now."]
+  expect first.value(reason) == "Scrape it out."
+}
+
+test "a tab that has missed an edit doesn't undo it, and catches up" {
+  tab = open_list()
+  saved = tab.stored(:local, "list") else panic("the list wasn't saved")
+  tab.store(:local, "list", saved.replace("Foil", "Seal"), is_heard: false)
+  tab.click("Edit Cup")
+  tab.click("Save")
+  expect tab.stored(:local, "list") == saved.replace("Foil", "Seal")
+  tab.click("Cancel")
+  expect tab.texts(css("tbody strong"))[..3] == ["Cup", "Seal", "Band"]
+}
+
 test "an emptied list says so on the counter" {
   tab = open_list()
   for name in tab.texts(css("tbody strong")).filter(name => name != "Foil" and name != "Band") {
