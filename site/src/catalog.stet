@@ -84,14 +84,16 @@ pub fn Catalog.item_with(self, name: Str) -> Item? {
   @items.first_where(item => item.parts().any(part => part.name == name))
 }
 
-// Puts `item` in the place of the object called `replacing`, or at the end if there's no such
-// object.
-pub fn Catalog.put(edit self, item: Item, replacing: Str?) {
+// Puts `item` in the place of `replacing`, or with none, at the end.
+pub fn Catalog.put(edit self, item: Item, replacing: Item?) {
   claim if fails { identical(self, old self) } else { @items.has(item) }
-  claim every other in old @items { replacing == other.body.name or @items.has(other) }
+
+  // Nothing is lost but what the caretaker was looking at, and an edit never adds an object.
+  claim every other in old @items { replacing == other or @items.has(other) }
+  claim if replacing is not none { @items.size == old @items.size }
 
   // Nothing else changes, and an edit is only refused for repeating a name.
-  spec wanted = match (old @items).find_where(other => replacing == other.body.name) {
+  spec wanted = match (old @items).find_where(other => replacing?.body.name == other.body.name) {
     some(at) => (old @items).with_item_at(at, item)
     none => old @items + [item]
   }
@@ -100,7 +102,7 @@ pub fn Catalog.put(edit self, item: Item, replacing: Str?) {
   claim if succeeds { @items == wanted }
 
   var items = @items
-  match items.find_where(other => replacing == other.body.name) {
+  match items.find_where(other => replacing?.body.name == other.body.name) {
     some(at) => items[at] = item
     none => items.push(item)
   }
@@ -108,10 +110,12 @@ pub fn Catalog.put(edit self, item: Item, replacing: Str?) {
   self = Catalog.of(items)
 }
 
-pub fn Catalog.remove(edit self, name: Str) {
-  claim @items == (old @items).filter(item => item.body.name != name)
+pub fn Catalog.remove(edit self, item: Item) {
+  // Only what the caretaker was looking at goes, so that's all that Undo has to bring back.
+  claim succeeds == old @items.has(item)
+  claim @items == (old @items).filter(other => other != item)
 
-  self = Catalog.restore(@items.filter(item => item.body.name != name)) catch _ {
+  self = Catalog.restore(@items.filter(other => other.body.name != item.body.name)) catch _ {
     panic("removing an object can't repeat a name")
   }
 }

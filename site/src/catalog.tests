@@ -22,8 +22,8 @@ test "a new name can't differ from another just in what a page doesn't show" {
 
   // A list that was saved before this rule can still be read, and put right.
   var saved = Catalog.from_stand_in([jar, twin, yoghurt]) else panic("the list was lost")
-  saved.remove("Cup")
-  saved.put(Item { body: brush }, name)
+  saved.remove(yoghurt)
+  saved.put(Item { body: brush }, twin)
   expect saved.parts == [jar.body, brush]
 }
 
@@ -33,13 +33,13 @@ test "an object's own parts need different names" {
 
 test "an edited object keeps its place, and a new one goes last" {
   var list = Catalog.of([Item { body: bag }, yoghurt])
-  list.put(Item { body: Part { ..bag, name: "Sack" } }, "Bag")
+  list.put(Item { body: Part { ..bag, name: "Sack" } }, Item { body: bag })
   list.put(Item { body: brush }, none)
   expect list.parts.map(part => part.name).join(" ") == "Sack Cup Foil Band Brush"
 }
 
 test "a removed object takes its lid and its sleeve with it" {
   var list = Catalog.of([Item { body: bag }, yoghurt])
-  list.remove("Cup")
+  list.remove(yoghurt)
   expect list.parts == [bag]
 }

@@ -23,7 +23,7 @@ pub live is_saved = not @store.has_failed
 // With none, the page goes back to its sample.
 pub fn replace_with(own: Catalog?) { @store.set(Saved { own }) }
 
-pub fn put(item: Item, replacing: Str?) {
+pub fn put(item: Item, replacing: Item?) {
   @store.change(saved => {
     var edited = saved.current()
     edited.put(item, replacing)
@@ -31,10 +31,10 @@ pub fn put(item: Item, replacing: Str?) {
   })
 }
 
-pub fn remove(name: Str) {
+pub fn remove(item: Item) {
   @store.change(saved => {
     var edited = saved.current()
-    edited.remove(name)
+    edited.remove(item)
     saved.own = edited
   })
 }

@@ -48,9 +48,10 @@ test "the list as it is now decides what was right" {
   drill.begin(none, ["Brush"])
   drill.throw(list, "Brush", :yellow)
   expect drill.answers(list).map(it => it.is_right()) == [false]
-  list.put(Item { body: Part { ..brush, bin: :yellow } }, "Brush")
+  moved = Item { body: Part { ..brush, bin: :yellow } }
+  list.put(moved, Item { body: brush })
   expect drill.answers(list).map(it => it.is_right()) == [true]
-  list.remove("Brush")
+  list.remove(moved)
   expect drill.answers(list).is_empty()
 }
 
@@ -58,7 +59,7 @@ test "a counterexample is skipped once the list agrees with the rule" {
   var drill = Drill(), list = small_list()
   drill.begin(plastic_is_yellow, ["Brush", "Duck"])
   expect counter(drill, list: list) == ["Brush"]
-  list.put(Item { body: Part { ..brush, bin: :yellow } }, "Brush")
+  list.put(Item { body: Part { ..brush, bin: :yellow } }, Item { body: brush })
   expect counter(drill, list: list) == ["Duck"]
   drill.throw(list, "Duck", :black)
   expect counter(drill, list: list).is_empty() and not drill.can_undo()
@@ -68,6 +69,6 @@ test "a lid that's listed after its object was thrown arrives by itself" {
   var drill = Drill(), list = small_list()
   drill.begin(none, ["Bag"])
   drill.throw(list, "Bag", :yellow)
-  list.put(Item { body: bag, lid: Part { ..foil, name: "Clip" } }, "Bag")
+  list.put(Item { body: bag, lid: Part { ..foil, name: "Clip" } }, Item { body: bag })
   expect counter(drill, list: list) == ["Clip"]
 }

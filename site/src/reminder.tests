@@ -2,7 +2,7 @@ import ./diagnosis
 import ./examples { answer, bag, brush, dryer, duck, peel, plastic_is_yellow, small_list }
 import ./list_file
 import ./rule { Condition, Rule }
-import ./waste { Bin }
+import ./waste { Bin, Item }
 
 test "a resident's own mistakes lead, and a mistake that no rule covers follows" {
   answers = [
@@ -37,7 +37,7 @@ test "every mistake is printed or counted, and nothing is printed twice" (throws
 test "a rule is mostly wrong once more than half of what fits it belongs elsewhere" {
   var list = small_list()
   expect not is_mostly_wrong(Finding.of(plastic_is_yellow, [], list), list)  // 3 of 6
-  list.remove("Bag")
+  list.remove(Item { body: bag })
   expect is_mostly_wrong(Finding.of(plastic_is_yellow, [], list), list)  // 3 of 5
 }
 

@@ -13,7 +13,7 @@ pub view Editor(original: Item?, on.close) {
   var problem: Text? = none
 
   fn save() {
-    cooperative.put(@typed.finish(), original?.body.name) catch refusal {
+    cooperative.put(@typed.finish(), original) catch refusal {
       @problem = match refusal {
         Incomplete(incomplete) => incomplete.reason
         NameTaken(taken) =>
@@ -69,7 +69,7 @@ pub view Editor(original: Item?, on.close) {
 action remove(item: Item) {
   overlap if running
 
-  cooperative.remove(item.body.name)
+  cooperative.remove(item)
   if not await toasts.show_with_button("Removed “{item.body.name}”.", "Undo") { return }
   cooperative.put(item, none) catch taken {
     toasts.show("It can’t come back, since “{taken.name}” is on the list again.", kind: :error)
