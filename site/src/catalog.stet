@@ -84,6 +84,9 @@ pub fn Catalog.item_with(self, name: Str) -> Item? {
   @items.first_where(item => item.parts().any(part => part.name == name))
 }
 
+// The object that was to be edited or removed is no longer on the list as it was shown.
+pub data Outdated { name: Text }
+
 // Puts `item` in the place of `replacing`, or with none, at the end.
 pub fn Catalog.put(edit self, item: Item, replacing: Item?) {
   claim if fails { identical(self, old self) } else { @items.has(item) }
@@ -92,18 +95,23 @@ pub fn Catalog.put(edit self, item: Item, replacing: Item?) {
   claim every other in old @items { replacing == other or @items.has(other) }
   claim if replacing is not none { @items.size == old @items.size }
 
-  // Nothing else changes, and an edit is only refused for repeating a name.
-  spec wanted = match (old @items).find_where(other => replacing?.body.name == other.body.name) {
+  // Nothing else changes, and an edit is only refused if it's outdated or repeats a name.
+  spec wanted = match (old @items).find_where(other => replacing == other) {
     some(at) => (old @items).with_item_at(at, item)
     none => old @items + [item]
   }
 
-  claim succeeds == can_tell_apart(wanted.flat_map(it => it.parts()))
+  claim succeeds
+    == ((if replacing is some(original) { old @items.has(original) })
+      and can_tell_apart(wanted.flat_map(it => it.parts())))
   claim if succeeds { @items == wanted }
 
   var items = @items
-  match items.find_where(other => replacing?.body.name == other.body.name) {
-    some(at) => items[at] = item
+  match replacing {
+    some(original) => {
+      at = items.find(original) else fail Outdated { name: original.body.name }
+      items[at] = item
+    }
     none => items.push(item)
   }
 
@@ -115,7 +123,8 @@ pub fn Catalog.remove(edit self, item: Item) {
   claim succeeds == old @items.has(item)
   claim @items == (old @items).filter(other => other != item)
 
-  self = Catalog.restore(@items.filter(other => other.body.name != item.body.name)) catch _ {
+  if not @items.has(item) { fail Outdated { name: item.body.name } }
+  self = Catalog.restore(@items.filter(other => other != item)) catch _ {
     panic("removing an object can't repeat a name")
   }
 }

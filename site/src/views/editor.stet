@@ -1,7 +1,7 @@
 // The dialog in which the caretaker adds, changes or removes an object.
 import widgets/dialog
 import widgets/toasts
-import ../catalog { NameTaken }
+import ../catalog { NameTaken, Outdated }
 import ../cooperative
 import ../draft { Draft, Incomplete, PartDraft }
 import ../waste { Bin, Dirt, Item, Material, Purpose }
@@ -12,22 +12,31 @@ pub view Editor(original: Item?, on.close) {
   var typed = if original is some(item) { Draft.of(item) } else { Draft {} }
   var problem: Text? = none
 
+  fn refuse(reason: Str) {
+    @problem = reason
+    Window.scroll_into_view("problem")
+  }
+
   fn save() {
     cooperative.put(@typed.finish(), original) catch refusal {
-      @problem = match refusal {
+      return refuse(match refusal {
         Incomplete(incomplete) => incomplete.reason
         NameTaken(taken) =>
           "“{taken.name}” is on the list already, and a part can have only one bin."
-      }
-
-      Window.scroll_into_view("problem")
-      return
+        Outdated(outdated) => explain(outdated)
+      })
     }
 
     if cooperative.is_saved {
       toasts.show("Saved “{@typed.body.name.trim()}”.", kind: :success)
     }
 
+    on.close()
+  }
+
+  fn remove(item: Item) {
+    cooperative.remove(item) catch outdated { return refuse(explain(outdated)) }
+    offer_undo(item)
     on.close()
   }
 
@@ -48,14 +57,7 @@ pub view Editor(original: Item?, on.close) {
       }
       <footer>
         if original is some(item) {
-          <button
-            type="button"
-            class="ghost danger remove"
-            on.click={
-              remove(item)
-              on.close()
-            }
-          >
+          <button type="button" class="ghost danger remove" on.click={remove(item)}>
             "Remove this object"
           </button>
         }
@@ -66,12 +68,16 @@ pub view Editor(original: Item?, on.close) {
   </dialog.AlertDialog>
 }
 
-action remove(item: Item) {
+fn explain(outdated: Outdated) -> Text {
+  "“{outdated.name}” has been changed or removed in another tab. Cancel to see the list as it is now."
+}
+
+action offer_undo(item: Item) {
   overlap if running
 
-  cooperative.remove(item)
   if not await toasts.show_with_button("Removed “{item.body.name}”.", "Undo") { return }
-  cooperative.put(item, none) catch taken {
+  cooperative.put(item, none) catch refusal {
+    NameTaken(taken) = refusal else panic("an object that replaces nothing can't be outdated")
     toasts.show("It can’t come back, since “{taken.name}” is on the list again.", kind: :error)
   }
 }
