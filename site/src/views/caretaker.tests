@@ -1,6 +1,8 @@
 import test_tabs { BrowserTab, css, open_tab, wait }
+import ../catalog { Catalog }
+import ../examples { bag, duck }
 import ../visits { after, open_with, show_screen }
-import ../waste { Bin }
+import ../waste { Bin, Item, Name, Part }
 
 with test_tabs
 
@@ -148,6 +150,33 @@ test "a removal can't be undone once its name has been given to another part" {
   tab.click("Undo")
   expect tab.is_visible("It can’t come back, since “Duck” is on the list again.")
   expect rows(tab).filter(row => row.starts_with("Duck")) == ["Duck Plastic Packaging Clean Yellow"]
+}
+
+// A list that was saved before names that look alike were refused.
+fn open_list_with_twins() -> BrowserTab {
+  names: List<Name> = ["Jam jar", "Jam  jar", "Tea tin", "Tea  tin"]
+  items = names.map(name => Item { body: Part { ..bag, name } }) + [Item { body: duck }]
+  tab = open_with(after([]), list: Catalog.from_stand_in(items) else panic("the list was lost"))
+  show_screen(tab, "Caretaker")
+  tab
+}
+
+test "a removal can be undone in a list where other names look alike" {
+  tab = open_list_with_twins()
+  tab.click("Edit Duck")
+  tab.click("Remove this object")
+  tab.click("Undo")
+  expect tab.texts(css("tbody strong")) == ["Jam jar", "Jam jar", "Tea tin", "Tea tin", "Duck"]
+}
+
+test "names that look alike can be put right one pair at a time" {
+  tab = open_list_with_twins()
+  tab.click(css("tbody tr:nth-child(2) button"))
+  tab.click("Save")
+  expect tab.is_visible(css("#problem"))
+  tab.type("Name", "Honey jar")
+  tab.click("Save")
+  expect tab.texts(css("tbody strong")) == ["Jam jar", "Honey jar", "Tea tin", "Tea tin", "Duck"]
 }
 
 test "edits in two tabs are both kept" {
