@@ -31,6 +31,11 @@ spec fn can_tell_apart(parts: [Part]) -> Bool {
   }
 }
 
+// `parts` includes the part itself.
+spec fn has_lookalike(part: Part, parts: [Part]) -> Bool {
+  parts.count(other => as_shown(other.name) == as_shown(part.name)) > 1
+}
+
 pub data NameTaken { name: Text }
 
 // To a resident, two names that only differ in what isn't shown would be one part with two bins.
@@ -95,15 +100,17 @@ pub fn Catalog.put(edit self, item: Item, replacing: Item?) {
   claim every other in old @items { replacing == other or @items.has(other) }
   claim if replacing is not none { @items.size == old @items.size }
 
-  // Nothing else changes, and an edit is only refused if it's outdated or repeats a name.
+  // Nothing else changes, and an edit is only refused if it's outdated or for a name of its own.
   spec wanted = match (old @items).find_where(other => replacing == other) {
     some(at) => (old @items).with_item_at(at, item)
     none => old @items + [item]
   }
 
+  spec parts = wanted.flat_map(it => it.parts())
   claim succeeds
     == ((if replacing is some(original) { old @items.has(original) })
-      and can_tell_apart(wanted.flat_map(it => it.parts())))
+      and has_distinct_names(parts)
+      and item.parts().all(part => not has_lookalike(part, parts)))
   claim if succeeds { @items == wanted }
 
   var items = @items
