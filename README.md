@@ -54,7 +54,8 @@ name, so they stop counting while that name isn't on the list.
   list, or starting over for a new resident, needs a yes in a dialog.
 - Only tested: turning rows into CSV text and back, that a good file is accepted, and the 1 MB limit.
 - Only tested: which names count as taken because they look alike, as with a doubled space or a soft
-  hyphen. An older saved list that has such a pair still loads, but takes no edit that leaves both.
+  hyphen. An older saved list that has such a pair still loads, and only those two objects can't be
+  saved or brought back by Undo until one is renamed.
 
 **An inferred rule is shown with the true count of answers that it explains.**
 - Proved: in “explains 3 of your 4 answers”, the second number counts the throws of listed parts that

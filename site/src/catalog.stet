@@ -122,7 +122,16 @@ pub fn Catalog.put(edit self, item: Item, replacing: Item?) {
     none => items.push(item)
   }
 
-  self = Catalog.of(items)
+  // Other names may look alike in an older list, and that's no reason to refuse this object.
+  edited = Catalog.restore(items)
+  for part in item.parts() {
+    shown = as_shown(part.name)
+    if edited.parts.count(other => as_shown(other.name) == shown) > 1 {
+      fail NameTaken { name: part.name }
+    }
+  }
+
+  self = edited
 }
 
 pub fn Catalog.remove(edit self, item: Item) {

@@ -18,6 +18,9 @@ test "a new name can't differ from another just in what a page doesn't show" {
   name = each("Jam  jar", "Jam\u{a0}jar", "Jam\njar", "Jam j\u{ad}ar", "jam jar\u{200b}")
   twin = Item { body: Part { ..cup, name, bin: :black } }
   expect Catalog.of([jar, twin]) fails NameTaken { .. }
+  var list = Catalog.of([jar, yoghurt])
+  expect list.put(twin, none) fails NameTaken { .. }
+  expect list.put(Item { ..yoghurt, sleeve: twin.body }, yoghurt) fails NameTaken { .. }
   expect Catalog.of([jar, Item { body: Part { ..cup, name: "Jamjar" } }]) succeeds
 
   // A list that was saved before this rule can still be read, and put right.
