@@ -49,6 +49,14 @@ test "a file whose parts don't fit together is refused" {
     == "“Jar” has more than one lid."
 }
 
+test "a row that's on another object can't be an object of its own" {
+  expect reason_for(header + jar + lid.replace(",lid,", ",body,"))
+    == "“Lid” is on “Jar”, so its role has to be lid or sleeve."
+
+  // Someone who groups the rows by that column may fill it in for the object too.
+  expect read(header + jar.replace("body,", "body,Jar") + lid) == read(header + jar + lid)
+}
+
 type Word = Text where it.char_count() <= 30
 
 test "any list that the editor could make reads back" (items: List<Item>, words: List<Word>) {
