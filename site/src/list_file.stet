@@ -37,7 +37,7 @@ spec fn Row.describes(self, item: Item) -> Bool {
   (@name, @bin, @note) == (part.name, part.bin, part.note)
     and (@material, @purpose, @dirt) == (part.material, part.purpose, part.dirt)
     and @picture == part.picture
-    and (@role == :body or @on == item.body.name)
+    and (@on == item.body.name or (@role == :body and @on.is_empty()))
 }
 
 spec fn Row.is_in(self, items: [Item]) -> Bool {
