@@ -93,7 +93,12 @@ fn assemble(all_rows: [Row]) -> Catalog {
 
   if all_rows.is_empty() { fail Unusable { reason: "It lists no objects." } }
 
-  var items = all_rows.filter(row => row.role == :body).map(row => Item { body: row.part() })
+  bodies = all_rows.filter(row => row.role == :body)
+  if bodies.first_where(row => not row.on.is_empty() and row.on != row.name) is some(row) {
+    fail Unusable { reason: "“{row.name}” is on “{row.on}”, so its role has to be lid or sleeve." }
+  }
+
+  var items = bodies.map(row => Item { body: row.part() })
   covers = all_rows.filter(row => row.role != :body)
   for at, row in covers {
     invariant every it in all_rows {
