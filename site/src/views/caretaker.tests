@@ -302,6 +302,31 @@ test "the most objects that 1 MB can hold are still there after a reload" {
   expect tab.has_text(css(".totals"), "24,000 objects in 24,000 parts.")
 }
 
+// A file of 190 bytes for each object. Its download has 191, since that ends each line in CR LF.
+fn wordy_file(objects: Size) -> Text {
+  var text: Text = header
+  for number in 0..objects {
+    text.add("Thing {number.zero_pad(8)},body,,wood,hygiene,clean,blue,cup,{"x".repeat(140)}\n")
+  }
+
+  text
+}
+
+fn open_wordy_list(objects: Size) -> BrowserTab {
+  tab = open_list()
+  open_file(tab, wordy_file(objects).bytes)
+  tab.click("Replace the list")
+  tab
+}
+
+test "the caretaker is told if a download is too large to be opened again" {
+  set_time_limit(120s)
+  tab = open_wordy_list(5_250)
+  tab.click("Download")
+  expect tab.downloads()[0].body.size > 1_000_000
+  expect tab.is_visible("This download can’t be opened again as it is. It is over 1 MB.")
+}
+
 test "a saved list that gives a part two bins isn't used, and the page says so" {
   tab = open_list()
   saved = tab.stored(:local, "list") else panic("the list wasn't saved")
