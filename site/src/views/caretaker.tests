@@ -327,6 +327,28 @@ test "the caretaker is told if a download is too large to be opened again" {
   expect tab.is_visible("This download can’t be opened again as it is. It is over 1 MB.")
 }
 
+test "a download either opens on another device as the same list, or comes with a warning" {
+  set_time_limit(120s)
+  tab = match each("small", "look-alike names", "just under 1 MB", "just over 1 MB") {
+    "small" => open_list()
+    "look-alike names" => open_list_with_twins()
+    "just under 1 MB" => open_wordy_list(5_235)
+    else => open_wordy_list(5_236)
+  }
+
+  tab.click("Download")
+  phone = open_tab("/", browser: "phone")
+  show_screen(phone, "Caretaker")
+  open_file(phone, tab.downloads()[0].body)
+  if tab.has_text(css("body"), "This download can’t be opened again") {
+    expect phone.has_text(css(".toast"), "That file can’t be used.")
+  } else {
+    expect phone.is_visible("Replace the list")
+    phone.click("Replace the list")
+    expect phone.stored(:local, "list") == tab.stored(:local, "list")
+  }
+}
+
 test "a saved list that gives a part two bins isn't used, and the page says so" {
   tab = open_list()
   saved = tab.stored(:local, "list") else panic("the list wasn't saved")
