@@ -22,13 +22,20 @@ pub view ListFiles() {
   >
     <Icon name={icons.folder_open}/>"Open a list"
   </uploads.FileButton>
-  <button disabled={cooperative.list.items.is_empty()} on.click={download()}>
+  <button disabled={cooperative.list.items.is_empty()} on.click={await download()}>
     <Icon name={icons.download}/>"Download"
   </button>
 }
 
 fn download() {
-  Files.download(File([list_file.write(cooperative.list)], "bin-list.csv"))
+  file = File([list_file.write(cooperative.list)], "bin-list.csv")
+  Files.download(file)
+
+  // It may become the only copy, so the caretaker has to hear now if it would be refused later.
+  _ = await read_list(file) catch refusal {
+    warning = "This download can’t be opened again as it is. {refusal.reason}"
+    toasts.show(warning, kind: :warning, duration: 20s)
+  }
 }
 
 fn read_list(file: File) -> Catalog {
