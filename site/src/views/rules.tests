@@ -1,6 +1,8 @@
 import test_tabs { BrowserTab, css, open_tab }
+import ../catalog { Catalog }
+import ../examples { peel }
 import ../visits { after, open_with, saved_throws, show_screen }
-import ../waste { Bin }
+import ../waste { Bin, Item }
 
 with test_tabs
 
@@ -151,6 +153,18 @@ test "starting over asks first, and then leaves nothing of the last resident" {
   for key in ["p", "1"] { tab.press(key) }
   show_screen(tab, "Kitchen card")
   expect tab.is_visible("For your kitchen")
+}
+
+test "a new resident can start over after the list has lost all that the last one sorted" {
+  tab = open_with(after([("Bag", :yellow)]), list: Catalog.of([Item { body: peel }]))
+  tab.store(:local, "name", `"Aylin"`)
+  show_screen(tab, "Your rules")
+  tab.click("New resident")
+  tab.click("Start over")
+  tab.click("Start sorting")
+  tab.click("Brown")
+  show_screen(tab, "Kitchen card")
+  expect tab.is_visible("For your kitchen") and saved_throws(tab) == ["Peel brown"]
 }
 
 test "every answer is listed beside the list's bin, with the wrong ones first" {
