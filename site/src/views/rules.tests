@@ -1,6 +1,8 @@
+import json
 import test_tabs { BrowserTab, css, open_tab }
 import ../catalog { Catalog }
-import ../examples { peel }
+import ../drill { Drill }
+import ../examples { peel, plastic_is_yellow, small_list }
 import ../visits { after, open_with, saved_throws, show_screen }
 import ../waste { Bin, Item }
 
@@ -165,6 +167,27 @@ test "a new resident can start over after the list has lost all that the last on
   tab.click("Brown")
   show_screen(tab, "Kitchen card")
   expect tab.is_visible("For your kitchen") and saved_throws(tab) == ["Peel brown"]
+}
+
+test "whatever is saved of a resident can be erased, whatever the list has on it" {
+  var progress = if each(false, true) { after([("Bag", :yellow)]) } else { Drill() }
+  if each(false, true) {
+    progress.begin(each(none, some(plastic_is_yellow)), ["Duck"])
+  }
+
+  name = each("", "Aylin")
+  tab = open_with(progress, list: each(small_list(), Catalog.of([])))
+  tab.store(:local, "name", json.encode(name))
+  show_screen(tab, "Your rules")
+  if progress == Drill() and name.is_empty() {
+    expect not tab.is_visible("New resident")
+    return
+  }
+
+  tab.click("New resident")
+  tab.click("Start over")
+  expect tab.stored(:local, "drill") == json.encode(Drill())
+  expect tab.stored(:local, "name") == `""`
 }
 
 test "every answer is listed beside the list's bin, with the wrong ones first" {
