@@ -18,6 +18,10 @@ pub live answers = @progress.answers(cooperative.list)
 pub live findings = diagnosis.findings(@answers, cooperative.list)
 pub live former = diagnosis.former(@progress.tested, @answers, cooperative.list)
 
+// Answers that don't count are still saved, and would count for the next resident if their parts
+// came back on the list.
+pub live has_anything_saved = @progress != Drill() or not @name.is_empty()
+
 // The rules that the resident has worked on matter most to them.
 pub live card = reminder.of(
   (@former + @findings).sorted_by(found => not @progress.tested.has(found.rule)),

@@ -22,8 +22,10 @@ pub view Rules() {
         }
       </hgroup>
       <div class="row">
-        if not resident.answers.is_empty() {
+        if resident.has_anything_saved {
           <button class="ghost" on.click={await start_over()}>"New resident"</button>
+        }
+        if not resident.answers.is_empty() {
           <button on.click={navigation.show(:card)}>"Make my kitchen card"</button>
         }
         <KeepSorting/>
