@@ -1,7 +1,8 @@
 import test_tabs { BrowserTab, css, open_tab }
+import ../list_file
 import ../printer { Printer }
 import ../visits { after, open_with, show_screen, sort_by_material }
-import ../waste { Bin }
+import ../waste { Bin, Part }
 
 with test_tabs
 
@@ -145,6 +146,34 @@ test "a full card prints alone, on one sheet of A4" {
   tab.set_printing(true)
   expect tab.texts(css(".sheet")) == on_screen and tab.is_visible(css(".sheet footer"))
   expect not tab.is_visible("Print the card") and not tab.is_visible(css("h1"))
+  sheet = tab.bounding_box(css(".sheet"))
+  expect sheet.y + sheet.height <= 1032.0
+}
+
+// Sorting the whole sample in this way fills every part of the card.
+fn fullest_choice(part: Part) -> Bin {
+  if part.purpose == :electrical { return :take_back }
+  match part.material {
+    :plastic => :yellow
+    :paper => :blue
+    :organic => :brown
+    :glass => :glass
+    else => :black
+  }
+}
+
+test "the fullest card from the sample still fits one sheet with a long name" {
+  set_time_limit(120s)
+  sample = list_file.sample()
+  answers = sample.parts.map(part => (part.name[..], fullest_choice(part)))
+  tab = open_with(after(answers, list: sample), list: sample)
+  show_screen(tab, "Kitchen card")
+  expect (tab.count(css(".entries li")), tab.count(css(".more")), tab.count(css(".sound h3")))
+    == (18, 4, 2)
+
+  tab.type("Whose kitchen is it for?", "WOHNGEMEINSCHAFT HOFFMANN")
+  tab.resize(703, 1032)
+  tab.set_printing(true)
   sheet = tab.bounding_box(css(".sheet"))
   expect sheet.y + sheet.height <= 1032.0
 }
