@@ -162,7 +162,7 @@ fn fullest_choice(part: Part) -> Bin {
   }
 }
 
-test "the fullest card from the sample still fits one sheet with a long name" {
+test "the fullest card from the sample still fits one sheet, whatever the name" {
   set_time_limit(120s)
   sample = list_file.sample()
   answers = sample.parts.map(part => (part.name[..], fullest_choice(part)))
@@ -171,9 +171,13 @@ test "the fullest card from the sample still fits one sheet with a long name" {
   expect (tab.count(css(".entries li")), tab.count(css(".more")), tab.count(css(".sound h3")))
     == (18, 4, 2)
 
-  tab.type("Whose kitchen is it for?", "WOHNGEMEINSCHAFT HOFFMANN")
+  // W is the widest letter, and the field cuts these to the most that it takes.
   tab.resize(703, 1032)
-  tab.set_printing(true)
-  sheet = tab.bounding_box(css(".sheet"))
-  expect sheet.y + sheet.height <= 1032.0
+  for name in ["W".repeat(60), "WWWWWWWWW ".repeat(6), "WOHNGEMEINSCHAFT HOFFMANN", "Aylin"] {
+    tab.type("Whose kitchen is it for?", name)
+    tab.set_printing(true)
+    sheet = tab.bounding_box(css(".sheet"))
+    expect sheet.y + sheet.height <= 1032.0
+    tab.set_printing(false)
+  }
 }
