@@ -101,5 +101,7 @@ footer small { font-size: 0.75rem }
 }
 
 @media print {
-  .sheet { max-width: none; margin: 0; padding: 0; box-shadow: none }
+  /* These sizes leave a full card room for a name that takes three lines. */
+  .sheet { gap: 0.5rem; max-width: none; margin: 0; padding: 0; box-shadow: none }
+  .sheet h2 { font-size: 1.5rem }
 }
