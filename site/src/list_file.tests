@@ -1,5 +1,5 @@
 import unicode
-import ./examples { cup, small_list }
+import ./examples { band, cup, small_list }
 
 const header = "name,role,on,material,purpose,dirt,bin,picture,note\n"
 const jar = "Jar,body,,glass,packaging,clean,glass,jar,\n"
@@ -31,6 +31,16 @@ test "awkward names and notes read back" {
 test "a lid may come before its object, between semicolons and blank rows" {
   list = read((header + lid + ",,,,,,,,\n" + jar).replace(",", ";"))
   expect list.items.map(item => (item.body.bin, item.lid?.bin)) == [(:glass, :yellow)]
+}
+
+test "a reason of several lines doesn't hide what separates the cells" {
+  sleeve = Part { ..band, note: ";\n;\n;a" }
+  list = Catalog.of([Item { body: Part { ..cup, note: ";\n;a" }, sleeve }])
+  expect read(write(list)) == list
+
+  note = "Empty, not rinsed\nNo lids, no corks\nNot on Sundays, please"
+  german = (header + jar.trim()).replace(",", ";") + "\"{note}\"\n"
+  expect read(german).parts.map(part => part.note) == [note]
 }
 
 test "a file that would give a part two bins, or none, is refused" {
