@@ -43,6 +43,16 @@ test "a reason of several lines doesn't hide what separates the cells" {
   expect read(german).parts.map(part => part.note) == [note]
 }
 
+test "a good file is read with any separator, whatever signs its reasons have" {
+  separator = each(",", ";", "\t", "|")
+  note = "a{each(",", ";", "\t", "|", "\"")}b\n".repeat(each(1, 3, 25)).trim()
+  line_end = each("\n", "\r\n", "\r")
+  start = each("", "\n", "\u{feff}\n")
+  cells = (start + header + jar.trim()).replace(",", separator).replace("\n", line_end)
+  text = "{cells}\"{note.replace("\"", "\"\"")}\"{line_end}"
+  expect read(text).parts.map(part => (part.name[..], part.note[..])) == [("Jar", note)]
+}
+
 test "a file that would give a part two bins, or none, is refused" {
   expect reason_for(header + jar + jar.replace("glass,jar", "black,jar"))
     == "“Jar” is listed twice, and a part can have only one bin."
