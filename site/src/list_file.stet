@@ -2,6 +2,7 @@
 // it's on, so the rows may be in any order.
 import csv
 import fields
+import unicode
 import ./catalog { Catalog, NameTaken }
 import ./picture { Picture }
 import ./waste { Bin, Dirt, Item, Material, Name, Note, Part, Purpose, Role }
@@ -116,11 +117,13 @@ fn assemble(all_rows: [Row]) -> Catalog {
   }
 }
 
-// A German spreadsheet separates its cells with semicolons.
 fn decode(text: Str) -> List<Row> {
+  // A German spreadsheet separates its cells with semicolons. Only the header is asked, since the
+  // lines of a long reason can look like rows with another separator.
+  header = unicode.trim(text).cut('\n').0.cut('\r').0
   csv.decode_with<Row>(
     text,
-    csv.Options { separator: csv.guess_separator(text) },
+    csv.Options { separator: csv.guess_separator(header) },
     skip_empty_rows: true,
     records: csv.RecordOptions { trim_cells: true, unescape_formulas: true },
   )
