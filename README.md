@@ -13,6 +13,23 @@ been tried only in Chromium.
     stet prove          # proves the claims
     stet release        # writes the site to site/dist, which works in any folder
 
+## Questions for the owner
+
+- **How should the list reach a resident's own phone?** Until someone opens the list's file there,
+  the page marks answers and prints the card by the sample, and calls that the cooperative's list.
+  It could say that it's a sample, or be released with your list in its place.
+- **Should answers follow a part that's renamed?** They go by its exact name, so correcting a typo,
+  or just a capital, stops them counting. If they followed it, an object that's edited into another
+  would inherit them.
+- **Will your site have more than one copy of the page?** Copies in different folders of one site
+  share a browser's list and answers. Each could have its own, if what's saved now is moved over.
+- **Should a rule that the resident has outgrown give up its place on the card?** There's room for
+  three rules with exceptions, and tested ones come first, so they can crowd out a current habit.
+- **Should an unreadable saved list block editing?** The page warns and shows the sample. The next
+  edit then makes that the list, without asking, and the warning goes.
+- **Is 1 MB enough for a list's file?** That's some 5,000 parts with long reasons. A larger list
+  downloads with a warning that it can't be opened again.
+
 ## Using it
 
 - **Sort.** Pull off the lid and the sleeve, and drag each piece to a bin. You can also tap a piece
@@ -36,7 +53,7 @@ best rule is taken, and the search goes on among the answers that it doesn't exp
 play no part in this.
 
 Every throw is an answer, including a second try at the same part. Answers are kept by the part's
-name, so they stop counting while that name isn't on the list.
+exact name, so they stop counting while that name isn't on the list.
 
 ## The rules that it keeps
 
@@ -44,18 +61,21 @@ name, so they stop counting while that name isn't on the list.
 - Proved: no list has two parts of the same name, whatever their capitals, so looking a part up
   gives its one entry. Every answer is judged by a part that's on the list now.
 - Proved: an edit saves what was typed and chosen for each part, never a default bin, and changes no
-  other object. It's refused just for a missing name or bin, a text that's too long, or a name
-  that's taken.
+  other object. It's refused just for a missing name or bin, a text that's too long, a name that's
+  taken, or an object that has changed since its editor was opened, as it may in another tab. Such
+  an object can't be removed from that editor either.
 - Proved: a list and the rows of its file have the same parts, with the same bins, on the same
   objects. That holds for a download, and for any file that's accepted.
-- Proved: each part of a dealt object stays on the counter until it's thrown. The object can be
-  thrown just when its lid and its sleeve are off. A refused throw changes nothing.
+- Proved: each part of a dealt object stays on the counter until it's thrown, or another round
+  begins. The object can be thrown just when its lid and its sleeve are off. A refused throw changes
+  nothing.
 - Proved: only the caretaker's screen calls the functions that change the list. Replacing the whole
   list, or starting over for a new resident, needs a yes in a dialog.
 - Only tested: turning rows into CSV text and back, that a good file is accepted, and the 1 MB limit.
+  Each download is read back as it's made, and comes with a warning if it would be refused.
 - Only tested: which names count as taken because they look alike, as with a doubled space or a soft
-  hyphen. An older saved list that has such a pair still loads, and only those two objects can't be
-  saved or brought back by Undo until one is renamed.
+  hyphen. An older saved list that has such a pair still loads, and its other objects can be edited.
+  Neither of the pair can be saved, or brought back by Undo, while the other has its name.
 
 **An inferred rule is shown with the true count of answers that it explains.**
 - Proved: in “explains 3 of your 4 answers”, the second number counts the throws of listed parts that
@@ -75,7 +95,7 @@ name, so they stop counting while that name isn't on the list.
 - Proved: the card only says that a part caught you out if you once put it in a wrong bin. Every
   listed part that you did get wrong is on the card, or counted under “and N more”.
 - Only tested: the order of the card's entries, its stamps and its key, and that a full card from the
-  sample fits one sheet. Longer reasons may need a second.
+  sample fits one sheet, even with a long name. Longer reasons may need a second.
 - “Print the card” is tested to call the `Printer` port, whose provider is proved to ask the browser
   to print. No test opens the print dialog.
 
