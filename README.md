@@ -13,23 +13,6 @@ been tried only in Chromium.
     stet prove          # proves the claims
     stet release        # writes the site to site/dist, which works in any folder
 
-## Questions for the owner
-
-- **How should the list reach a resident's own phone?** Until someone opens the list's file there,
-  the page marks answers and prints the card by the sample, and calls that the cooperative's list.
-  It could say that it's a sample, or be released with your list in its place.
-- **Should answers follow a part that's renamed?** They go by its exact name, so correcting a typo,
-  or just a capital, stops them counting. If they followed it, an object that's edited into another
-  would inherit them.
-- **Will your site have more than one copy of the page?** Copies in different folders of one site
-  share a browser's list and answers. Each could have its own, if what's saved now is moved over.
-- **Should a rule that the resident has outgrown give up its place on the card?** There's room for
-  three rules with exceptions, and tested ones come first, so they can crowd out a current habit.
-- **Should an unreadable saved list block editing?** The page warns and shows the sample. The next
-  edit then makes that the list, without asking, and the warning goes.
-- **Is 1 MB enough for a list's file?** That's some 5,000 parts with long reasons. A larger list
-  downloads with a warning that it can't be opened again.
-
 ## Using it
 
 - **Sort.** Pull off the lid and the sleeve, and drag each piece to a bin. You can also tap a piece
@@ -43,6 +26,17 @@ been tried only in Chromium.
 Everything is saved in the browser, and anyone who uses it can edit the list. To move a list to
 another device, download it as a CSV file, which a spreadsheet can edit, and open it there. The page
 comes with site/src/sample.csv. That is only a sample, since the rules differ from town to town.
+
+In a file, role, material, purpose, dirt, bin and picture may be spelled as in a download
+(`take_back`) or in the page's English (“Take-back”), in any capitals. An empty picture gets the one
+that the editor starts with for that role. Any other empty or unknown value there is refused, with
+its column and line.
+
+## Limits
+
+- Answers go by a part's exact name, and don't follow a renaming.
+- A site has one copy of the page, since copies share what's saved.
+- A file may have 1 MB. A larger download comes with a warning that it can't be opened again.
 
 ## How a rule is found
 
