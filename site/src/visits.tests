@@ -52,3 +52,8 @@ pub fn sort_by_material(tab: BrowserTab) {
     tab.press(keys.first_where(it => traits.starts_with(it.0)).map(it => it.1) else "4")
   }
 }
+
+pub fn open_file(tab: BrowserTab, contents: [u8]) {
+  tab.add_file("list.csv", "text/csv", contents)
+  tab.type(css("input[type=file]"), "list.csv")
+}

@@ -1,7 +1,7 @@
 import test_tabs { BrowserTab, css, open_tab, wait }
 import ../catalog { Catalog }
 import ../examples { bag, duck }
-import ../visits { after, open_with, show_screen }
+import ../visits { after, open_file, open_with, show_screen }
 import ../waste { Bin, Item, Name, Part }
 
 with test_tabs
@@ -244,11 +244,6 @@ test "an emptied list says so on the counter" {
 }
 
 const header = "name,role,on,material,purpose,dirt,bin,picture,note\n"
-
-fn open_file(tab: BrowserTab, contents: [u8]) {
-  tab.add_file("list.csv", "text/csv", contents)
-  tab.type(css("input[type=file]"), "list.csv")
-}
 
 test "a downloaded list can be opened on another device, and the sample restored there" {
   caretaker = open_list()
