@@ -71,6 +71,12 @@ exact name, so they stop counting while that name isn't on the list.
   hyphen. An older saved list that has such a pair still loads, and its other objects can be edited.
   Neither of the pair can be saved, or brought back by Undo, while the other has its name.
 
+**The sample is never passed off as the cooperative's list, on screen or on paper.** While it's in
+use, every screen and the card say “This is a sample list. Your cooperative’s bins may differ.” A saved
+edit or an opened file makes the list the cooperative's, even if it equals the sample, until “Restore
+the sample”.
+- Only tested: all four screens, on screen and in print, for eight ways to come by a list.
+
 **An inferred rule is shown with the true count of answers that it explains.**
 - Proved: in “explains 3 of your 4 answers”, the second number counts the throws of listed parts that
   fit the rule's condition, and the first counts those of them that went in the rule's bin.

@@ -36,6 +36,19 @@ button.large { height: auto; padding: 0.625rem 1.375rem; font-size: 1.0625rem; f
 
 .masthead h1 { margin: 0; font-size: 1.75rem }
 
+.sample-note {
+  margin: 0 0 0.5rem;
+  padding: 0.125rem 0.5rem;
+  border-radius: 0.375rem;
+  background: #fbeab0;
+  color: #4d3b00;
+  font-size: 0.875rem;
+  text-align: center;
+}
+
+/* The kitchen card has a note of its own, which goes onto the fridge with it. */
+.page:has(.sheet) > .sample-note { display: none }
+
 [role="tabpanel"] { padding: 0; outline: none }
 
 .screen-header {
@@ -77,6 +90,7 @@ button.large { height: auto; padding: 0.625rem 1.375rem; font-size: 1.0625rem; f
   .masthead h1 { font-size: 1.25rem }
   .masthead [role="tablist"] { width: 100%; justify-content: space-between; gap: 0 }
   .masthead [role="tab"], .screen-header button { font-size: 0.875rem }
+  .sample-note { margin-bottom: 0.25rem; font-size: 0.75rem }
 }
 
 @media (prefers-reduced-motion: reduce) {
@@ -87,5 +101,6 @@ button.large { height: auto; padding: 0.625rem 1.375rem; font-size: 1.0625rem; f
 
 @media print {
   .page { padding: 0 }
+  .page > .alert { margin: 0 0 0.25rem; padding-block: 0; font-size: 0.75rem }
   .screen-only { display: none !important }
 }

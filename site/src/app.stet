@@ -11,6 +11,7 @@ import ./views/drawing { Library }
 import ./views/keys
 import ./views/kitchen_card { KitchenCard }
 import ./views/rules { Rules }
+import ./views/sample_note { SampleNote }
 import ./views/sorting { Sorting }
 
 // The page works in any folder of the cooperative's site.
@@ -47,6 +48,7 @@ view Page() {
         "The cooperative’s saved list couldn’t be read, so the bins here may not be the right ones."
       </p>
     }
+    <SampleNote/>
     <main>
       <tabs.Panel id="screens">
         match navigation.screen {

@@ -14,8 +14,11 @@ fn Saved.current(self) -> Catalog { @own else list_file.sample() }
 live store = storage.slot("list", Saved {})
 
 pub live list = @store.value.current()
-pub live is_edited = @store.value.own is not none or @is_unreadable
+pub live is_sample = @store.value.own is none
 pub live is_unreadable = @store.is_unreadable
+
+// Every screen calls the list by this, so that none can pass the sample off as the cooperative's.
+pub live list_title: Text = if @is_sample { "The sample list" } else { "The cooperative’s list" }
 
 // If the browser has no room, a change lasts only until a reload, and the page shows a notice.
 pub live is_saved = not @store.has_failed

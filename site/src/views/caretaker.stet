@@ -16,7 +16,7 @@ pub view Caretaker() {
   <div class="stack">
     <header class="screen-header">
       <hgroup>
-        <h2>"The cooperative’s list"</h2>
+        <h2>{cooperative.list_title}</h2>
         <p class="totals">
           "{list.items.size.with_noun("object", "objects")} in {list.parts.size.with_noun("part", "parts")}. This list alone decides which bin is right."
         </p>

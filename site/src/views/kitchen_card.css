@@ -29,6 +29,14 @@
 .sheet h2 { font-size: 2rem; line-height: 1.2 }
 .sheet h3 { font-size: 1.25rem }
 
+.topline {
+  display: flex;
+  flex-wrap: wrap;
+  justify-content: space-between;
+  align-items: center;
+  gap: 0.25rem 1rem;
+}
+
 section {
   display: grid;
   gap: 0.375rem;
@@ -101,7 +109,8 @@ footer small { font-size: 0.75rem }
 }
 
 @media print {
-  /* These sizes leave a full card room for a name that takes three lines. */
+  /* These sizes leave a full card room for a long name, and for the notes about the list. */
   .sheet { gap: 0.5rem; max-width: none; margin: 0; padding: 0; box-shadow: none }
-  .sheet h2 { font-size: 1.5rem }
+  .sheet h2 { font-size: 1.375rem }
+  section, .entries { row-gap: 0.25rem }
 }

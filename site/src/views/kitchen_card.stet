@@ -8,6 +8,7 @@ import ../resident
 import ../waste { Bin, Part }
 import ./drawing { Drawing }
 import ./evidence { BinChip, RuleQuote }
+import ./sample_note { SampleNote }
 
 pub view KitchenCard() {
   if resident.answers.is_empty() {
@@ -40,7 +41,7 @@ view Sheet() {
 
   <article class="sheet light">
     <header>
-      <p class="eyebrow">"Which bin is it?"</p>
+      <div class="topline"><p class="eyebrow">"Which bin is it?"</p><SampleNote/></div>
       <h2>
         if resident.name.is_blank() {
           "For your kitchen"

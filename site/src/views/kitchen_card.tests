@@ -167,7 +167,18 @@ test "the fullest card from the sample still fits one sheet, whatever the name" 
   sample = list_file.sample()
   answers = sample.parts.map(part => (part.name[..], fullest_choice(part)))
   tab = open_with(after(answers, list: sample), list: sample)
+
+  // The sample itself has a note to print, and an unreadable list adds a warning to that.
+  saved = each("a copy of the sample", "nothing", "an unreadable list")
+  match saved {
+    "nothing" => tab.store(:local, "list", none)
+    "an unreadable list" => tab.store(:local, "list", "?")
+    else => {}
+  }
+
+  tab.reload()
   show_screen(tab, "Kitchen card")
+  expect tab.has_text(css(".sheet"), "This is a sample list.") == (saved != "a copy of the sample")
   expect (tab.count(css(".entries li")), tab.count(css(".more")), tab.count(css(".sound h3")))
     == (18, 4, 2)
 

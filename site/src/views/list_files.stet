@@ -12,7 +12,7 @@ import ../list_file { Unusable }
 const max_file_bytes = 1_000_000
 
 pub view ListFiles() {
-  if cooperative.is_edited {
+  if not cooperative.is_sample or cooperative.is_unreadable {
     <button class="ghost" on.click={await restore_sample()}>"Restore the sample"</button>
   }
   <uploads.FileButton

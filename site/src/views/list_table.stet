@@ -24,7 +24,7 @@ pub view ListTable(on.choose: Text) {
 
   <DataTable
     table={@table}
-    label="The cooperative’s list"
+    label={cooperative.list_title}
     empty="The list is empty. Add an object to begin."
   >
     view cell(row, field) {

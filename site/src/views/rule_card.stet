@@ -1,5 +1,6 @@
 // One of the resident's rules, with its evidence on one side and what breaks it on the other.
 import icons { Icon }
+import ../cooperative
 import ../deal
 import ../finding { Answer, Finding }
 import ../resident
@@ -29,7 +30,7 @@ pub view RuleCard(finding: Finding, lead: Str, is_first: Bool = false) {
         <h4>"Nothing breaks it"</h4>
         <p class="holds">
           <Icon name={icons.badge_check}/>
-          "The cooperative’s list agrees with this rule every time. Keep it."
+          "{cooperative.list_title} agrees with this rule every time. Keep it."
         </p>
       } else {
         <h4>"What breaks it"</h4>

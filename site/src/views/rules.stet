@@ -17,7 +17,7 @@ pub view Rules() {
         <h2>"Your rules"</h2>
         if not resident.answers.is_empty() {
           <p class="score">
-            "The cooperative’s list agrees with {@right} of your {resident.answers.size.with_noun("answer", "answers")}."
+            "{cooperative.list_title} agrees with {@right} of your {resident.answers.size.with_noun("answer", "answers")}."
           </p>
         }
       </hgroup>
@@ -68,7 +68,7 @@ view KeepSorting() {
 fn start_over() {
   is_sure = await dialog.confirm(
     "Start over for a new resident?",
-    detail: "These answers and the kitchen card will be erased. The cooperative’s list stays.",
+    detail: "These answers and the kitchen card will be erased. {cooperative.list_title} stays.",
     accept: "Start over",
     is_destructive: true,
   )

@@ -1,6 +1,7 @@
 /* The kitchen stays lit in dark mode, where the black bin and the outlines would disappear. */
 .kitchen {
-  --wall: clamp(11rem, 100dvh - 28.5rem - var(--banner, 0rem), 24rem);
+  --room: 100dvh;
+  --wall: clamp(11rem, var(--room) - 28.5rem - var(--banner, 0rem), 24rem);
   --cupboard: 6.25rem;
   --grout: #f7fbf8;
   overflow: clip;
@@ -9,6 +10,9 @@
   background: var(--floor);
   color: var(--foreground);
 }
+
+/* The wall gives way to the note about the sample, so that the bins stay in reach. */
+:global(.sample-note + main) .kitchen { --room: calc(100dvh - 2rem) }
 
 /* The tiled wall and the worktop are painted behind whatever stands on the counter. */
 .scene {
@@ -127,12 +131,12 @@
   stroke-width: 1.3;
 }
 
-.kitchen:has(.welcome) { --wall: clamp(8rem, 100dvh - 32rem, 18rem) }
+.kitchen:has(.welcome) { --wall: clamp(8rem, var(--room) - 32rem, 18rem) }
 .kitchen:has(.welcome) .prompt { display: none }
 
 @media (max-width: 40rem) {
   .kitchen {
-    --wall: clamp(8.5rem, 100dvh - 28rem - var(--banner, 0rem), 16rem);
+    --wall: clamp(8.5rem, var(--room) - 28rem - var(--banner, 0rem), 16rem);
     --cupboard: 6.5rem;
   }
 

@@ -100,7 +100,7 @@ view Welcome() {
       </p>
       if cooperative.list.items.is_empty() {
         <p class="alert">
-          "The cooperative’s list is empty. The caretaker has to add something first."
+          "{cooperative.list_title} is empty. The caretaker has to add something first."
         </p>
       } else {
         <button class="primary large" on.click={hand.begin_objects()}>"Start sorting"</button>
