@@ -1,8 +1,8 @@
-// Which list is in use, and what the page says about that.
+// What the page says about the list that's in use, and how it guards one that it can't read.
 import json
 import test_tabs { BrowserTab, css, open_tab }
 import ./navigation { Screen }
-import ./visits { after, open_file, show_screen, sort_by_material }
+import ./visits { after, open_file, open_with, show_screen, sort_by_material }
 import ./waste { Bin }
 
 with test_tabs
@@ -114,4 +114,57 @@ test "every screen says so just when the sample is in use, and none calls it the
     tab.store(:local, "list", none)
     tab.close()
   }
+}
+
+const refusal = "The saved list can’t be read. Open a list or restore the sample first."
+
+fn saved_list(tab: BrowserTab) -> Text { tab.stored(:local, "list") else panic("no list is saved") }
+
+test "an unreadable list can't be edited until the caretaker agrees to replace it" {
+  tab = open_with(after([]), list: list_file.sample())
+  damaged = saved_list(tab).replace("Cracked bucket", "Rubber duck")
+  tab.store(:local, "list", damaged)
+  tab.reload()
+  expect tab.is_visible(warning) and tab.is_visible(sample_sentence)
+  show_screen(tab, "Caretaker")
+  for (opener, button) in [
+    ("Edit Carrier bag", "Save"),
+    ("Edit Carrier bag", "Remove this object"),
+    ("Add an object", "Save"),
+  ] {
+    tab.click(opener)
+    tab.type("Name", "Sack")
+    tab.type("Right bin", "Black (Restmüll)")
+    tab.click(button)
+    expect saved_list(tab) == damaged
+    expect tab.texts(css("#problem")) == [refusal]
+    tab.click("Cancel")
+  }
+
+  tab.click("Restore the sample")
+  tab.click("Cancel")
+  expect saved_list(tab) == damaged
+  tab.click("Restore the sample")
+  tab.click("Replace the list")
+  expect not tab.is_visible(warning)
+  tab.click("Edit Carrier bag")
+  tab.click("Save")
+  expect tab.is_visible("Saved “Carrier bag”.")
+}
+
+test "an open editor and an Undo are refused once the list has become unreadable" {
+  tab = open_with(after([]), list: list_file.sample())
+  show_screen(tab, "Caretaker")
+  tab.click("Edit Rubber duck")
+  tab.click("Remove this object")
+  tab.click("Edit Carrier bag")
+  tab.type("Reason, for residents to read", "Use it again.")
+  tab.store(:local, "list", "?")
+  tab.click("Save")
+  expect saved_list(tab) == "?"
+  expect tab.texts(css("#problem")) == [refusal]
+  expect tab.value("Reason, for residents to read") == "Use it again."
+  tab.click("Cancel")
+  tab.click("Undo")
+  expect saved_list(tab) == "?" and tab.has_text(css(".toast"), refusal)
 }
