@@ -1,6 +1,7 @@
 // What the page says about the list that's in use, and how it guards one that it can't read.
 import json
 import test_tabs { BrowserTab, css, open_tab }
+import ./examples
 import ./navigation { Screen }
 import ./visits { after, open_file, open_with, show_screen, sort_by_material }
 import ./waste { Bin }
@@ -167,4 +168,64 @@ test "an open editor and an Undo are refused once the list has become unreadable
   tab.click("Cancel")
   tab.click("Undo")
   expect saved_list(tab) == "?" and tab.has_text(css(".toast"), refusal)
+}
+
+// A tab may not have heard of another's write yet, so it can't go by its warning.
+type Discovery = on_load | heard | unheard | unheard_after_failed_save
+
+test "no edit changes an unreadable list, whatever the damage and whenever it was done" {
+  set_time_limit(120s)
+  discovery = each(Discovery.all)
+  edit_made = each("add", "Save", "Remove this object", "Undo")
+
+  // A reload takes the offer to undo with it.
+  if discovery == :on_load and edit_made == "Undo" { return }
+
+  good = json.fill(`{"own": ?}`, list_file.sample())
+  for damaged in [
+    good.replace("Cracked bucket", "Rubber duck"),
+    good.replace("take_back", "green"),
+    good.first_bytes(500),
+    "",
+  ] {
+    tab = open_with(after([]), list: list_file.sample())
+    show_screen(tab, "Caretaker")
+    tab.set_storage_full(discovery == :unheard_after_failed_save)
+    tab.click("Edit Rubber duck")
+    tab.click("Remove this object")
+    tab.set_storage_full(false)
+    if discovery == :on_load {
+      tab.store(:local, "list", damaged)
+      tab.reload()
+      show_screen(tab, "Caretaker")
+    }
+
+    if edit_made != "Undo" {
+      tab.click(if edit_made == "add" { "Add an object" } else { "Edit Carrier bag" })
+      tab.type("Name", "Sack")
+      tab.type("Right bin", "Black (Restmüll)")
+    }
+
+    if discovery != :on_load {
+      tab.store(:local, "list", damaged, is_heard: discovery == :heard)
+    }
+
+    tab.click(if edit_made == "add" { "Save" } else { edit_made })
+    expect saved_list(tab) == damaged
+    expect tab.is_visible(refusal) and tab.is_visible(warning)
+    if edit_made != "Undo" {
+      expect tab.value("Name") == "Sack"
+      tab.click("Cancel")
+    }
+
+    // A file only replaces it after a yes, and then edits are saved again.
+    open_file(tab, list_file.write(examples.small_list()).bytes)
+    expect saved_list(tab) == damaged
+    tab.click("Replace the list")
+    tab.click("Edit Bag")
+    tab.type("Name", "Sack")
+    tab.click("Save")
+    expect saved_list(tab).contains("Sack") and not tab.is_visible(warning)
+    tab.close()
+  }
 }
