@@ -77,6 +77,12 @@ edit or an opened file makes the list the cooperative's, even if it equals the s
 the sample”.
 - Only tested: all four screens, on screen and in print, for eight ways to come by a list.
 
+**A saved list that can't be read is never overwritten until the caretaker says yes to replacing it.**
+The page warns, and uses the last list that it read, or after a reload the sample. Adding, saving,
+removing and Undo are refused, and what was typed stays, until a list is opened or the sample restored.
+- Only tested: those refusals, also in a tab that hasn't yet heard of the damage. A browser has no lock
+  on its storage, so damage done in the same few milliseconds as an edit can be missed.
+
 **An inferred rule is shown with the true count of answers that it explains.**
 - Proved: in “explains 3 of your 4 answers”, the second number counts the throws of listed parts that
   fit the rule's condition, and the first counts those of them that went in the rule's bin.

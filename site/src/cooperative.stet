@@ -11,7 +11,9 @@ Saved is Json
 
 fn Saved.current(self) -> Catalog { @own else list_file.sample() }
 
-live store = storage.slot("list", Saved {})
+const storage_key = "list"
+
+live store = storage.slot(storage_key, Saved {})
 
 pub live list = @store.value.current()
 pub live is_sample = @store.value.own is none
@@ -23,10 +25,29 @@ pub live list_title: Text = if @is_sample { "The sample list" } else { "The coop
 // If the browser has no room, a change lasts only until a reload, and the page shows a notice.
 pub live is_saved = not @store.has_failed
 
+// The slot may not have heard yet of what another tab has saved, and it doesn't look at all while
+// it holds a change that it couldn't save.
+fn is_unreadable_now() -> Bool {
+  @store.read_again()
+  if @is_saved { return @is_unreadable }
+  Storage.get(:local, storage_key) is some(text) and json.try_decode<Saved>(text) is none
+}
+
 // With none, the page goes back to its sample.
-pub fn replace_with(own: Catalog?) { @store.set(Saved { own }) }
+pub fn replace_with(own: Catalog?) {
+  saved = Saved { own }
+  @store.set(saved)
+
+  // The slot saves nothing if this is the list that it was already showing. If there's no room for
+  // it, the warning stays.
+  if is_unreadable_now() { _ = Storage.set(:local, storage_key, json.encode(saved)) }
+}
+
+// The saved list can't be read, so an edit would be saved over it.
+pub data Unreadable {}
 
 pub fn put(item: Item, replacing: Item?) {
+  if is_unreadable_now() { fail Unreadable {} }
   @store.change(saved => {
     var edited = saved.current()
     edited.put(item, replacing)
@@ -35,6 +56,7 @@ pub fn put(item: Item, replacing: Item?) {
 }
 
 pub fn remove(item: Item) {
+  if is_unreadable_now() { fail Unreadable {} }
   @store.change(saved => {
     var edited = saved.current()
     edited.remove(item)

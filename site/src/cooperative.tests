@@ -181,17 +181,17 @@ test "no edit changes an unreadable list, whatever the damage and whenever it wa
   // A reload takes the offer to undo with it.
   if discovery == :on_load and edit_made == "Undo" { return }
 
-  good = json.fill(`{"own": ?}`, list_file.sample())
+  good = json.fill(`{"own": ?}`, examples.small_list())
   for damaged in [
-    good.replace("Cracked bucket", "Rubber duck"),
+    good.replace("Tub", "Duck"),
     good.replace("take_back", "green"),
     good.first_bytes(500),
     "",
   ] {
-    tab = open_with(after([]), list: list_file.sample())
+    tab = open_with(after([]))
     show_screen(tab, "Caretaker")
     tab.set_storage_full(discovery == :unheard_after_failed_save)
-    tab.click("Edit Rubber duck")
+    tab.click("Edit Duck")
     tab.click("Remove this object")
     tab.set_storage_full(false)
     if discovery == :on_load {
@@ -201,7 +201,8 @@ test "no edit changes an unreadable list, whatever the damage and whenever it wa
     }
 
     if edit_made != "Undo" {
-      tab.click(if edit_made == "add" { "Add an object" } else { "Edit Carrier bag" })
+      bag = if discovery == :on_load { "Carrier bag" } else { "Bag" }
+      tab.click(if edit_made == "add" { "Add an object" } else { "Edit {bag}" })
       tab.type("Name", "Sack")
       tab.type("Right bin", "Black (Restmüll)")
     }
@@ -212,7 +213,12 @@ test "no edit changes an unreadable list, whatever the damage and whenever it wa
 
     tab.click(if edit_made == "add" { "Save" } else { edit_made })
     expect saved_list(tab) == damaged
-    expect tab.is_visible(refusal) and tab.is_visible(warning)
+    expect tab.is_visible(refusal)
+    expect tab.is_visible(match discovery {
+      :unheard_after_failed_save => "Your changes couldn't be saved on this device."
+      else => warning
+    })
+
     if edit_made != "Undo" {
       expect tab.value("Name") == "Sack"
       tab.click("Cancel")
@@ -228,4 +234,15 @@ test "no edit changes an unreadable list, whatever the damage and whenever it wa
     expect saved_list(tab).contains("Sack") and not tab.is_visible(warning)
     tab.close()
   }
+}
+
+test "an unreadable list can be replaced by a download of the list that's still showing" {
+  tab = open_with(after([]))
+  good = saved_list(tab)
+  show_screen(tab, "Caretaker")
+  tab.click("Download")
+  tab.store(:local, "list", "?", is_heard: each(true, false))
+  open_file(tab, tab.downloads()[0].body)
+  tab.click("Replace the list")
+  expect saved_list(tab) == good and not tab.is_visible(warning)
 }

@@ -2,10 +2,12 @@
 import widgets/dialog
 import widgets/toasts
 import ../catalog { NameTaken, Outdated }
-import ../cooperative
+import ../cooperative { Unreadable }
 import ../draft { Draft, Incomplete, PartDraft }
 import ../waste { Bin, Dirt, Item, Material, Purpose }
 import ./drawing { Assembled }
+
+const cannot_edit = "The saved list can’t be read. Open a list or restore the sample first."
 
 // `original` is none for a new object.
 pub view Editor(original: Item?, on.close) {
@@ -24,6 +26,7 @@ pub view Editor(original: Item?, on.close) {
         NameTaken(taken) =>
           "“{taken.name}” is on the list already, and a part can have only one bin."
         Outdated(outdated) => explain(outdated)
+        Unreadable(_) => cannot_edit
       })
     }
 
@@ -35,7 +38,13 @@ pub view Editor(original: Item?, on.close) {
   }
 
   fn remove(item: Item) {
-    cooperative.remove(item) catch outdated { return refuse(explain(outdated)) }
+    cooperative.remove(item) catch refusal {
+      return refuse(match refusal {
+        Outdated(outdated) => explain(outdated)
+        Unreadable(_) => cannot_edit
+      })
+    }
+
     offer_undo(item)
     on.close()
   }
@@ -77,8 +86,13 @@ action offer_undo(item: Item) {
 
   if not await toasts.show_with_button("Removed “{item.body.name}”.", "Undo") { return }
   cooperative.put(item, none) catch refusal {
-    NameTaken(taken) = refusal else panic("an object that replaces nothing can't be outdated")
-    toasts.show("It can’t come back, since “{taken.name}” is on the list again.", kind: :error)
+    reason: Text = match refusal {
+      NameTaken(taken) => "It can’t come back, since “{taken.name}” is on the list again."
+      Unreadable(_) => cannot_edit
+      Outdated(_) => panic("an object that replaces nothing can't be outdated")
+    }
+
+    toasts.show(reason, kind: :error)
   }
 }
 
