@@ -246,3 +246,18 @@ test "an unreadable list can be replaced by a download of the list that's still 
   tab.click("Replace the list")
   expect saved_list(tab) == good and not tab.is_visible(warning)
 }
+
+test "the caretaker is only told that a download keeps the list if it would" {
+  is_damaged = each(true, false)
+  tab = open_with(after([]))
+  if is_damaged { tab.store(:local, "list", "?") }
+  tab.reload()
+  show_screen(tab, "Caretaker")
+  match each("the sample", "a file") {
+    "the sample" => tab.click("Restore the sample")
+    else => open_file(tab, list_file.write(examples.small_list()).bytes)
+  }
+
+  expect tab.has_text(css("dialog"), "To keep it, download it first.") != is_damaged
+  expect tab.has_text(css("dialog"), "A download won’t keep it.") == is_damaged
+}
