@@ -64,7 +64,11 @@ fn restore_sample() {
 fn may_replace(question: Str) -> Bool {
   await dialog.confirm(
     question,
-    detail: "The list in this browser will be replaced. To keep it, download it first.",
+    detail: if cooperative.is_unreadable {
+      "The saved list that can’t be read will be replaced. A download won’t keep it."
+    } else {
+      "The list in this browser will be replaced. To keep it, download it first."
+    },
     accept: "Replace the list",
     is_destructive: true,
   )
