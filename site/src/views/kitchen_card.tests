@@ -1,8 +1,9 @@
 import test_tabs { BrowserTab, css, open_tab }
 import ../list_file
 import ../printer { Printer }
+import ../rule { Condition, Rule }
 import ../visits { after, open_with, show_screen, sort_by_material }
-import ../waste { Bin, Part }
+import ../waste { Bin, Material, Part }
 
 with test_tabs
 
@@ -69,6 +70,45 @@ test "a rule that the resident has tested and outgrown stays on the card" {
   show_screen(tab, "Kitchen card")
   expect tab.texts(css(".warning-section h3")) == ["“Anything plastic goes in yellow.”"]
   expect tab.texts(css(".sound h3")) == ["“Any plastic packaging goes in yellow.”"]
+}
+
+// On the sample, the resident has tested and outgrown three rules, and then put these in black.
+fn open_outgrown_card(in_black: [Str]) -> BrowserTab {
+  right: List<(Str, Bin)> = [
+    ("Carrier bag", :yellow), ("Rubber duck", :black), ("Newspaper", :blue),
+    ("Milk carton", :yellow), ("Jam jar", :glass), ("Dead LED bulb", :take_back),
+  ]
+  var progress = after(right + in_black.map(name => (name, Bin.black)), list: list_file.sample())
+  for (material, bin) in [(Material.plastic, Bin.yellow), (:paper, :blue), (:glass, :glass)] {
+    progress.begin(Rule { condition: Condition { material }, bin }, [])
+  }
+
+  tab = open_with(progress)
+  tab.store(:local, "list", none)
+  show_screen(tab, "Kitchen card")
+  tab
+}
+
+test "the habit behind the mistakes heads the card, ahead of three outgrown rules" {
+  tab = open_outgrown_card(["Margarine tub", "Honey jar", "Mouldy cucumber"])
+  expect tab.texts(css(".sheet h3")) == [
+    "“Anything very dirty goes in black.”",
+    "“Anything plastic goes in yellow.”",
+    "“Anything paper goes in blue.”",
+  ]
+  expect tab.texts(css(".warning-section:first-of-type :is(strong, .stamp, .more)")) == [
+    "3 of your 3 answers", "Mostly wrong", "Margarine tub", "Honey jar", "Mouldy cucumber",
+    "Used coffee filter", "… and 3 more.",
+  ]
+}
+
+test "a habit that has caused no mistake stays behind the rules that were tested" {
+  tab = open_outgrown_card(["Greasy pizza box", "Used tissue", "Washing-up sponge"])
+  expect tab.texts(css(".sheet h3")) == [
+    "“Anything plastic goes in yellow.”",
+    "“Anything paper goes in blue.”",
+    "“Anything glass goes in the glass bank.”",
+  ]
 }
 
 test "one mistake is enough for the card not to say that there was none" {
