@@ -1,6 +1,7 @@
 // What goes on a resident's kitchen card.
 import ./catalog { Catalog }
 import ./finding { Answer, Finding }
+import ./rule { Rule }
 import ./standing
 import ./waste { Part }
 
@@ -29,8 +30,39 @@ spec fn was_missorted(part: Part, answers: [Answer]) -> Bool {
   answers.any(answer => answer.part == part and answer.chosen != part.bin)
 }
 
-// `findings` has the most important first.
-pub fn of(findings: [Finding], answers: [Answer], list: Catalog) -> Reminder {
+// Whether the rule has one of these warnings, or all that breaks it is printed under them.
+spec fn is_dealt_with(found: Finding, warnings: [Warning]) -> Bool {
+  warnings.any(warning => warning.finding == found)
+    or found.counterexamples.all(part => is_printed(part, warnings))
+}
+
+// `habits` are the rules that the resident follows now, and `outgrown` those that they used to.
+pub fn of(
+  habits: [Finding],
+  answers: [Answer],
+  list: Catalog,
+  outgrown: [Finding] = [],
+  tested: [Rule] = [],
+) -> Reminder {
+  spec findings = outgrown + habits
+
+  // A habit that has caused a mistake only comes after habits that have caused at least as many.
+  claim every habit in habits {
+    every at, warning in result.warnings {
+      if habit.mistakes() > 0 and not is_dealt_with(habit, result.warnings[..at]) {
+        habits.has(warning.finding) and warning.finding.mistakes() >= habit.mistakes()
+      }
+    }
+  }
+
+  // The harm: a card that has room for an outgrown rule, and none for what goes wrong today.
+  claim if result.warnings.any(warning => not habits.has(warning.finding)) {
+    every habit in habits {
+      habit.explained.all(answer => answer.chosen == answer.part.bin)
+        or is_dealt_with(habit, result.warnings)
+    }
+  }
+
   claim every warning in result.warnings {
     findings.has(warning.finding)
       and warning.exceptions.all(part => warning.finding.rule.is_broken_by(part))
@@ -42,10 +74,8 @@ pub fn of(findings: [Finding], answers: [Answer], list: Catalog) -> Reminder {
   }
 
   // While there's room, a rule is only left off if all that breaks it is on the card already.
-  claim result.warnings.size == 3 or every found in findings {
-    result.warnings.any(warning => warning.finding == found)
-      or found.counterexamples.all(part => is_printed(part, result.warnings))
-  }
+  claim result.warnings.size == 3
+    or every found in findings { is_dealt_with(found, result.warnings) }
 
   claim every found in result.sound_rules {
     findings.has(found) and found.counterexamples.is_empty()
@@ -73,16 +103,15 @@ pub fn of(findings: [Finding], answers: [Answer], list: Catalog) -> Reminder {
     }
   }
 
-  warnings = warnings_for(findings, answers)
+  // The rules that the resident has worked on matter most to them.
+  ranked = (outgrown + habits).sorted_by(found => not tested.has(found.rule))
+  warnings = warnings_for(ranked, answers)
   slips = list.parts.filter(
     part => standing.of(part, answers).was_ever_wrong() and not is_shown(part, warnings)
   )
   Reminder {
     warnings,
-    sound_rules: at_most(
-      max_sound_rules,
-      findings.filter(found => found.counterexamples.is_empty()),
-    ),
+    sound_rules: at_most(max_sound_rules, ranked.filter(found => found.counterexamples.is_empty())),
     slips: at_most(max_slips, by_urgency(slips, answers)),
     more_slips: max(0, slips.size - max_slips),
   }

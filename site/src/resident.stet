@@ -22,12 +22,8 @@ pub live former = diagnosis.former(@progress.tested, @answers, cooperative.list)
 // came back on the list.
 pub live has_anything_saved = @progress != Drill() or not @name.is_empty()
 
-// The rules that the resident has worked on matter most to them.
-pub live card = reminder.of(
-  (@former + @findings).sorted_by(found => not @progress.tested.has(found.rule)),
-  @answers,
-  cooperative.list,
-)
+pub live card =
+  reminder.of(@findings, @answers, cooperative.list, outgrown: @former, tested: @progress.tested)
 
 pub fn rename(typed: Str) { @saved_name.set(typed) }
 
