@@ -105,6 +105,14 @@ removing and Undo are refused, and what was typed stays, until a list is opened 
 - “Print the card” is tested to call the `Printer` port, whose provider is proved to ask the browser
   to print. No test opens the print dialog.
 
+**A current habit that has caused a mistake never loses its place on the card to a rule that the
+resident has outgrown.** The card has room for three rules with exceptions. Habits that explain a wrong
+answer come first, the one with the most leading. Ties and all other rules go in this order: outgrown
+rules, tested habits, other habits. A rule is skipped if all that breaks it is printed already.
+- Proved: unless it's skipped in that way, such a habit only comes after, or is left off for, habits
+  that have caused at least as many mistakes.
+- Only tested: the order of ties and of the other rules.
+
 **Where the proofs stop.** Apart from the rules about who changes the list, asking first and
 printing, which rest on Stet's experimental model of a page, they're about the files in site/src that
 have no vars or views. They cover calls that return, and only the search is proved to end. What

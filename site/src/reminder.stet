@@ -103,8 +103,7 @@ pub fn of(
     }
   }
 
-  // The rules that the resident has worked on matter most to them.
-  ranked = (outgrown + habits).sorted_by(found => not tested.has(found.rule))
+  ranked = by_importance(habits, outgrown, tested)
   warnings = warnings_for(ranked, answers)
   slips = list.parts.filter(
     part => standing.of(part, answers).was_ever_wrong() and not is_shown(part, warnings)
@@ -117,9 +116,41 @@ pub fn of(
   }
 }
 
+// The habits that do the most harm come first, and then the rules that the resident has worked on.
+fn by_importance(habits: [Finding], outgrown: [Finding], tested: [Rule]) -> List<Finding> {
+  claim is_permutation(result, outgrown + habits)
+  claim every place, found in result {
+    result[..place + 1].all(earlier => harm(earlier, habits) >= harm(found, habits))
+  }
+
+  (outgrown + habits).sorted_by(found => (-harm(found, habits), not tested.has(found.rule)))
+}
+
+// A rule that's outgrown does no more harm, whatever mistakes it once caused.
+fn harm(found: Finding, habits: [Finding]) -> Int {
+  if habits.has(found) { found.mistakes() } else { 0 }
+}
+
 fn warnings_for(findings: [Finding], answers: [Answer]) -> List<Warning> {
+  // No rule gets a warning until all those before it have been dealt with.
+  claim every place, found in findings {
+    every at, warning in result {
+      is_dealt_with(found, result[..at]) or findings[..place + 1].has(warning.finding)
+    }
+  }
+
   var warnings: List<Warning> = []
-  for finding in findings {
+  for done, finding in findings {
+    invariant warnings.size <= max_warnings
+    invariant every warning in warnings { findings[..done].has(warning.finding) }
+    invariant warnings.size == max_warnings
+      or every found in findings[..done] { is_dealt_with(found, warnings) }
+    invariant every place, found in findings {
+      every at, warning in warnings {
+        is_dealt_with(found, warnings[..at]) or findings[..place + 1].has(warning.finding)
+      }
+    }
+
     unshown = finding.counterexamples.filter(part => not is_shown(part, warnings))
     if warnings.size == max_warnings or unshown.is_empty() { continue }
     warnings.push(Warning {

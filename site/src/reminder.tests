@@ -1,5 +1,7 @@
 import ./diagnosis
-import ./examples { answer, bag, brush, dryer, duck, peel, plastic_is_yellow, small_list }
+import ./examples {
+  answer, bag, brush, dryer, duck, peel, plastic_is_yellow, small_list, tissue, tub,
+}
 import ./list_file
 import ./rule { Condition, Rule }
 import ./waste { Bin, Item }
@@ -60,4 +62,40 @@ test "the card has room for the first two rules that always hold" {
   ]
   findings = ([plastic_is_yellow] + sound).map(rule => Finding.of(rule, [], small_list()))
   expect of(findings, [], small_list()).sound_rules.map(found => found.rule) == sound[..2]
+}
+
+const paper_is_blue = Rule { condition: Condition { material: :paper }, bin: :blue }
+const filth_is_black = Rule { condition: Condition { dirt: :very_dirty }, bin: :black }
+
+fn warned_of(answers: [Answer], habits: [Rule], outgrown: [Rule], tested: [Rule]) -> List<Rule> {
+  list = small_list()
+  card = of(
+    habits.map(rule => Finding.of(rule, answers, list)),
+    answers,
+    list,
+    outgrown: outgrown.map(rule => Finding.of(rule, answers, list)),
+    tested: tested,
+  )
+  card.warnings.map(warning => warning.finding.rule)
+}
+
+test "the habit with the most mistakes leads, and an outgrown rule's mistakes don't count" {
+  answers = [answer(duck, :yellow), answer(brush, :yellow), answer(tissue, :blue)]
+    + List.filled(3, answer(tub, :black))
+  (habits, tested) = ([paper_is_blue, plastic_is_yellow], [filth_is_black, paper_is_blue])
+  expect warned_of(answers, habits, [filth_is_black], tested)
+    == [plastic_is_yellow, paper_is_blue, filth_is_black]
+}
+
+test "with no mistakes, outgrown rules lead, then tested habits, and then the others" {
+  (habits, tested) = ([plastic_is_yellow, paper_is_blue], [paper_is_blue, filth_is_black])
+  expect warned_of([], habits, [filth_is_black], tested)
+    == [filth_is_black, paper_is_blue, plastic_is_yellow]
+}
+
+test "a habit with a mistake is still skipped if a worse one has printed all that breaks it" {
+  narrower = Rule { condition: Condition { material: :plastic, dirt: :clean }, bin: :yellow }
+  answers = [answer(duck, :yellow), answer(brush, :yellow)]
+  expect warned_of(answers, [narrower, plastic_is_yellow], [paper_is_blue], [paper_is_blue])
+    == [plastic_is_yellow, paper_is_blue]
 }

@@ -42,7 +42,7 @@ test "a resident who made no mistake is told which rule to keep" {
   expect tab.is_visible("Nothing has caught you out so far.")
 }
 
-test "a rule that the resident has tested heads the card" {
+test "of two habits with a mistake each, the one that was tested heads the card" {
   tab = open_card([
     ("Cup", :yellow), ("Bag", :yellow), ("Duck", :yellow), ("Band", :blue), ("News", :blue),
     ("Carton", :blue),
