@@ -65,8 +65,9 @@ exact name, so they stop counting while that name isn't on the list.
   nothing.
 - Proved: only the caretaker's screen calls the functions that change the list. Replacing the whole
   list, or starting over for a new resident, needs a yes in a dialog.
-- Only tested: turning rows into CSV text and back, that a good file is accepted, and the 1 MB limit.
-  Each download is read back as it's made, and comes with a warning if it would be refused.
+- Only tested: turning rows into CSV text and back, with both spellings of every value, that a good
+  file is accepted, and the 1 MB limit. Each download is read back as it's made, and comes with a
+  warning if it would be refused.
 - Only tested: which names count as taken because they look alike, as with a doubled space or a soft
   hyphen. An older saved list that has such a pair still loads, and its other objects can be edited.
   Neither of the pair can be saved, or brought back by Undo, while the other has its name.
@@ -126,7 +127,7 @@ time, whenever it's loaded.
 
 | In site/src | |
 |-|-|
-| waste, picture, catalog, list_file, draft | The cooperative's list, its file and its editing |
+| waste, picture, catalog, list_file, spelling, draft | The cooperative's list, its file and its editing |
 | rule, finding, inference, diagnosis | Rules, their evidence, and fitting them |
 | drill, round, deal, standing, reminder | A resident's rounds, and their card |
 | cooperative, resident, navigation, printer | The page's state, and printing |

@@ -18,12 +18,16 @@ pub data PartDraft {
 }
 
 pub data Draft {
-  body: PartDraft = PartDraft { role: :body, is_included: true, picture: :lump },
-  lid: PartDraft = PartDraft { role: :lid, is_included: false, picture: :cap },
+  body: PartDraft = PartDraft {
+    role: :body,
+    is_included: true,
+    picture: Role.body.default_picture,
+  },
+  lid: PartDraft = PartDraft { role: :lid, is_included: false, picture: Role.lid.default_picture },
   sleeve: PartDraft = PartDraft {
     role: :sleeve,
     is_included: false,
-    picture: :band,
+    picture: Role.sleeve.default_picture,
     material: :paper,
   },
 }

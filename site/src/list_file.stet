@@ -5,6 +5,7 @@ import fields
 import unicode
 import ./catalog { Catalog, NameTaken }
 import ./picture { Picture }
+import ./spelling { Spelled }
 import ./waste { Bin, Dirt, Item, Material, Name, Note, Part, Purpose, Role }
 
 pub data Row {
@@ -21,6 +22,35 @@ pub data Row {
 
 Row is csv.Csv
 pub Row is fields.Fields
+
+// A row as the caretaker may have typed it.
+data TypedRow {
+  name: Name,
+  role: Spelled<Role>,
+  on: Text,
+  material: Spelled<Material>,
+  purpose: Spelled<Purpose>,
+  dirt: Spelled<Dirt>,
+  bin: Spelled<Bin>,
+  picture: Spelled<Picture>?,
+  note: Note,
+}
+
+TypedRow is csv.Csv
+
+fn TypedRow.row(self) -> Row {
+  Row {
+    name: @name,
+    role: @role.value,
+    on: @on,
+    material: @material.value,
+    purpose: @purpose.value,
+    dirt: @dirt.value,
+    bin: @bin.value,
+    picture: @picture?.value else @role.value.default_picture,
+    note: @note,
+  }
+}
 
 // Why a file can't be used, in a sentence for the caretaker.
 pub data Unusable { reason: Text }
@@ -121,12 +151,13 @@ fn decode(text: Str) -> List<Row> {
   // A German spreadsheet separates its cells with semicolons. Only the header is asked, since the
   // lines of a long reason can look like rows with another separator.
   header = unicode.trim(text).cut('\n').0.cut('\r').0
-  csv.decode_with<Row>(
+  typed = csv.decode_with<TypedRow>(
     text,
     csv.Options { separator: csv.guess_separator(header) },
     skip_empty_rows: true,
     records: csv.RecordOptions { trim_cells: true, unescape_formulas: true },
   )
+  typed.map(it => it.row())
 }
 
 fn attach(edit items: List<Item>, row: Row) {

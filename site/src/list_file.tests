@@ -1,4 +1,5 @@
 import unicode
+import ./draft { Draft }
 import ./examples { band, cup, small_list }
 
 const header = "name,role,on,material,purpose,dirt,bin,picture,note\n"
@@ -122,4 +123,68 @@ test "a spreadsheet finds the umlauts, and runs no name as a formula" {
   file = write(Catalog.of([Item { body: Part { ..cup, name: "=1+1", note: "Müll" } }]))
   row = `"'=1+1","body","","plastic","packaging","a_bit_dirty","yellow","cup","Müll"`
   expect file == "\u{feff}{header.trim()}\r\n{row}\r\n"
+}
+
+// Each spelling of a value, as it's written, in small letters and in capitals.
+fn spellings(name: Str, label: Str) -> List<Text> {
+  [name, label].flat_map(word => ["{word}", word.lower_ascii(), word.upper_ascii()])
+}
+
+// A file with the jar's row, and `word` in one of its columns.
+fn jar_with(column: Str, word: Str) -> Text {
+  var cells = jar.split(',').list()
+  cells[header.split(',').list().find(column) else panic("there's no {column}")] = word
+  header + cells.join(",")
+}
+
+fn read_as(column: Str, name: Str, label: Str) -> List<Row> {
+  spellings(name, label).map(word => decode(jar_with(column, word))[0])
+}
+
+test "every value is read by its name or by the page's word for it, in any capitals" {
+  for it in Role.all {
+    expect read_as("role", it.name, it.label).all(row => row.role == it)
+  }
+
+  for it in Material.all {
+    expect read_as("material", it.name, it.label).all(row => row.material == it)
+  }
+
+  for it in Purpose.all {
+    expect read_as("purpose", it.name, it.label).all(row => row.purpose == it)
+  }
+
+  for it in Dirt.all {
+    expect read_as("dirt", it.name, it.label).all(row => row.dirt == it)
+  }
+
+  for it in Bin.all {
+    expect read_as("bin", it.name, it.label).all(row => row.bin == it)
+  }
+
+  for it in Picture.all {
+    expect read_as("picture", it.name, it.label).all(row => row.picture == it)
+  }
+}
+
+test "an empty picture gets the one that the editor starts with" {
+  sleeve = "Band,sleeve,Jar,paper,packaging,clean,blue, ,\n"
+  list = read(header + jar.replace(",jar,", ",,") + lid.replace("cap", "\"\"") + sleeve)
+  pictures = list.parts.map(part => part.picture)
+  expect pictures == [:lump, :cap, :band]
+  blank = Draft {}
+  expect pictures == [blank.body.picture, blank.lid.picture, blank.sleeve.picture]
+}
+
+test "any other empty or unknown value is refused, with its column and line" {
+  for column in ["role", "material", "purpose", "dirt", "bin", "picture"] {
+    for word in ["", " ", "green", "Altglas", "Glass b", "take back", "0"] {
+      if column == "picture" and word.is_blank() { continue }
+      reason = reason_for(jar_with(column, word).replace(header, header + lid + "\n"))
+      expect reason.starts_with("{column}: ") and reason.ends_with(", on line 4")
+    }
+  }
+
+  expect reason_for(jar_with("bin", "green"))
+    == "bin: must be one of the allowed values (yellow, blue, brown, black, glass, take_back), on line 2"
 }

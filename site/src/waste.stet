@@ -62,10 +62,10 @@ pub data Part {
 // What anyone could tell by looking at the part.
 pub fn Part.traits(self) -> Text { "{@material.label} · {@purpose.label} · {@dirt.label}" }
 
-pub table Role | label: Str {
-  body         | "Object"
-  lid          | "Lid"
-  sleeve       | "Sleeve"
+pub table Role | label: Str | default_picture: Picture {
+  body         | "Object" | :lump
+  lid          | "Lid" | :cap
+  sleeve       | "Sleeve" | :band
 }
 
 // A household object, which is known by its body's name. Its lid and its sleeve come off.

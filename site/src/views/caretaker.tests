@@ -273,6 +273,37 @@ test "a file that can't be used says why, and leaves the list alone" {
   expect tab.has_text(css(".totals"), "10 objects in 12 parts.")
 }
 
+fn gherkins(bin: Str) -> Text {
+  header
+    + "Gurkenglas,Object,,Glass,Packaging,A bit dirty,{bin},,\n"
+    + "Deckel,LID,Gurkenglas,metal,PACKAGING,Very_Dirty,Take-back,,\n"
+}
+
+test "a file in the page's own words opens, and downloads in the file's" {
+  tab = open_list()
+  open_file(tab, gherkins("Glass bank").bytes)
+  expect tab.is_visible("Use the 1 object in this file?")
+  tab.click("Replace the list")
+  expect rows(tab) == [
+    "Gurkenglas Glass Packaging A bit dirty Glass bank",
+    "Deckel Lid of Gurkenglas Metal Packaging Very dirty Take-back",
+  ]
+  tab.click("Download")
+  expect tab.downloads()[0].text().replace("\"", "").lines()[1..] == [
+    "Gurkenglas,body,,glass,packaging,a_bit_dirty,glass,lump,",
+    "Deckel,lid,Gurkenglas,metal,packaging,very_dirty,take_back,cap,",
+  ]
+}
+
+test "such a file is still refused for a bin that's empty or unknown" {
+  tab = open_list()
+  saved = tab.stored(:local, "list")
+  open_file(tab, gherkins(each("", "green")).bytes)
+  expect tab.has_text(css(".toast"), "That file can’t be used. bin: ")
+  expect tab.has_text(css(".toast"), "on line 2")
+  expect not tab.is_visible("Replace the list") and tab.stored(:local, "list") == saved
+}
+
 test "a file of 1 MB can be opened, and one that's a byte longer can't" {
   tab = open_list()
   jar = "{header}Jar,body,,glass,packaging,clean,glass,jar,"
