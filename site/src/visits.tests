@@ -1,6 +1,6 @@
 // Opens the page part-way through a visit, with the tests' small list.
 import json
-import test_tabs { BrowserTab, css, open_blank_tab }
+import test_tabs { BoundingBox, BrowserTab, css, open_blank_tab }
 import ./catalog { Catalog }
 import ./drill { Drill }
 import ./examples { small_list }
@@ -56,4 +56,15 @@ pub fn sort_by_material(tab: BrowserTab) {
 pub fn open_file(tab: BrowserTab, contents: [u8]) {
   tab.add_file("list.csv", "text/csv", contents)
   tab.type(css("input[type=file]"), "list.csv")
+}
+
+pub fn window_of(width: Int, height: Int) -> BoundingBox {
+  BoundingBox { x: 0.0, y: 0.0, width: F64(width), height: F64(height) }
+}
+
+pub fn is_within(inner: BoundingBox, outer: BoundingBox) -> Bool {
+  outer.x <= inner.x
+    and outer.y <= inner.y
+    and inner.x + inner.width <= outer.x + outer.width
+    and inner.y + inner.height <= outer.y + outer.height
 }
