@@ -74,6 +74,9 @@ button.large { height: auto; padding: 0.625rem 1.375rem; font-size: 1.0625rem; f
 /* A drawing's dark outline needs a pale ground, even in dark mode. */
 .plate { flex: none; border-radius: 22%; background: var(--plate) }
 
+/* A notice would otherwise lie on the editor's Save and Cancel. */
+:root:has(.editor) .toasts { --toasts-inset: 0.5rem 0.5rem auto auto }
+
 .library { position: absolute }
 
 .drawing {

@@ -1,4 +1,5 @@
 // The dialog in which the caretaker adds, changes or removes an object.
+import browser
 import widgets/dialog
 import widgets/toasts
 import ../catalog { NameTaken, Outdated }
@@ -14,10 +15,7 @@ pub view Editor(original: Item?, on.close) {
   var typed = if original is some(item) { Draft.of(item) } else { Draft {} }
   var problem: Text? = none
 
-  fn refuse(reason: Str) {
-    @problem = reason
-    Window.scroll_into_view("problem")
-  }
+  fn refuse(reason: Str) { @problem = reason }
 
   fn save() {
     cooperative.put(@typed.finish(), original) catch refusal {
@@ -52,17 +50,21 @@ pub view Editor(original: Item?, on.close) {
   // A click outside an AlertDialog doesn't close it, so it can't lose what has been typed.
   <dialog.AlertDialog class="editor" aria-labelledby="editor-title" on.close={on.close()}>
     <form on.submit={save()} on.input={@problem = none}>
-      <div class="heading">
-        <Assembled item={@typed.preview()} class="plate"/>
-        <h2 id="editor-title">
-          if original is some(item) { "Edit “{item.body.name}”" } else { "Add an object" }
-        </h2>
+      <div class="fields">
+        <div class="heading">
+          <Assembled item={@typed.preview()} class="plate"/>
+          <h2 id="editor-title">
+            if original is some(item) { "Edit “{item.body.name}”" } else { "Add an object" }
+          </h2>
+        </div>
+        <PartFields part={edit @typed.body}/>
+        <PartFields part={edit @typed.lid}/>
+        <PartFields part={edit @typed.sleeve}/>
       </div>
-      <PartFields part={edit @typed.body}/>
-      <PartFields part={edit @typed.lid}/>
-      <PartFields part={edit @typed.sleeve}/>
       if @problem is some(reason) {
-        <p id="problem" class="alert danger" role="alert">{reason}</p>
+        <p id="problem" class="alert danger" role="alert" on.mount={keep_focus_in_sight()}>
+          {reason}
+        </p>
       }
       <footer>
         if original is some(item) {
@@ -75,6 +77,11 @@ pub view Editor(original: Item?, on.close) {
       </footer>
     </form>
   </dialog.AlertDialog>
+}
+
+// A refusal takes its room from the fields, where the one in use may have been.
+fn keep_focus_in_sight() {
+  if document.active_element is some(focused) { focused.scroll_into_view(block: :nearest) }
 }
 
 fn explain(outdated: Outdated) -> Text {
@@ -106,7 +113,12 @@ view PartFields(edit part: PartDraft) {
     }
     if @part.is_included {
       <label class="double">
-        "Name" <input maxlength={waste.max_name_length} value={edit @part.name}/>
+        "Name"
+        <input
+          autofocus={@part.role == :body}
+          maxlength={waste.max_name_length}
+          value={edit @part.name}
+        />
       </label>
       <label class="double">
         "Right bin"
