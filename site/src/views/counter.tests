@@ -1,0 +1,37 @@
+// What's in sight on the counter. app.tests has the sorting itself.
+import test_tabs { BrowserTab, css }
+import ../catalog { Catalog }
+import ../drill { Drill }
+import ../examples { part }
+import ../visits { is_within, open_with, window_of }
+import ../waste { Name, Part }
+
+with test_tabs
+
+// These traits take the most room on a tag.
+fn named(name: Name) -> Part { part(name, :composite, :household, :a_bit_dirty, :black) }
+
+fn open_counter(item: Item, width: Int) -> BrowserTab {
+  var progress = Drill()
+  progress.begin(none, ["{item.body.name}"])
+  tab = open_with(progress, list: Catalog.of([item]))
+  tab.resize(width, 740)
+  tab
+}
+
+fn expect_readable(tab: BrowserTab) {
+  boxes = tab.bounding_boxes(css(".tag, .prompt"))
+  for at, box in boxes {
+    expect boxes[..at].all(other => not other.overlaps(box))
+    expect is_within(box, tab.bounding_box(css(".kitchen")))
+  }
+
+  expect not tab.overflows_horizontally(css(".in-hand .tag"))
+  expect not tab.overflows_horizontally(css(".prompt"))
+}
+
+test "on a phone, a long name's tag leaves the prompt readable and the bins in reach" {
+  tab = open_counter(Item { body: named("Geschirrspülmaschinenreinigerflasche 17") }, 360)
+  expect_readable(tab)
+  expect tab.bounding_boxes(css(".bin")).all(box => is_within(box, window_of(360, 740)))
+}
