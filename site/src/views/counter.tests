@@ -35,3 +35,24 @@ test "on a phone, a long name's tag leaves the prompt readable and the bins in r
   expect_readable(tab)
   expect tab.bounding_boxes(css(".bin")).all(box => is_within(box, window_of(360, 740)))
 }
+
+test "each tag and the prompt are readable with the widest and tallest names, at any width" {
+  set_time_limit(120s)
+
+  // At 641 pixels the larger type begins, with the least room.
+  width = each(320, 360, 641, 1280)
+  for stem in [
+    "W".repeat(39), "WWWWW ".repeat(6) + "WWW", "WWWWWWWWW ".repeat(3) + "WWWWWWWWW",
+    "瓶".repeat(39), "🧴".repeat(39),
+  ] {
+    item = Item { body: named("{stem}A"), lid: named("{stem}B"), sleeve: named("{stem}C") }
+    tab = open_counter(item, width)
+    expect_readable(tab)
+    for cover in ["lid", "sleeve"] {
+      tab.click("Pull off the {cover}")
+      expect_readable(tab)
+    }
+
+    tab.close()
+  }
+}
