@@ -114,6 +114,10 @@ rules, tested habits, other habits. A rule is skipped if all that breaks it is p
   that have caused at least as many mistakes.
 - Only tested: the order of ties and of the other rules.
 
+**The editor keeps Save and Cancel in sight, without covering the field in use or a refusal. A tag
+never covers the prompt, whatever its name.**
+- Only tested: both, in Chromium at four window sizes each. No real phone's keyboard has been tried.
+
 **Where the proofs stop.** Apart from the rules about who changes the list, asking first and
 printing, which rest on Stet's experimental model of a page, they're about the files in site/src that
 have no vars or views. They cover calls that return, and only the search is proved to end. What

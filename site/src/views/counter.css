@@ -9,7 +9,7 @@
 
 .piece {
   display: grid;
-  grid-template: var(--wall) var(--cupboard) / var(--slot);
+  grid-template: var(--wall) minmax(var(--cupboard), auto) / var(--slot);
   justify-items: center;
   pointer-events: none;
 }
@@ -63,7 +63,7 @@
   gap: 0.125rem;
   width: auto;
   max-width: calc(100% - 0.25rem);
-  margin-top: 1.75rem;
+  margin-block: 1.75rem 0.25rem;
   padding: 0.5rem 0.875rem;
   border: 2px solid var(--border);
   border-radius: 0.75rem;

@@ -80,6 +80,7 @@
   padding-inline: 1rem;
   font: italic 1.25rem/1.5 var(--font-heading);
   text-align: center;
+  overflow-wrap: anywhere;
 }
 
 .prompt.refused { color: #a52a1a; animation: shake 300ms }
