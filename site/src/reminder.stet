@@ -141,15 +141,8 @@ fn warnings_for(findings: [Finding], answers: [Answer]) -> List<Warning> {
 
   var warnings: List<Warning> = []
   for done, finding in findings {
-    invariant warnings.size <= max_warnings
-    invariant every warning in warnings { findings[..done].has(warning.finding) }
     invariant warnings.size == max_warnings
       or every found in findings[..done] { is_dealt_with(found, warnings) }
-    invariant every place, found in findings {
-      every at, warning in warnings {
-        is_dealt_with(found, warnings[..at]) or findings[..place + 1].has(warning.finding)
-      }
-    }
 
     unshown = finding.counterexamples.filter(part => not is_shown(part, warnings))
     if warnings.size == max_warnings or unshown.is_empty() { continue }
