@@ -55,9 +55,9 @@ exact name, so they stop counting while that name isn't on the list.
 - Proved: no list has two parts of the same name, whatever their capitals, so looking a part up
   gives its one entry. Every answer is judged by a part that's on the list now.
 - Proved: an edit saves what was typed and chosen for each part, never a default bin, and changes no
-  other object. It's refused just for a missing name or bin, a text that's too long, a name that's
-  taken, or an object that has changed since its editor was opened, as it may in another tab. Such
-  an object can't be removed from that editor either.
+  other object. While the saved list can be read, it's refused just for a missing name or bin, a text
+  that's too long, a name that's taken, or an object that has changed since its editor was opened, as
+  it may in another tab. Such an object can't be removed from that editor either.
 - Proved: a list and the rows of its file have the same parts, with the same bins, on the same
   objects. That holds for a download, and for any file that's accepted.
 - Proved: each part of a dealt object stays on the counter until it's thrown, or another round
