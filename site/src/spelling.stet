@@ -7,9 +7,7 @@ pub data Word<T> { value: T, name: Text, label: Text }
 
 fn word<T>(take value: T, name: Str, label: Str) -> Word<T> { Word { value, name, label } }
 
-pub trait Worded {
-  const words: List<Word<Self>>
-}
+pub trait Worded { const words: List<Word<Self>> }
 
 pub Role is Worded { words = Role.all.map(it => word(it, it.name, it.label)) }
 pub Material is Worded { words = Material.all.map(it => word(it, it.name, it.label)) }

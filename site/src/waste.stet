@@ -63,9 +63,9 @@ pub data Part {
 pub fn Part.traits(self) -> Text { "{@material.label} · {@purpose.label} · {@dirt.label}" }
 
 pub table Role | label: Str | default_picture: Picture {
-  body         | "Object" | :lump
-  lid          | "Lid" | :cap
-  sleeve       | "Sleeve" | :band
+  body         | "Object"   | :lump
+  lid          | "Lid"      | :cap
+  sleeve       | "Sleeve"   | :band
 }
 
 // A household object, which is known by its body's name. Its lid and its sleeve come off.
