@@ -32,6 +32,29 @@ In a file, role, material, purpose, dirt, bin and picture may be spelled as in a
 that the editor starts with for that role. Any other empty or unknown value there is refused, with
 its column and line.
 
+## Publishing the list
+
+Press “Download” on the Caretaker screen, and put that file in the page's folder on the site, beside
+index.html, under just the name bin-list.csv. There's nothing to rebuild. To correct the list, replace
+the file. None comes with the page, so keep yours when you upload a new release.
+
+- **The list in use** is this browser's own (a saved edit or an opened file), else the published one,
+  else the sample. The first edit starts from the list in use.
+- **Every load fetches the file afresh,** and reads it as “Open a list” would. The browser keeps a copy
+  of the last good one, and uses that at once. Without room for a copy, the list serves that visit. A
+  browser that has only the sample shows “Loading the list…”, for five seconds at most.
+- **A load fails** on an error, an unusable file, or five seconds without the whole reply. The Caretaker
+  screen says why. Unless an own list is in use, so does a notice on every screen and the card, with
+  the day of the copy on the device's calendar. A missing file (404 or 410), or a web page in its place,
+  is a failure only if there's a copy. So taking the file away doesn't bring the sample back.
+- **An own list that differs** from the last published one that the browser loaded says so, on every
+  screen and the card. The Caretaker screen names each part that's Added, Removed or Changed, by exact
+  name. Any column counts, but the order of objects doesn't. An own list that equals the published one
+  is still kept, so later corrections reach that browser only after “Use the published list”.
+- **“Changed since you sorted it”** heads “Your rules”, with each listed part whose bin differs from
+  what it was at the resident's latest throw of it, however the list changed. Answers that were saved
+  by earlier versions of the page are never flagged.
+
 ## Limits
 
 - Answers go by a part's exact name, and don't follow a renaming.
