@@ -18,6 +18,11 @@ test "the sample has 48 objects, with something for every bin and a reason for e
   expect list.parts.all(part => not part.note.is_blank())
 }
 
+test "the sample's reasons don't speak for the cooperative" {
+  expect sample().part("Eggshells")?.note == "The brown bin takes eggshells."
+  expect sample().parts.all(part => not part.note.lower_ascii().words().list().has("our"))
+}
+
 test "a list reads back as it was written" {
   list = each(sample(), small_list())
   expect read(write(list)) == list

@@ -11,7 +11,7 @@ Toothpaste tube,body,,plastic,packaging,a_bit_dirty,yellow,tube,"The tube is pac
 Grape punnet,body,,plastic,packaging,clean,yellow,tray,Trays and punnets go in yellow. Don't stack them.
 Carrier bag,body,,plastic,packaging,clean,yellow,carrier_bag,A bag from a shop counts as packaging.
 Deposit water bottle,body,,plastic,packaging,clean,take_back,water_bottle,It has the Pfand logo. The supermarket gives you 25 cents for it.
-Toothbrush,body,,plastic,hygiene,a_bit_dirty,black,toothbrush,"Our yellow bin is for packaging, and a toothbrush never packed anything."
+Toothbrush,body,,plastic,hygiene,a_bit_dirty,black,toothbrush,"The yellow bin is for packaging, and a toothbrush never packed anything."
 Rubber duck,body,,plastic,household,clean,black,duck,"Toys aren't packaging, whatever they are made of."
 Cracked bucket,body,,plastic,household,clean,black,bucket,"You bought the bucket itself, so it isn't packaging."
 Washing-up sponge,body,,plastic,household,very_dirty,black,sponge,"It is plastic foam, but it isn't packaging."
@@ -54,7 +54,7 @@ Burnt frying pan,body,,metal,household,very_dirty,take_back,pan,A pan isn't pack
 Flat battery,body,,metal,electrical,clean,take_back,battery,Batteries start fires in bin lorries. Shops that sell them take them back.
 Banana peel,body,,organic,leftover,a_bit_dirty,brown,banana_peel,Peel becomes compost. Pick the sticker off.
 Apple core,body,,organic,leftover,a_bit_dirty,brown,apple_core,Fruit scraps become compost.
-Eggshells,body,,organic,leftover,a_bit_dirty,brown,eggshells,Our brown bin takes eggshells.
+Eggshells,body,,organic,leftover,a_bit_dirty,brown,eggshells,The brown bin takes eggshells.
 Mouldy cucumber,body,,organic,leftover,very_dirty,brown,cucumber,"Mould is welcome in brown, but plastic never is."
 Cucumber film,sleeve,Mouldy cucumber,plastic,packaging,a_bit_dirty,yellow,film,"Film doesn't rot, so keep it out of brown."
 Wilted tulips,body,,organic,leftover,clean,brown,flowers,Cut flowers become compost.
