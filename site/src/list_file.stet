@@ -114,6 +114,18 @@ pub fn write(list: Catalog) -> Text {
   "\u{feff}{writer.take_text()}"
 }
 
+// A browser has only a few megabytes to save the list in.
+pub const max_bytes = 1_000_000
+
+// The first `max_bytes + 1` bytes of a file are enough to refuse a larger one.
+pub fn text_of(file: [u8]) -> Text {
+  claim if succeeds { file.size <= 1_000_000 }
+
+  if file.size > max_bytes { fail Unusable { reason: "It is over 1 MB." } }
+  text = file.utf8() else fail Unusable { reason: "Save it as “CSV UTF-8”." }
+  text.strip_prefix("\u{feff}") else text
+}
+
 pub fn read(text: Str) -> Catalog {
   all_rows = decode(text) catch e { fail Unusable { reason: "{e}" } }
   assemble(all_rows)

@@ -8,9 +8,6 @@ import ../catalog { Catalog }
 import ../cooperative
 import ../list_file { Unusable }
 
-// A browser has only a few megabytes to save the list in.
-const max_file_bytes = 1_000_000
-
 pub view ListFiles() {
   if not cooperative.is_sample or cooperative.is_unreadable {
     <button class="ghost" on.click={await restore_sample()}>"Restore the sample"</button>
@@ -39,9 +36,9 @@ fn download() {
 }
 
 fn read_list(file: File) -> Catalog {
-  if Files.size(file) > max_file_bytes { fail Unusable { reason: "It is over 1 MB." } }
-  text = await Files.read_text(file) else fail Unusable { reason: "Save it as “CSV UTF-8”." }
-  list_file.read(text)
+  start = Files.slice(file, 0, list_file.max_bytes + 1)
+  bytes = await Files.read_bytes(start) else fail Unusable { reason: "It couldn’t be read." }
+  list_file.read(list_file.text_of(bytes))
 }
 
 action open_file(file: File) {
