@@ -29,7 +29,9 @@ claim never uses cooperative.remove except [Caretaker]
 claim never uses cooperative.replace_with except [Caretaker]
 
 view Page() {
-  <div class="page" on.keydown={if navigation.screen == :sorting { keys.press(event) }}>
+  live is_sorting = navigation.screen == :sorting and not cooperative.is_loading
+
+  <div class="page" on.keydown={if @is_sorting { keys.press(event) }}>
     <Library/>
     <header id="masthead" class="masthead screen-only">
       <h1>"Which bin is it?"</h1>
@@ -51,11 +53,15 @@ view Page() {
     <SampleNote/>
     <main>
       <tabs.Panel id="screens">
-        match navigation.screen {
-          :sorting => <Sorting/>
-          :rules => <Rules/>
-          :card => <KitchenCard/>
-          :caretaker => <Caretaker/>
+        if cooperative.is_loading {
+          <p class="empty" role="status">"Loading the list…"</p>
+        } else {
+          match navigation.screen {
+            :sorting => <Sorting/>
+            :rules => <Rules/>
+            :card => <KitchenCard/>
+            :caretaker => <Caretaker/>
+          }
         }
       </tabs.Panel>
     </main>

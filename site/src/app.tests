@@ -1,9 +1,10 @@
 import test_tabs { BrowserTab, css, open_tab, wait }
+import ./hosting { FakeSite }
 import ./picture { Picture }
 import ./visits { open_round, saved_throws, show_screen, sort_by_material }
 import ./waste { Bin }
 
-with test_tabs
+with test_tabs, Server = FakeSite {}
 
 test "every picture and every kind of dirt has a drawing" {
   tab = open_tab("/")

@@ -4,6 +4,7 @@ import random
 import test_tabs { BrowserTab, css }
 import ./catalog { Catalog }
 import ./finding { Answer }
+import ./hosting { FakeSite }
 import ./inference
 import ./list_file
 import ./reading
@@ -11,7 +12,7 @@ import ./rule { Condition, Rule }
 import ./visits { after, open_with, show_screen }
 import ./waste { Bin, Item, Material, Part }
 
-with test_tabs
+with test_tabs, Server = FakeSite {}
 
 data Visit { tab: BrowserTab, list: Catalog, answers: List<Answer>, tested: Rule }
 

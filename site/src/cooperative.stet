@@ -1,23 +1,30 @@
-// The cooperative's list, as it's saved in this browser.
+// The list that's in use: this browser's own, else the published one, else the sample.
 import json { Json }
 import storage
 import ./catalog { Catalog }
 import ./list_file
+import ./published
 import ./waste { Item }
 
 // `own` is none until the caretaker changes something.
 data Saved { own: Catalog? = none }
 Saved is Json
 
-fn Saved.current(self) -> Catalog { @own else list_file.sample() }
+fn Saved.current(self, published_list: Catalog?) -> Catalog {
+  @own else published_list else list_file.sample()
+}
 
 const storage_key = "list"
 
 live store = storage.slot(storage_key, Saved {})
 
-pub live list = @store.value.current()
-pub live is_sample = @store.value.own is none
+pub live list = @store.value.current(published.list)
+pub live has_own = @store.value.own is not none
+pub live is_sample = not @has_own and published.list is none
 pub live is_unreadable = @store.is_unreadable
+
+// The sample is held back while the cooperative's list may be on its way.
+pub live is_loading = @is_sample and published.is_awaited
 
 // Every screen calls the list by this, so that none can pass the sample off as the cooperative's.
 pub live list_title: Text = if @is_sample { "The sample list" } else { "The cooperative’s list" }
@@ -33,7 +40,7 @@ fn is_unreadable_now() -> Bool {
   Storage.get(:local, storage_key) is some(text) and json.try_decode<Saved>(text) is none
 }
 
-// With none, the page goes back to its sample.
+// With none, the page goes back to the published list or, without one, to its sample.
 pub fn replace_with(own: Catalog?) {
   saved = Saved { own }
   @store.set(saved)
@@ -48,8 +55,9 @@ pub data Unreadable {}
 
 pub fn put(item: Item, replacing: Item?) {
   if is_unreadable_now() { fail Unreadable {} }
+  published_list = published.list
   @store.change(saved => {
-    var edited = saved.current()
+    var edited = saved.current(published_list)
     edited.put(item, replacing)
     saved.own = edited
   })
@@ -57,8 +65,9 @@ pub fn put(item: Item, replacing: Item?) {
 
 pub fn remove(item: Item) {
   if is_unreadable_now() { fail Unreadable {} }
+  published_list = published.list
   @store.change(saved => {
-    var edited = saved.current()
+    var edited = saved.current(published_list)
     edited.remove(item)
     saved.own = edited
   })

@@ -2,13 +2,12 @@
 import json
 import test_tabs { BrowserTab, css, open_tab }
 import ./examples
+import ./hosting { FakeSite, sample_sentence }
 import ./navigation { Screen }
 import ./visits { after, open_file, open_with, show_screen, sort_by_material }
 import ./waste { Bin }
 
-with test_tabs
-
-const sample_sentence = "This is a sample list. Your cooperative’s bins may differ."
+with test_tabs, Server = FakeSite {}
 
 fn screens_with_sentence(tab: BrowserTab) -> Int {
   var count = 0

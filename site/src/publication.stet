@@ -1,4 +1,4 @@
-// What a browser makes of the site's reply, when it asks for the published list.
+// What a browser knows of the published list, and what it makes of the site's reply.
 import web { Response, SendResult }
 import ./catalog { Catalog }
 import ./list_file
@@ -57,4 +57,37 @@ fn is_web_page(response: Response) -> Bool {
   body = response.body.strip_prefix("\u{feff}") else response.body
   label = (response.header("content-type") else "").lower_ascii()
   body.trim().starts_with("<") or (label.contains("html") and body.contains("<"))
+}
+
+// `at` is when the list was asked for, so the later of two is the one that the site had last.
+pub data Load { edition: Edition, at: Moment }
+
+pub type Publication {
+  // The last good load, in this visit or an earlier one.
+  pub readonly latest: Load?,
+  pub readonly is_awaited: Bool = true,
+  // Why this visit's load failed.
+  pub readonly failure: Text? = none,
+}
+
+pub fn Publication.new(take latest: Load?) -> Publication { Publication { latest } }
+
+pub fn Publication.hear(edit self, take reply: Reply, asked_at: Moment) {
+  // Only a good list takes another's place, and it does so whole.
+  claim if reply is :good(edition) {
+    @latest == Load { edition, at: asked_at }
+  } else {
+    @latest == old @latest
+  }
+
+  claim (@failure is not none)
+    == (reply is :failed(_) or (reply is :missing(_) and @latest is not none))
+  claim not @is_awaited
+
+  (@is_awaited, @failure) = (false, none)
+  match reply {
+    :good(edition) => @latest = Load { edition, at: asked_at }
+    :missing(reason) => if @latest is not none { @failure = reason }
+    :failed(reason) => @failure = reason
+  }
 }

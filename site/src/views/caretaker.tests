@@ -1,10 +1,11 @@
 import test_tabs { BrowserTab, css, open_tab, wait }
 import ../catalog { Catalog }
 import ../examples { bag, duck }
+import ../hosting { FakeSite }
 import ../visits { after, open_file, open_with, show_screen }
 import ../waste { Bin, Item, Name, Part }
 
-with test_tabs
+with test_tabs, Server = FakeSite {}
 
 fn open_list(answers: [(Str, Bin)] = []) -> BrowserTab {
   tab = open_with(after(answers))

@@ -3,10 +3,11 @@ import test_tabs { BrowserTab, css }
 import ../catalog { Catalog }
 import ../drill { Drill }
 import ../examples { part }
+import ../hosting { FakeSite }
 import ../visits { is_within, open_with, window_of }
 import ../waste { Name, Part }
 
-with test_tabs
+with test_tabs, Server = FakeSite {}
 
 // These traits take the most room on a tag.
 fn named(name: Name) -> Part { part(name, :composite, :household, :a_bit_dirty, :black) }

@@ -1,8 +1,9 @@
 // What's in sight in the editor. caretaker.tests has what it does to the list.
 import test_tabs { BoundingBox, BrowserTab, css, open_tab, wait }
+import ../hosting { FakeSite }
 import ../visits { is_within, show_screen, window_of }
 
-with test_tabs
+with test_tabs, Server = FakeSite {}
 
 test "Save and Cancel show without scrolling, for an object with three parts" {
   (width, height) = each((1280, 800), (360, 740))

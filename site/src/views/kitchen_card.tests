@@ -1,11 +1,12 @@
 import test_tabs { BrowserTab, css, open_tab }
+import ../hosting { FakeSite }
 import ../list_file
 import ../printer { Printer }
 import ../rule { Condition, Rule }
 import ../visits { after, open_with, show_screen, sort_by_material }
 import ../waste { Bin, Material, Part }
 
-with test_tabs
+with test_tabs, Server = FakeSite {}
 
 fn open_card(answers: [(Str, Bin)]) -> BrowserTab {
   tab = open_with(after(answers))

@@ -9,7 +9,7 @@ import ../cooperative
 import ../list_file { Unusable }
 
 pub view ListFiles() {
-  if not cooperative.is_sample or cooperative.is_unreadable {
+  if cooperative.has_own or cooperative.is_unreadable {
     <button class="ghost" on.click={await restore_sample()}>"Restore the sample"</button>
   }
   <uploads.FileButton

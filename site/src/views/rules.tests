@@ -3,10 +3,11 @@ import test_tabs { BrowserTab, css, open_tab }
 import ../catalog { Catalog }
 import ../drill { Drill }
 import ../examples { peel, plastic_is_yellow, small_list }
+import ../hosting { FakeSite }
 import ../visits { after, open_with, saved_throws, show_screen }
 import ../waste { Bin, Item }
 
-with test_tabs
+with test_tabs, Server = FakeSite {}
 
 fn open_rules(answers: [(Str, Bin)]) -> BrowserTab {
   tab = open_with(after(answers))

@@ -2,7 +2,7 @@
 import ../cooperative
 
 pub view SampleNote() {
-  if cooperative.is_sample {
+  if cooperative.is_sample and not cooperative.is_loading {
     <p class="sample-note">"This is a sample list. Your cooperative’s bins may differ."</p>
   }
 }

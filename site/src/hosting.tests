@@ -1,0 +1,48 @@
+// A site on which the tests can publish a list.
+import test_server { TestRequest, TestResponse, text_response }
+import test_tabs { BrowserTab, css }
+import ./catalog { Catalog }
+import ./list_file
+import ./navigation { Screen }
+import ./visits { show_screen }
+import ./waste { Bin, Item, Part }
+
+// With no reply, the connection breaks.
+pub data FakeSite { reply: TestResponse? = text_response(404, "") }
+
+pub FakeSite is Server {
+  fn handle(edit self, request: TestRequest) -> TestResponse? {
+    if request.path == "/bin-list.csv" { @reply } else { text_response(404, "") }
+  }
+}
+
+pub fn download_of(list: Catalog) -> TestResponse { text_response(200, list_file.write(list)) }
+
+pub fn moved(list: Catalog, name: Str, bin: Bin) -> Catalog {
+  var edited = list
+  item = list.item_with(name) else panic("{name} isn't on the list")
+  edited.put(Item { ..item, body: Part { ..item.body, bin } }, item)
+  edited
+}
+
+pub fn our_list() -> Catalog { moved(list_file.sample(), "Rubber duck", :yellow) }
+
+// The bin that the Caretaker screen gives a part.
+pub fn bin_of(tab: BrowserTab, name: Str) -> Text {
+  show_screen(tab, "Caretaker")
+  tab.texts(css("tr:has([aria-label='Edit {name}']) .bin-chip")).join(" ")
+}
+
+pub const sample_sentence = "This is a sample list. Your cooperative’s bins may differ."
+
+// What the page says about its list, which has to be the same on every screen.
+pub fn notices(tab: BrowserTab) -> List<Text> {
+  var seen = Set<List<Text>>()
+  for screen in Screen.all {
+    show_screen(tab, screen.label)
+    seen.add(tab.texts(css(".sample-note")))
+  }
+
+  expect seen.size == 1
+  tab.texts(css(".sample-note"))
+}
