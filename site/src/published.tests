@@ -2,6 +2,7 @@
 import json
 import test_server { text_response }
 import test_tabs { BrowserTab, css, open_blank_tab, open_tab, wait }
+import ./catalog { Catalog }
 import ./drill { Drill }
 import ./examples { small_list }
 import ./hosting { FakeSite, bin_of, download_of, moved, notices, our_list, sample_sentence }
@@ -94,5 +95,91 @@ test "the first edit starts from the published list" {
   tab.click(each("Save", "Remove this object"))
   Server.reply = download_of(small_list())
   tab.reload()
+  expect bin_of(tab, "Rubber duck") == "Yellow"
+}
+
+fn corrected_list() -> Catalog {
+  moved(moved(our_list(), "Rubber duck", :black), "Cracked bucket", :take_back)
+}
+
+test "the copy is used at once, until the reply comes" {
+  Server.reply = download_of(our_list())
+  tab = open_tab("/")
+  Server.reply = download_of(corrected_list()).after(3s)
+  tab.reload()
+  expect bin_of(tab, "Rubber duck") == "Yellow"
+  wait(3s)
+  expect bin_of(tab, "Rubber duck") == "Black"
+}
+
+test "a reply that comes too late replaces neither the list nor its copy" {
+  Server.reply = download_of(our_list())
+  tab = open_tab("/")
+  saved = tab.stored(:local, "published")
+  Server.reply = download_of(corrected_list()).after(6s)
+  tab.reload()
+  wait(1m)
+  expect bin_of(tab, "Rubber duck") == "Yellow" and tab.stored(:local, "published") == saved
+}
+
+test "without room for a copy the list serves that visit, and an earlier copy stays" {
+  has_copy = each(true, false)
+  if has_copy { Server.reply = download_of(our_list()) }
+  tab = open_tab("/")
+  tab.set_storage_full(true)
+  Server.reply = download_of(corrected_list())
+  tab.reload()
+  expect bin_of(tab, "Cracked bucket") == "Take-back" and notices(tab).is_empty()
+  expect not tab.is_visible("Your changes couldn't be saved on this device.")
+  Server.reply = none
+  tab.reload()
+  expect bin_of(tab, "Rubber duck") == if has_copy { "Yellow" } else { "Black" }
+}
+
+test "no part of a damaged copy is used, and the next good load replaces it" {
+  Server.reply = download_of(our_list())
+  tab = open_tab("/")
+  saved = tab.stored(:local, "published") else panic("no copy was saved")
+  tab.store(:local, "published", each("?", saved.replace("take_back", "green")))
+  Server.reply = download_of(our_list()).after(1s)
+  tab.reload()
+  expect tab.is_visible(loading)
+  wait(1s)
+  tab.reload()
+  expect bin_of(tab, "Rubber duck") == "Yellow"
+}
+
+test "a copy that's dated in the future doesn't hold up a correction" {
+  Server.reply = download_of(our_list())
+  tab = open_tab("/")
+  saved = tab.stored(:local, "published") else panic("no copy was saved")
+  tab.store(:local, "published", saved.replace("2027-", "2099-"))
+  Server.reply = download_of(corrected_list())
+  tab.reload()
+  expect bin_of(tab, "Cracked bucket") == "Take-back"
+}
+
+test "two tabs that load at once both end with the list that was asked for last" {
+  (first_delay, second_delay) = each((4s, 1s), (2s, 3s))
+  Server.reply = download_of(our_list()).after(first_delay)
+  first = open_tab("/")
+  wait(1s)
+  Server.reply = download_of(corrected_list()).after(second_delay)
+  second = open_tab("/")
+  wait(5s)
+  expect [first, second].all(tab => bin_of(tab, "Cracked bucket") == "Take-back")
+  Server.reply = none
+  first.reload()
+  expect bin_of(first, "Cracked bucket") == "Take-back"
+}
+
+test "a tab whose load fails uses a copy that it hadn't heard of, and not the sample" {
+  Server.reply = download_of(our_list())
+  saved = open_tab("/", browser: "phone").stored(:local, "published")
+  wait(1s)
+  Server.reply = text_response(each(404, 500), "").after(1s)
+  tab = open_tab("/")
+  tab.store(:local, "published", saved, is_heard: false)
+  wait(1s)
   expect bin_of(tab, "Rubber duck") == "Yellow"
 }
