@@ -36,7 +36,7 @@ button.large { height: auto; padding: 0.625rem 1.375rem; font-size: 1.0625rem; f
 
 .masthead h1 { margin: 0; font-size: 1.75rem }
 
-.sample-note {
+.list-note {
   margin: 0 0 0.5rem;
   padding: 0.125rem 0.5rem;
   border-radius: 0.375rem;
@@ -46,8 +46,8 @@ button.large { height: auto; padding: 0.625rem 1.375rem; font-size: 1.0625rem; f
   text-align: center;
 }
 
-/* The kitchen card has a note of its own, which goes onto the fridge with it. */
-.page:has(.sheet) > .sample-note { display: none }
+/* The kitchen card has notes of its own, which go onto the fridge with it. */
+.page:has(.sheet) > .list-note { display: none }
 
 [role="tabpanel"] { padding: 0; outline: none }
 
@@ -93,7 +93,7 @@ button.large { height: auto; padding: 0.625rem 1.375rem; font-size: 1.0625rem; f
   .masthead h1 { font-size: 1.25rem }
   .masthead [role="tablist"] { width: 100%; justify-content: space-between; gap: 0 }
   .masthead [role="tab"], .screen-header button { font-size: 0.875rem }
-  .sample-note { margin-bottom: 0.25rem; font-size: 0.75rem }
+  .list-note { margin-bottom: 0.25rem; font-size: 0.75rem }
 }
 
 @media (prefers-reduced-motion: reduce) {

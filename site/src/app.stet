@@ -10,8 +10,8 @@ import ./views/caretaker { Caretaker }
 import ./views/drawing { Library }
 import ./views/keys
 import ./views/kitchen_card { KitchenCard }
+import ./views/list_notes { ListNotes }
 import ./views/rules { Rules }
-import ./views/sample_note { SampleNote }
 import ./views/sorting { Sorting }
 
 // The page works in any folder of the cooperative's site.
@@ -50,7 +50,7 @@ view Page() {
         "The cooperative’s saved list couldn’t be read, so the bins here may not be the right ones."
       </p>
     }
-    <SampleNote/>
+    <ListNotes/>
     <main>
       <tabs.Panel id="screens">
         if cooperative.is_loading {

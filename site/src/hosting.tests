@@ -34,15 +34,17 @@ pub fn bin_of(tab: BrowserTab, name: Str) -> Text {
 }
 
 pub const sample_sentence = "This is a sample list. Your cooperative’s bins may differ."
+pub const failure_sentence = "The published list couldn’t be loaded."
 
-// What the page says about its list, which has to be the same on every screen.
+// What the page says about its list, which has to be the same on every screen and on the card.
 pub fn notices(tab: BrowserTab) -> List<Text> {
   var seen = Set<List<Text>>()
   for screen in Screen.all {
     show_screen(tab, screen.label)
-    seen.add(tab.texts(css(".sample-note")))
+    seen.add(tab.texts(css(".list-note")))
+    if tab.is_visible(css(".sheet")) { seen.add(tab.texts(css(".sheet .list-note"))) }
   }
 
   expect seen.size == 1
-  tab.texts(css(".sample-note"))
+  tab.texts(css(".list-note"))
 }

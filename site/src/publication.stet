@@ -23,8 +23,7 @@ pub const request = web.Request {
 pub fn Reply.of(sent: SendResult) -> Reply {
   match sent {
     :response(response) => Reply.of_response(response)
-    :timed_out | :not_sent(:timed_out) | :truncated(_, :timed_out | :stalled | :out_of_time) =>
-      :failed("It didn’t arrive within five seconds.")
+    :timed_out | :not_sent(:timed_out) => :failed("It didn’t arrive within five seconds.")
     :truncated(_, _) => :failed(broke_off)
     else => :failed("The site couldn’t be reached.")
   }

@@ -15,7 +15,9 @@ var known = Publication(saved_load())
 live other_tabs = storage.watch(storage_key, on.outside_change: catch_up())
 
 pub live list = @known.latest?.edition.list
+pub live loaded_at = @known.latest?.at
 pub live is_awaited = @known.is_awaited
+pub live failure = @known.failure
 
 task load {
   asked_at = Clock.now()
@@ -35,8 +37,8 @@ task load {
 }
 
 // Without room, the list still serves this visit, and any earlier copy stays.
-fn save_copy(edition: Edition, loaded_at: Moment) {
-  _ = Storage.set(:local, storage_key, json.encode(SavedCopy { file: edition.file, loaded_at }))
+fn save_copy(edition: Edition, at: Moment) {
+  _ = Storage.set(:local, storage_key, json.encode(SavedCopy { file: edition.file, loaded_at: at }))
 }
 
 // A copy that can't be read is as good as none, and the next good load replaces it.

@@ -1,11 +1,13 @@
 // Loading the published list.
 import json
-import test_server { text_response }
+import test_server { TestResponse, text_response }
 import test_tabs { BrowserTab, css, open_blank_tab, open_tab, wait }
 import ./catalog { Catalog }
 import ./drill { Drill }
 import ./examples { small_list }
-import ./hosting { FakeSite, bin_of, download_of, moved, notices, our_list, sample_sentence }
+import ./hosting {
+  FakeSite, bin_of, download_of, failure_sentence, moved, notices, our_list, sample_sentence,
+}
 import ./list_file
 import ./navigation { Screen }
 import ./visits { after, open_with, saved_throws, show_screen }
@@ -69,14 +71,15 @@ test "the wait ends after five seconds, and a later reply is ignored" {
   wait(0.1s)
   expect tab.is_visible("Start sorting")
   wait(1m)
-  expect bin_of(tab, "Rubber duck") == "Black" and tab.is_visible(sample_sentence)
+  expect bin_of(tab, "Rubber duck") == "Black"
+    and notices(tab) == [sample_sentence, failure_sentence]
 }
 
 test "with a 404, or a web page in the file's place, nothing is published" {
   Server.reply = each(text_response(404, "Not found"), text_response(200, "<!doctype html><p>Haus"))
   tab = open_tab("/")
   expect notices(tab) == [sample_sentence]
-  expect tab.stored_keys(:local).is_empty()
+  expect tab.stored_keys(:local).is_empty() and not tab.is_visible(css(".load-failure"))
 }
 
 test "an own list is used at once, and stays in use" {
@@ -182,4 +185,126 @@ test "a tab whose load fails uses a copy that it hadn't heard of, and not the sa
   tab.store(:local, "published", saved, is_heard: false)
   wait(1s)
   expect bin_of(tab, "Rubber duck") == "Yellow"
+}
+
+// The ways for a load to fail, and what the caretaker is told.
+table Fault | reason: Str {
+  error     | "The site answered with status 500."
+  missing   | "It isn’t in the page’s folder on the site."
+  web_page  | "The site sent a web page in its place."
+  silence   | "It didn’t arrive within five seconds."
+  stall     | "Only a part of it arrived."
+  broken    | "The site couldn’t be reached."
+  too_large | "It is over 1 MB."
+  green_bin | "bin: must be one of the allowed values (yellow, blue, brown, black, glass, take_back), on line 15"
+}
+
+// A reply that has a list in it would move Carrier bag to black.
+fn Fault.reply(self) -> TestResponse? {
+  file = list_file.write(moved(our_list(), "Carrier bag", :black))
+  match self {
+    :error => text_response(500, file)
+    :missing => text_response(404, "")
+    :web_page => text_response(200, "<!doctype html><p>Haus")
+    :silence => text_response(200, file).after(1h)
+    :stall => text_response(200, file).left_open()
+    :broken => none
+    :too_large => text_response(200, file + "\n".repeat(1_000_000))
+    :green_bin => text_response(200, file.replace("yellow,duck", "green,duck"))
+  }
+}
+
+fn failure_shown(tab: BrowserTab) -> List<Text> {
+  show_screen(tab, "Caretaker")
+  tab.texts(css(".load-failure"))
+    .map(it => it.replace("Loading bin-list.csv from the site failed. ", ""))
+}
+
+test "after a failed load the copy is used, and every screen gives its day" {
+  set_time_limit(120s)
+  fault = each(Fault.all)
+  Server.reply = download_of(our_list())
+  tab = open_with_round(["Newspaper"])
+  tab.click("Blue")
+  wait(24h)
+
+  // A failure doesn't move the day.
+  Server.reply = fault.reply()
+  for _ in 0..2 {
+    tab.reload()
+    wait(5s)
+    expect notices(tab) == ["{failure_sentence} This copy is from 1 March 2027."]
+    expect bin_of(tab, "Rubber duck") == "Yellow" and bin_of(tab, "Carrier bag") == "Yellow"
+    expect failure_shown(tab) == [fault.reason]
+  }
+
+  Server.reply = download_of(our_list())
+  tab.reload()
+  expect notices(tab).is_empty() and failure_shown(tab).is_empty()
+
+  // A good load does, though the list is the same.
+  Server.reply = none
+  tab.reload()
+  expect notices(tab) == ["{failure_sentence} This copy is from 2 March 2027."]
+}
+
+test "after a failed load without a copy the sample is used, and every screen says both" {
+  fault = each(Fault.all.filter(it => it is not :missing | :web_page))
+  Server.reply = fault.reply()
+  tab = open_tab("/")
+  wait(5s)
+  expect notices(tab) == [sample_sentence, failure_sentence]
+  expect bin_of(tab, "Carrier bag") == "Yellow" and failure_shown(tab) == [fault.reason]
+}
+
+test "with an own list, just the caretaker hears of a failure" {
+  Server.reply = Fault.green_bin.reply()
+  tab = open_with(after([("Bag", :yellow)]))
+  expect notices(tab).is_empty() and failure_shown(tab) == [Fault.green_bin.reason]
+}
+
+test "the copy's day is the device's own, in the page's English" {
+  Server.reply = download_of(our_list())
+  tab = open_blank_tab()
+  tab.set_language("de")
+  tab.set_time_zone("Pacific/Honolulu")
+  tab.visit("/")
+  Server.reply = none
+  tab.reload()
+  expect notices(tab) == ["{failure_sentence} This copy is from 28 February 2027."]
+}
+
+test "a good load in another tab clears the notice" {
+  Server.reply = none
+  first = open_tab("/")
+  expect first.is_visible(failure_sentence)
+  Server.reply = download_of(our_list())
+  _ = open_tab("/")
+  expect notices(first).is_empty() and bin_of(first, "Rubber duck") == "Yellow"
+}
+
+test "no load alters an own list, readable or not, or the answers" {
+  set_time_limit(120s)
+  tab = open_with(after([("Bag", :yellow)]))
+  tab.store(:local, "name", `"Aylin"`)
+  if each(true, false) { tab.store(:local, "list", "?") }
+  keys = ["list", "drill", "name"]
+  before = keys.map(key => tab.stored(:local, key))
+  faults = Fault.all.map(fault => fault.reply())
+  for reply in faults + [some(download_of(our_list()))] + faults {
+    Server.reply = reply
+    tab.reload()
+    wait(5s)
+    expect keys.map(key => tab.stored(:local, key)) == before
+  }
+}
+
+test "on a small phone the notices leave every bin in reach" {
+  if each(true, false) { Server.reply = download_of(our_list()) }
+  tab = open_with_round(["Yoghurt cup"])
+  Server.reply = none
+  tab.reload()
+  tab.resize(360, 620)
+  expect tab.has_text(css(".list-note"), failure_sentence)
+  expect tab.bounding_boxes(css(".bin")).all(box => box.y + box.height <= 620.0)
 }

@@ -1,6 +1,7 @@
 // The screen where the caretaker keeps the cooperative's list.
 import icons { Icon }
 import ../cooperative
+import ../published
 import ../waste { Item }
 import ./editor { Editor }
 import ./list_files { ListFiles }
@@ -28,6 +29,9 @@ pub view Caretaker() {
         </button>
       </div>
     </header>
+    if published.failure is some(reason) {
+      <p class="alert warning load-failure">"Loading bin-list.csv from the site failed. {reason}"</p>
+    }
     <ListTable on.choose={@editing = list.item_with(value).map(item => Editing.existing(item))}/>
     <p class="muted">
       "Changes are saved in this browser only. To use the list on another device, download it and open it there."

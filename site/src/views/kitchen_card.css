@@ -113,4 +113,6 @@ footer small { font-size: 0.75rem }
   .sheet { gap: 0.5rem; max-width: none; margin: 0; padding: 0; box-shadow: none }
   .sheet h2 { font-size: 1.375rem }
   section, .entries { row-gap: 0.25rem }
+  .topline { gap: 0 0.375rem }
+  .topline :global(.list-note) { margin: 0; padding: 0 0.25rem; font-size: 0.6875rem }
 }

@@ -8,7 +8,7 @@ import ../resident
 import ../waste { Bin, Part }
 import ./drawing { Drawing }
 import ./evidence { BinChip, RuleQuote }
-import ./sample_note { SampleNote }
+import ./list_notes { ListNotes }
 
 pub view KitchenCard() {
   if resident.answers.is_empty() {
@@ -41,7 +41,7 @@ view Sheet() {
 
   <article class="sheet light">
     <header>
-      <div class="topline"><p class="eyebrow">"Which bin is it?"</p><SampleNote/></div>
+      <div class="topline"><p class="eyebrow">"Which bin is it?"</p><ListNotes/></div>
       <h2>
         if resident.name.is_blank() {
           "For your kitchen"

@@ -1,5 +1,5 @@
 import test_tabs { BrowserTab, css, open_tab }
-import ../hosting { FakeSite }
+import ../hosting { FakeSite, download_of, failure_sentence, sample_sentence }
 import ../list_file
 import ../printer { Printer }
 import ../rule { Condition, Rule }
@@ -203,23 +203,14 @@ fn fullest_choice(part: Part) -> Bin {
   }
 }
 
-test "the fullest card from the sample still fits one sheet, whatever the name" {
-  set_time_limit(120s)
+// The sample, with an answer for every part.
+fn open_fullest_card() -> BrowserTab {
   sample = list_file.sample()
   answers = sample.parts.map(part => (part.name[..], fullest_choice(part)))
-  tab = open_with(after(answers, list: sample), list: sample)
+  open_with(after(answers, list: sample), list: sample)
+}
 
-  // The sample itself has a note to print, and an unreadable list adds a warning to that.
-  saved = each("a copy of the sample", "nothing", "an unreadable list")
-  match saved {
-    "nothing" => tab.store(:local, "list", none)
-    "an unreadable list" => tab.store(:local, "list", "?")
-    else => {}
-  }
-
-  tab.reload()
-  show_screen(tab, "Kitchen card")
-  expect tab.has_text(css(".sheet"), "This is a sample list.") == (saved != "a copy of the sample")
+fn expect_one_full_sheet(tab: BrowserTab) {
   expect (tab.count(css(".entries li")), tab.count(css(".more")), tab.count(css(".sound h3")))
     == (18, 4, 2)
 
@@ -232,4 +223,48 @@ test "the fullest card from the sample still fits one sheet, whatever the name" 
     expect sheet.y + sheet.height <= 1032.0
     tab.set_printing(false)
   }
+}
+
+test "the fullest card from the sample still fits one sheet, whatever the name" {
+  set_time_limit(120s)
+  tab = open_fullest_card()
+
+  // The sample itself has a note to print, and an unreadable list adds a warning to that.
+  saved = each("a copy of the sample", "nothing", "an unreadable list")
+  match saved {
+    "nothing" => tab.store(:local, "list", none)
+    "an unreadable list" => tab.store(:local, "list", "?")
+    else => {}
+  }
+
+  tab.reload()
+  show_screen(tab, "Kitchen card")
+  expect tab.has_text(css(".sheet"), "This is a sample list.") == (saved != "a copy of the sample")
+  expect_one_full_sheet(tab)
+}
+
+test "the fullest card prints its notices on the same sheet, when a load has failed" {
+  set_time_limit(120s)
+  has_copy = each(true, false)
+  if has_copy { Server.reply = download_of(list_file.sample()) }
+  tab = open_fullest_card()
+
+  // September is the longest month to write.
+  if tab.stored(:local, "published") is some(saved) {
+    tab.store(:local, "published", saved.replace("2027-03-01", "2026-09-30"))
+  }
+
+  // An unreadable list adds its warning.
+  tab.store(:local, "list", "?")
+  Server.reply = none
+  tab.reload()
+  show_screen(tab, "Kitchen card")
+  expect_one_full_sheet(tab)
+  tab.set_printing(true)
+  expect tab.texts(css(".list-note"))
+    == if has_copy {
+      ["{failure_sentence} This copy is from 30 September 2026."]
+    } else {
+      [sample_sentence, failure_sentence]
+    }
 }

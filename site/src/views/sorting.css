@@ -11,8 +11,9 @@
   color: var(--foreground);
 }
 
-/* The wall gives way to the note about the sample, so that the bins stay in reach. */
-:global(.sample-note + main) .kitchen { --room: calc(100dvh - 2rem) }
+/* The wall gives way to the notes about the list, so that the bins stay in reach. */
+:global(.list-note + main) .kitchen { --room: calc(100dvh - 2rem) }
+:global(.list-note + .list-note + main) .kitchen { --room: calc(100dvh - 4rem) }
 
 /* The tiled wall and the worktop are painted behind whatever stands on the counter. */
 .scene {
