@@ -20,7 +20,7 @@ live store = storage.slot(storage_key, Saved {})
 
 pub live list = @store.value.current(published.list)
 pub live has_own = @store.value.own is not none
-pub live is_sample = not @has_own and published.list is none
+pub live is_sample = not @has_own and not published.is_known
 pub live is_unreadable = @store.is_unreadable
 
 // The sample is held back while the cooperative's list may be on its way.

@@ -15,6 +15,7 @@ var known = Publication(saved_load())
 live other_tabs = storage.watch(storage_key, on.outside_change: catch_up())
 
 pub live list = @known.latest?.edition.list
+pub live is_known = @known.latest is not none
 pub live loaded_at = @known.latest?.at
 pub live is_awaited = @known.is_awaited
 pub live failure = @known.failure

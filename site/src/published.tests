@@ -308,3 +308,66 @@ test "on a small phone the notices leave every bin in reach" {
   expect tab.has_text(css(".list-note"), failure_sentence)
   expect tab.bounding_boxes(css(".bin")).all(box => box.y + box.height <= 620.0)
 }
+
+test "the Caretaker screen says how to publish" {
+  tab = open_tab("/")
+  show_screen(tab, "Caretaker")
+  expect tab.has_text(
+    css("main"),
+    "in this page’s folder on the site, under just the name bin-list.csv",
+  )
+}
+
+test "“Use the published list” asks, drops the own list, and lets later corrections through" {
+  Server.reply = download_of(our_list())
+  tab = open_with(after([("Bag", :yellow)]))
+  (own, answers) = (tab.stored(:local, "list"), tab.stored(:local, "drill"))
+  show_screen(tab, "Caretaker")
+  expect not tab.is_visible("Restore the sample")
+  tab.click("Use the published list")
+  expect tab.is_visible("Use the published list?")
+  tab.click("Cancel")
+  expect tab.stored(:local, "list") == own and bin_of(tab, "Duck") == "Black"
+  tab.click("Use the published list")
+  tab.click("Replace the list")
+  expect bin_of(tab, "Rubber duck") == "Yellow" and tab.stored(:local, "drill") == answers
+  expect not tab.is_visible("Use the published list") and not tab.is_visible("Restore the sample")
+  Server.reply = download_of(corrected_list())
+  tab.reload()
+  expect bin_of(tab, "Cracked bucket") == "Take-back"
+}
+
+test "the published list stands in for an unreadable one, which is kept until a yes" {
+  Server.reply = download_of(our_list())
+  tab = open_blank_tab()
+  tab.store(:local, "list", "?")
+  tab.visit("/")
+  warning = css(".page > .alert", showing: "saved list couldn’t be read")
+  expect tab.is_visible(warning) and notices(tab).is_empty()
+  expect bin_of(tab, "Rubber duck") == "Yellow"
+  tab.click("Edit Carrier bag")
+  tab.click(each("Save", "Remove this object"))
+  expect tab.texts(css("#problem"))
+    == ["The saved list can’t be read. Open a list or use the published list first."]
+  expect tab.stored(:local, "list") == "?"
+  tab.click("Cancel")
+  tab.click("Use the published list")
+  tab.click("Replace the list")
+  expect not tab.is_visible(warning)
+  tab.click("Edit Carrier bag")
+  tab.click("Save")
+  expect tab.is_visible("Saved “Carrier bag”.") and bin_of(tab, "Rubber duck") == "Yellow"
+}
+
+test "an editor that was opened on the copy can't undo a correction that has come since" {
+  Server.reply = download_of(our_list())
+  tab = open_tab("/")
+  Server.reply = download_of(corrected_list()).after(3s)
+  tab.reload()
+  show_screen(tab, "Caretaker")
+  tab.click("Edit Rubber duck")
+  wait(3s)
+  tab.click("Save")
+  expect tab.has_text(css("#problem"), "has been changed or removed in the published list.")
+  expect tab.stored(:local, "list") is none
+}

@@ -36,6 +36,9 @@ pub view Caretaker() {
     <p class="muted">
       "Changes are saved in this browser only. To use the list on another device, download it and open it there."
     </p>
+    <p class="muted">
+      "To publish it for every resident, put the download in this page’s folder on the site, under just the name bin-list.csv. Each phone fetches it whenever it loads the page, so to correct the list, replace that file."
+    </p>
     match @editing {
       some(:new_object) => <Editor original={none} on.close={@editing = none}/>
       some(:existing(item)) => <Editor original={item} on.close={@editing = none}/>

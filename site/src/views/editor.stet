@@ -5,10 +5,14 @@ import widgets/toasts
 import ../catalog { NameTaken, Outdated }
 import ../cooperative { Unreadable }
 import ../draft { Draft, Incomplete, PartDraft }
+import ../published
 import ../waste { Bin, Dirt, Item, Material, Purpose }
 import ./drawing { Assembled }
 
-const cannot_edit = "The saved list can’t be read. Open a list or restore the sample first."
+fn cannot_edit() -> Text {
+  other_way = if published.is_known { "use the published list" } else { "restore the sample" }
+  "The saved list can’t be read. Open a list or {other_way} first."
+}
 
 // `original` is none for a new object.
 pub view Editor(original: Item?, on.close) {
@@ -24,7 +28,7 @@ pub view Editor(original: Item?, on.close) {
         NameTaken(taken) =>
           "“{taken.name}” is on the list already, and a part can have only one bin."
         Outdated(outdated) => explain(outdated)
-        Unreadable(_) => cannot_edit
+        Unreadable(_) => cannot_edit()
       })
     }
 
@@ -39,7 +43,7 @@ pub view Editor(original: Item?, on.close) {
     cooperative.remove(item) catch refusal {
       return refuse(match refusal {
         Outdated(outdated) => explain(outdated)
-        Unreadable(_) => cannot_edit
+        Unreadable(_) => cannot_edit()
       })
     }
 
@@ -85,7 +89,10 @@ fn keep_focus_in_sight() {
 }
 
 fn explain(outdated: Outdated) -> Text {
-  "“{outdated.name}” has been changed or removed in another tab. Cancel to see the list as it is now."
+  // A published list may arrive while an object of its copy is being edited.
+  is_published = published.is_known and not cooperative.has_own
+  place = if is_published { "the published list" } else { "another tab" }
+  "“{outdated.name}” has been changed or removed in {place}. Cancel to see the list as it is now."
 }
 
 action offer_undo(item: Item) {
@@ -95,7 +102,7 @@ action offer_undo(item: Item) {
   cooperative.put(item, none) catch refusal {
     reason: Text = match refusal {
       NameTaken(taken) => "It can’t come back, since “{taken.name}” is on the list again."
-      Unreadable(_) => cannot_edit
+      Unreadable(_) => cannot_edit()
       Outdated(_) => panic("an object that replaces nothing can't be outdated")
     }
 

@@ -7,10 +7,13 @@ import widgets/toasts
 import ../catalog { Catalog }
 import ../cooperative
 import ../list_file { Unusable }
+import ../published
 
 pub view ListFiles() {
   if cooperative.has_own or cooperative.is_unreadable {
-    <button class="ghost" on.click={await restore_sample()}>"Restore the sample"</button>
+    <button class="ghost" on.click={await drop_own_list()}>
+      if published.is_known { "Use the published list" } else { "Restore the sample" }
+    </button>
   }
   <uploads.FileButton
     accept=".csv,text/csv"
@@ -54,8 +57,9 @@ action open_file(file: File) {
   }
 }
 
-fn restore_sample() {
-  if await may_replace("Go back to the sample list?") { cooperative.replace_with(none) }
+fn drop_own_list() {
+  question = if published.is_known { "Use the published list?" } else { "Go back to the sample list?" }
+  if await may_replace(question) { cooperative.replace_with(none) }
 }
 
 fn may_replace(question: Str) -> Bool {
