@@ -2,6 +2,7 @@
 import json { Json }
 import storage
 import ./catalog { Catalog }
+import ./comparison { Difference }
 import ./list_file
 import ./published
 import ./waste { Item }
@@ -22,6 +23,11 @@ pub live list = @store.value.current(published.list)
 pub live has_own = @store.value.own is not none
 pub live is_sample = not @has_own and not published.is_known
 pub live is_unreadable = @store.is_unreadable
+
+pub live differences: List<Difference> = match (@store.value.own, published.list) {
+  (some(own), some(published_list)) => comparison.differences(own, published_list)
+  else => []
+}
 
 // The sample is held back while the cooperative's list may be on its way.
 pub live is_loading = @is_sample and published.is_awaited

@@ -35,6 +35,7 @@ pub fn bin_of(tab: BrowserTab, name: Str) -> Text {
 
 pub const sample_sentence = "This is a sample list. Your cooperative’s bins may differ."
 pub const failure_sentence = "The published list couldn’t be loaded."
+pub const differs_sentence = "This list differs from the published one."
 
 // What the page says about its list, which has to be the same on every screen and on the card.
 pub fn notices(tab: BrowserTab) -> List<Text> {

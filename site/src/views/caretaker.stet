@@ -3,6 +3,7 @@ import icons { Icon }
 import ../cooperative
 import ../published
 import ../waste { Item }
+import ./difference_table { DifferenceTable }
 import ./editor { Editor }
 import ./list_files { ListFiles }
 import ./list_table { ListTable }
@@ -32,6 +33,7 @@ pub view Caretaker() {
     if published.failure is some(reason) {
       <p class="alert warning load-failure">"Loading bin-list.csv from the site failed. {reason}"</p>
     }
+    if not cooperative.differences.is_empty() { <DifferenceTable/> }
     <ListTable on.choose={@editing = list.item_with(value).map(item => Editing.existing(item))}/>
     <p class="muted">
       "Changes are saved in this browser only. To use the list on another device, download it and open it there."

@@ -1,5 +1,7 @@
 import test_tabs { BrowserTab, css, open_tab }
-import ../hosting { FakeSite, download_of, failure_sentence, sample_sentence }
+import ../hosting {
+  FakeSite, differs_sentence, download_of, failure_sentence, our_list, sample_sentence,
+}
 import ../list_file
 import ../printer { Printer }
 import ../rule { Condition, Rule }
@@ -241,6 +243,19 @@ test "the fullest card from the sample still fits one sheet, whatever the name" 
   show_screen(tab, "Kitchen card")
   expect tab.has_text(css(".sheet"), "This is a sample list.") == (saved != "a copy of the sample")
   expect_one_full_sheet(tab)
+}
+
+test "the fullest card says on the same sheet that its list differs from the published one" {
+  set_time_limit(120s)
+  Server.reply = download_of(our_list())
+  tab = open_fullest_card()
+
+  // An open page goes on using an own list that has become unreadable, and adds its warning.
+  tab.store(:local, "list", "?")
+  show_screen(tab, "Kitchen card")
+  expect_one_full_sheet(tab)
+  tab.set_printing(true)
+  expect tab.texts(css(".list-note")) == [differs_sentence]
 }
 
 test "the fullest card prints its notices on the same sheet, when a load has failed" {

@@ -9,6 +9,9 @@ pub view ListNotes() {
   if cooperative.is_sample {
     <p class="list-note">"This is a sample list. Your cooperative’s bins may differ."</p>
   }
+  if not cooperative.differences.is_empty() {
+    <p class="list-note">"This list differs from the published one."</p>
+  }
   if published.failure is not none and not cooperative.has_own {
     <p class="list-note">
       "The published list couldn’t be loaded."
