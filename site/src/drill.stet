@@ -1,13 +1,15 @@
-// All that one resident has done. It records where they put things and never whether that was
-// right, which is for the list to say.
+// All that one resident has done. Whether they put a thing in the right bin is for today's list to
+// say.
 import json { Json }
 import ./catalog { Catalog }
 import ./finding { Answer }
 import ./round { Round }
 import ./rule { Condition, Rule }
-import ./waste { Bin, Role }
+import ./waste { Bin, Part, Role }
 
-pub data Throw { name: Text, chosen: Bin }
+// `listed` is the list's bin at the time, which only serves to tell the resident when that moves.
+// Earlier versions of the page didn't save it.
+pub data Throw { name: Text, chosen: Bin, listed: Bin? = none }
 
 pub type Drill {
   pub readonly throws: List<Throw> = [],
@@ -26,7 +28,7 @@ pub fn Drill.answers(self, list: Catalog) -> List<Answer> {
   claim every answer: Answer {
     result.has(answer)
       == (list.parts.has(answer.part)
-        and @throws.has(Throw { name: answer.part.name, chosen: answer.chosen }))
+        and @throws.any(throw => throw.name == answer.part.name and throw.chosen == answer.chosen))
   }
 
   claim every rule: Rule {
@@ -42,6 +44,17 @@ pub fn Drill.answers(self, list: Catalog) -> List<Answer> {
 
   @throws.filter_map(throw => list.part(throw.name)
     .map(part => Answer { part, chosen: throw.chosen }))
+}
+
+// The parts whose right bin isn't what it was at the resident's latest throw of them.
+pub fn Drill.moved(self, list: Catalog) -> List<Part> {
+  claim result == list.parts.filter(part => {
+    @throws.last_where(it => it.name == part.name)?.listed is some(then) and then != part.bin
+  })
+
+  var latest = Map<Text, Throw>()
+  for throw in @throws { latest[throw.name] = throw }
+  list.parts.filter(part => latest.get(part.name)?.listed is some(then) and then != part.bin)
 }
 
 pub fn Drill.begin(edit self, testing: Rule?, take names: List<Text>) {
@@ -77,7 +90,7 @@ pub fn Drill.throw(edit self, list: Catalog, name: Str, chosen: Bin) {
   claim if fails {
     identical(self, old self)
   } else {
-    @throws == old @throws + [Throw { name, chosen }]
+    @throws == old @throws + [Throw { name, chosen, listed: list.part(name)?.bin }]
   }
 
   claim if succeeds { @round.sorted == old @round.sorted + [name] }
@@ -100,7 +113,7 @@ pub fn Drill.throw(edit self, list: Catalog, name: Str, chosen: Bin) {
 
   @pull_off(name)
   @round.sorted.push(name)
-  @throws.push(Throw { name, chosen })
+  @throws.push(Throw { name, chosen, listed: thrown.part.bin })
 }
 
 // A counterexample is marked at once, so its answer can't be taken back.

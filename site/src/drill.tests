@@ -1,5 +1,6 @@
 import ./examples { answer, bag, brush, cup, foil, plastic_is_yellow, small_list }
-import ./waste { Item, Part }
+import ./hosting
+import ./waste { Item }
 
 fn yoghurt_then_bag() -> Drill {
   var drill = Drill()
@@ -71,4 +72,30 @@ test "a lid that's listed after its object was thrown arrives by itself" {
   drill.throw(list, "Bag", :yellow)
   list.put(Item { body: bag, lid: Part { ..foil, name: "Clip" } }, Item { body: bag })
   expect counter(drill, list: list) == ["Clip"]
+}
+
+fn throw_alone(edit drill: Drill, list: Catalog, name: Str, chosen: Bin) {
+  drill.begin(none, ["{name}"])
+  drill.throw(list, name, chosen)
+}
+
+fn moved_parts(drill: Drill, list: Catalog) -> List<Text> {
+  drill.moved(list).map(part => "{part.name} {part.bin.name}")
+}
+
+test "a part has moved if its bin isn't what it was at its latest throw, whatever was chosen" {
+  var drill = Drill()
+  for name in ["Duck", "Tub", "Bag"] { throw_alone(edit drill, small_list(), name, :blue) }
+  expect moved_parts(drill, small_list()).is_empty()
+  var list = small_list()
+  for name in ["Duck", "Bag", "Brush"] { list = hosting.moved(list, name, :blue) }
+  expect moved_parts(drill, list) == ["Bag blue", "Duck blue"]
+
+  throw_alone(edit drill, list, "Duck", :black)
+  expect moved_parts(drill, list) == ["Bag blue"]
+  expect moved_parts(drill, small_list()) == ["Duck black"]
+  drill.undo()
+  expect moved_parts(drill, list) == ["Bag blue", "Duck blue"]
+  list.remove(Item { body: Part { ..bag, bin: :blue } })
+  expect moved_parts(drill, list) == ["Duck blue"]
 }

@@ -27,6 +27,10 @@ pub fn moved(list: Catalog, name: Str, bin: Bin) -> Catalog {
 
 pub fn our_list() -> Catalog { moved(list_file.sample(), "Rubber duck", :yellow) }
 
+pub fn corrected_list() -> Catalog {
+  moved(moved(our_list(), "Rubber duck", :black), "Cracked bucket", :take_back)
+}
+
 // The bin that the Caretaker screen gives a part.
 pub fn bin_of(tab: BrowserTab, name: Str) -> Text {
   show_screen(tab, "Caretaker")

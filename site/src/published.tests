@@ -1,30 +1,18 @@
 // Loading the published list.
-import json
 import test_server { TestResponse, text_response }
 import test_tabs { BrowserTab, css, open_blank_tab, open_tab, wait }
-import ./catalog { Catalog }
-import ./drill { Drill }
 import ./examples { small_list }
 import ./hosting {
-  FakeSite, bin_of, download_of, failure_sentence, moved, notices, our_list, sample_sentence,
+  FakeSite, bin_of, corrected_list, download_of, failure_sentence, moved, notices, our_list,
+  sample_sentence,
 }
 import ./list_file
 import ./navigation { Screen }
-import ./visits { after, open_with, saved_throws, show_screen }
+import ./visits { after, open_with, open_with_round, saved_throws, show_screen }
 
 with test_tabs, Server = FakeSite {}
 
 const loading = "Loading the list…"
-
-// A browser with no list of its own, in which a round of these objects has just begun.
-fn open_with_round(names: List<Text>) -> BrowserTab {
-  var progress = Drill()
-  progress.begin(none, names)
-  tab = open_blank_tab()
-  tab.store(:local, "drill", json.encode(progress))
-  tab.visit("/")
-  tab
-}
 
 test "a fresh browser teaches the published list, as the cooperative's" {
   Server.reply = download_of(our_list())
@@ -99,10 +87,6 @@ test "the first edit starts from the published list" {
   Server.reply = download_of(small_list())
   tab.reload()
   expect bin_of(tab, "Rubber duck") == "Yellow"
-}
-
-fn corrected_list() -> Catalog {
-  moved(moved(our_list(), "Rubber duck", :black), "Cracked bucket", :take_back)
 }
 
 test "the copy is used at once, until the reply comes" {

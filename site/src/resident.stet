@@ -15,6 +15,7 @@ pub live name = @saved_name.value
 pub live progress = @store.value
 pub live round = @progress.round
 pub live answers = @progress.answers(cooperative.list)
+pub live moved = @progress.moved(cooperative.list)
 pub live findings = diagnosis.findings(@answers, cooperative.list)
 pub live former = diagnosis.former(@progress.tested, @answers, cooperative.list)
 

@@ -21,6 +21,16 @@ pub fn open_round(names: List<Text>) -> BrowserTab {
   open_with(progress)
 }
 
+// A browser with no list of its own, in which a round of these objects has just begun.
+pub fn open_with_round(names: List<Text>) -> BrowserTab {
+  var progress = Drill()
+  progress.begin(none, names)
+  tab = open_blank_tab()
+  tab.store(:local, "drill", json.encode(progress))
+  tab.visit("/")
+  tab
+}
+
 // The resident has finished a round for each of these answers.
 pub fn after(answers: [(Str, Bin)], list: Catalog = small_list()) -> Drill {
   var progress = Drill()

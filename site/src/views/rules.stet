@@ -6,12 +6,14 @@ import ../navigation
 import ../resident
 import ./answer_table { AnswerTable }
 import ./hand
+import ./moved_parts { MovedParts }
 import ./rule_card { RuleCard }
 
 pub view Rules() {
   live right = resident.answers.count(answer => answer.is_right())
 
   <div class="stack rules">
+    if not resident.moved.is_empty() { <MovedParts/> }
     <header class="screen-header">
       <hgroup>
         <h2>"Your rules"</h2>
