@@ -44,6 +44,7 @@ button.large { height: auto; padding: 0.625rem 1.375rem; font-size: 1.0625rem; f
   color: #4d3b00;
   font-size: 0.875rem;
   text-align: center;
+  text-wrap: balance;
 }
 
 /* The kitchen card has notes of its own, which go onto the fridge with it. */

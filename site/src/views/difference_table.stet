@@ -41,8 +41,6 @@ pub view DifferenceTable() {
         }
       }
     </data_table.Table>
-    if @lines.size > 10 {
-      <data_table.Footer table={@table} label="Pages of differences"/>
-    }
+    <data_table.Footer table={@table} label="Pages of differences"/>
   </section>
 }
