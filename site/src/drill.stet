@@ -53,7 +53,14 @@ pub fn Drill.moved(self, list: Catalog) -> List<Part> {
   })
 
   var latest = Map<Text, Throw>()
-  for throw in @throws { latest[throw.name] = throw }
+  for at, throw in @throws {
+    invariant every name: Text {
+      latest.get(name) == @throws[..at].last_where(it => it.name == name)
+    }
+
+    latest[throw.name] = throw
+  }
+
   list.parts.filter(part => latest.get(part.name)?.listed is some(then) and then != part.bin)
 }
 
@@ -113,7 +120,7 @@ pub fn Drill.throw(edit self, list: Catalog, name: Str, chosen: Bin) {
 
   @pull_off(name)
   @round.sorted.push(name)
-  @throws.push(Throw { name, chosen, listed: thrown.part.bin })
+  @throws.push(Throw { name, chosen, listed: list.part(name)?.bin })
 }
 
 // A counterexample is marked at once, so its answer can't be taken back.

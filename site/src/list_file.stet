@@ -88,8 +88,23 @@ spec fn agree(all_rows: [Row], items: [Item]) -> Bool {
 
 pub fn rows(list: Catalog) -> List<Row> {
   claim agree(result, list.items)
+  claim result.map(row => row.part()) == list.parts
 
-  list.items.flat_map(item => Role.all.filter_map(role => row_for(item, role)))
+  proof rows_follow_parts(list.items)
+  list.items.flat_map(item => rows_for(item))
+}
+
+proof fn rows_follow_parts(items: [Item]) {
+  claim items.flat_map(item => rows_for(item)).map(row => row.part())
+    == items.flat_map(item => item.parts())
+
+  if not items.is_empty() { rows_follow_parts(items[..items.size - 1]) }
+}
+
+fn rows_for(item: Item) -> List<Row> {
+  claim result.map(row => row.part()) == item.parts()
+
+  Role.all.filter_map(role => row_for(item, role))
 }
 
 fn row_for(item: Item, role: Role) -> Row? {

@@ -21,6 +21,15 @@ pub const request = web.Request {
 }
 
 pub fn Reply.of(sent: SendResult) -> Reply {
+  // No list is made from an error's body, or from a part of a file.
+  claim if result is :good(edition) {
+    sent is :response(response)
+      and response.status == 200
+      and not response.truncated
+      and edition.file.bytes == (response.body.strip_prefix("\u{feff}") else response.body)
+      and edition.list == list_file.read(edition.file)
+  }
+
   match sent {
     :response(response) => Reply.of_response(response)
     :timed_out | :not_sent(:timed_out) => :failed("It didn’t arrive within five seconds.")

@@ -21,6 +21,9 @@ pub live is_awaited = @known.is_awaited
 pub live failure = @known.failure
 
 task load {
+  // A load writes its copy and nothing else, so it can't alter an own list or the answers.
+  claim before Storage.set(_, key, _) { key == "published" }
+
   asked_at = Clock.now()
 
   // The address is in the page's own folder, and a request doesn't use the browser's cache.

@@ -31,7 +31,9 @@ pub view Caretaker() {
       </div>
     </header>
     if published.failure is some(reason) {
-      <p class="alert warning load-failure">"Loading bin-list.csv from the site failed. {reason}"</p>
+      <p class="alert warning load-failure">
+        "Loading bin-list.csv from the site failed. {reason}"
+      </p>
     }
     if not cooperative.differences.is_empty() { <DifferenceTable/> }
     <ListTable on.choose={@editing = list.item_with(value).map(item => Editing.existing(item))}/>

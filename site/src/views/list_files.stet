@@ -58,7 +58,12 @@ action open_file(file: File) {
 }
 
 fn drop_own_list() {
-  question = if published.is_known { "Use the published list?" } else { "Go back to the sample list?" }
+  question = if published.is_known {
+    "Use the published list?"
+  } else {
+    "Go back to the sample list?"
+  }
+
   if await may_replace(question) { cooperative.replace_with(none) }
 }
 

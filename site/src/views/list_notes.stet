@@ -1,4 +1,5 @@
-// Says that the bins may not be the ones that the cooperative has published, for as long as that's so.
+// Says that the bins may not be the ones that the cooperative has published, for as long as that's
+// so.
 import locale
 import zone
 import ../cooperative
@@ -21,4 +22,6 @@ pub view ListNotes() {
 }
 
 // The day on the device's calendar, as in "1 March 2027".
-fn day_of(at: Moment) -> Text { zone.format("%-d %B %Y", at + (locale.utc_offset(at) else 0s)) }
+fn day_of(at: Moment) -> Text {
+  zone.format("%-d %B %Y", at + (locale.utc_offset(at) else 0s))
+}
