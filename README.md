@@ -9,9 +9,16 @@ It's a web page with no server, written in Stet. Stet's pages are experimental, 
 been tried only in Chromium.
 
     stet run --watch    # serves it at http://127.0.0.1:8080 (needs Node 22.15 or later)
-    stet test           # runs the tests
+    stet test           # runs the tests, and with --scripts the built page in Chromium too
     stet prove          # proves the claims
     stet release        # writes the site to site/dist, which works in any folder
+
+## A question for the owner
+
+- Should a list that was saved before the sample was reworded count as different? It still says “Our
+  yellow bin” for Toothbrush and “Our brown bin” for Eggshells. Since any column counts, both show as
+  Changed beside a published list that has the new words. The ticket's case 6 names only Carrier bag and
+  Rubber duck, and holds for an own list with today's words.
 
 ## Using it
 
@@ -23,7 +30,7 @@ been tried only in Chromium.
 - **Kitchen card** has your rules, their exceptions and your other slips, laid out for A4.
 - **Caretaker** edits the list: each part's material, purpose, dirt, right bin and a reason.
 
-Everything is saved in the browser, and anyone who uses it can edit the list. To move a list to
+Edits and answers are saved in the browser, and anyone who uses it can edit its list. To move a list to
 another device, download it as a CSV file, which a spreadsheet can edit, and open it there. The page
 comes with site/src/sample.csv. That is only a sample, since the rules differ from town to town.
 
@@ -60,6 +67,7 @@ the file. None comes with the page, so keep yours when you upload a new release.
 - Answers go by a part's exact name, and don't follow a renaming.
 - A site has one copy of the page, since copies share what's saved.
 - A file may have 1 MB. A larger download comes with a warning that it can't be opened again.
+- A page that's left open gets a newly published list when it, or another tab, is next loaded.
 
 ## How a rule is found
 
@@ -96,16 +104,44 @@ exact name, so they stop counting while that name isn't on the list.
   Neither of the pair can be saved, or brought back by Undo, while the other has its name.
 
 **The sample is never passed off as the cooperative's list, on screen or on paper.** While it's in
-use, every screen and the card say “This is a sample list. Your cooperative’s bins may differ.” A saved
-edit or an opened file makes the list the cooperative's, even if it equals the sample, until “Restore
-the sample”.
-- Only tested: all four screens, on screen and in print, for eight ways to come by a list.
+use, every screen and the card say “This is a sample list. Your cooperative’s bins may differ.” A
+published list is the cooperative's, even if it equals the sample. So is a saved edit or an opened
+file, until “Restore the sample”, which “Use the published list” replaces once one is known.
+- Only tested: all four screens, on screen and in print, for eight ways to come by a list with nothing
+  published, and on screen for a published list and for each way that its load can fail.
 
 **A saved list that can't be read is never overwritten until the caretaker says yes to replacing it.**
-The page warns, and uses the last list that it read, or after a reload the sample. Adding, saving,
-removing and Undo are refused, and what was typed stays, until a list is opened or the sample restored.
+The page warns, and uses the last list that it read, or after a reload the published one, else the
+sample. Adding, saving, removing and Undo are refused, and what was typed stays, until the caretaker
+opens a list, uses the published one or restores the sample. A refused Undo isn't offered again.
 - Only tested: those refusals, also in a tab that hasn't yet heard of the damage. A browser has no lock
   on its storage, so damage done in the same few milliseconds as an edit can be missed.
+
+**Loading the published list never alters a browser's own list, readable or not, or its answers.**
+- Proved: a load writes nothing to the browser's storage but its own copy.
+
+**A published list is used whole or not at all, and a browser with a copy never falls back to the
+sample.** If a newer list finds no room, the earlier copy stays, with its own day. A copy that can't be
+read counts as none, until a good load replaces it.
+- Proved: a reply only gives a list if its status is 200, none of it was cut off, and all of it passes
+  as a file for “Open a list”. Such a list replaces the last one whole, and no other reply changes or
+  drops that. A missing file is a failure just if there's a last one.
+- Only tested: that a good file is used, which list is in use, saving the copy and reading it back, the
+  five seconds, what counts as missing, the notices, and two tabs that load at once. test/hosted.mjs
+  tries the built page in a folder of a caching site, with 1 MB and with the storage full.
+
+**An own list that differs from the published one always says so, and the caretaker is shown exactly
+the parts that differ.**
+- Proved: the differences that are worked out are just the rows, as a download has them, whose name is
+  in only one of the lists, or that aren't the same in both. Every part that the other list lacks, or has
+  with another bin, trait, picture or reason, is among them.
+- Only tested: the notice, and the table with its pages.
+
+**A resident hears when a bin moves.**
+- Proved: a throw saves the bin that the list gives its part then. The parts that are worked out for
+  “Changed since you sorted it” are just the listed ones whose latest throw saved another bin than
+  today's, in the list's order.
+- Only tested: what the screen shows of them, and that earlier versions' answers still open.
 
 **An inferred rule is shown with the true count of answers that it explains.**
 - Proved: in “explains 3 of your 4 answers”, the second number counts the throws of listed parts that
@@ -125,7 +161,7 @@ removing and Undo are refused, and what was typed stays, until a list is opened 
 - Proved: the card only says that a part caught you out if you once put it in a wrong bin. Every
   listed part that you did get wrong is on the card, or counted under “and N more”.
 - Only tested: the order of the card's entries, its stamps and its key, and that a full card from the
-  sample fits one sheet, even with a long name. Longer reasons may need a second.
+  sample fits one sheet, even with a long name and its notices. Longer reasons may need a second.
 - “Print the card” is tested to call the `Printer` port, whose provider is proved to ask the browser
   to print. No test opens the print dialog.
 
@@ -141,8 +177,8 @@ rules, tested habits, other habits. A rule is skipped if all that breaks it is p
 never covers the prompt, whatever its name.**
 - Only tested: both, in Chromium at four window sizes each. No real phone's keyboard has been tried.
 
-**Where the proofs stop.** Apart from the rules about who changes the list, asking first and
-printing, which rest on Stet's experimental model of a page, they're about the files in site/src that
+**Where the proofs stop.** Apart from the rules about who changes the list, asking first, what a
+load writes and printing, which rest on Stet's experimental model of a page, they're about the files in site/src that
 have no vars or views. They cover calls that return, and only the search is proved to end. What
 resident.stet passes to them and what the page draws from them is only tested, as are dragging, the
 keys and saving. audit.tests checks that stretch for twelve made-up residents and lists: it reads
@@ -155,9 +191,10 @@ time, whenever it's loaded.
 | In site/src | |
 |-|-|
 | waste, picture, catalog, list_file, spelling, draft | The cooperative's list, its file and its editing |
+| publication, comparison | The site's reply, and how an own list differs from the published one |
 | rule, finding, inference, diagnosis | Rules, their evidence, and fitting them |
 | drill, round, deal, standing, reminder | A resident's rounds, and their card |
-| cooperative, resident, navigation, printer | The page's state, and printing |
+| cooperative, published, resident, navigation, printer | The page's state, loading and printing |
 | views/ | The screens, with the drawings in views/art/ |
 
 It uses Stet's look, tabs, dialogs, toasts, shortcuts, icons, file button and data tables, and
