@@ -9,7 +9,7 @@ import { tmpdir } from "node:os";
 import { extname, join } from "node:path";
 import { setTimeout as sleep } from "node:timers/promises";
 
-const { SITE, PORT, CHROME_PATH = "chromium" } = process.env;
+const { SITE, CHROME_PATH = "chromium", STET_NO_BROWSER_SANDBOX } = process.env;
 const folder = "/haus/muell/";
 const types = { ".html": "text/html", ".js": "text/javascript", ".css": "text/css" };
 
@@ -24,15 +24,14 @@ const server = createServer((request, response) => {
   if (name === "bin-list.csv" && publish) return publish(response);
   if (existsSync(path)) return response.end(readFileSync(path));
   response.writeHead(404).end();
-}).listen(PORT, "127.0.0.1");
+}).listen(0, "127.0.0.1");
 
 // Chromium is driven through a pipe, with messages that end in a zero byte.
 const profile = mkdtempSync(join(tmpdir(), "hosted-"));
-const chromium = spawn(
-  CHROME_PATH,
-  ["--headless", "--no-sandbox", "--remote-debugging-pipe", `--user-data-dir=${profile}`],
-  { stdio: ["ignore", "ignore", "ignore", "pipe", "pipe"], timeout: 300_000 },
-);
+const flags = ["--headless", "--remote-debugging-pipe", `--user-data-dir=${profile}`];
+if (STET_NO_BROWSER_SANDBOX) flags.push("--no-sandbox");
+const stdio = ["ignore", "ignore", "ignore", "pipe", "pipe"];
+const chromium = spawn(CHROME_PATH, flags, { stdio, timeout: 300_000 });
 const exited = new Promise(resolve => chromium.on("exit", resolve));
 const awaited = [];
 let unread = "";
@@ -74,7 +73,7 @@ async function click(label) {
 async function visit(title, ...texts) {
   const start = Date.now();
   await send("Page.navigate", { url: "about:blank" });
-  await send("Page.navigate", { url: `http://127.0.0.1:${PORT}${folder}` });
+  await send("Page.navigate", { url: `http://127.0.0.1:${server.address().port}${folder}` });
   await shows("Caretaker");
   await click("Caretaker");
   const shown = await shows(...texts);
