@@ -178,12 +178,12 @@ never covers the prompt, whatever its name.**
 - Only tested: both, in Chromium at four window sizes each. No real phone's keyboard has been tried.
 
 **Where the proofs stop.** Apart from the rules about who changes the list, asking first, what a
-load writes and printing, which rest on Stet's experimental model of a page, they're about the files in site/src that
-have no vars or views. They cover calls that return, and only the search is proved to end. What
-resident.stet passes to them and what the page draws from them is only tested, as are dragging, the
-keys and saving. audit.tests checks that stretch for twelve made-up residents and lists: it reads
-each rule's sentence off the screen, and works out its count and counterexamples again. No test
-judges whether a drawing looks like its object. A saved list is checked for repeated names at run
+load writes and printing, which rest on Stet's experimental model of a page, they're about the files in
+site/src that have no vars or views. They cover calls that return, and only the search is proved to
+end. What the page's state passes to them and what the page draws from them is only tested, as are
+dragging, the keys and saving. audit.tests checks that stretch for twelve made-up residents and lists:
+it reads each rule's sentence off the screen, and works out its count and counterexamples again. No
+test judges whether a drawing looks like its object. A saved list is checked for repeated names at run
 time, whenever it's loaded.
 
 ## The code
