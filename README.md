@@ -13,13 +13,6 @@ been tried only in Chromium.
     stet prove          # proves the claims
     stet release        # writes the site to site/dist, which works in any folder
 
-## A question for the owner
-
-- Should a list that was saved before the sample was reworded count as different? It still says “Our
-  yellow bin” for Toothbrush and “Our brown bin” for Eggshells. Since any column counts, both show as
-  Changed beside a published list that has the new words. The ticket's case 6 names only Carrier bag and
-  Rubber duck, and holds for an own list with today's words.
-
 ## Using it
 
 - **Sort.** Pull off the lid and the sleeve, and drag each piece to a bin. You can also tap a piece
@@ -57,7 +50,15 @@ the file. None comes with the page, so keep yours when you upload a new release.
 - **An own list that differs** from the last published one that the browser loaded says so, on every
   screen and the card. The Caretaker screen names each part that's Added, Removed or Changed, by exact
   name. Any column counts, but the order of objects doesn't. An own list that equals the published one
-  is still kept, so later corrections reach that browser only after “Use the published list”.
+  is still kept, so later corrections reach that browser only after “Revert” or “Use the published list”.
+- **“Revert”** on a difference takes the part's whole object from the published list that it was compared
+  with. That's its object in the own list, or for a Removed part in the published one, and objects go by
+  exact name. One that both lists have keeps its place, one that's only in the own list is removed, and one
+  that's only published is added at the end. It doesn't ask, and its message offers Undo, which puts the
+  caretaker's version back in its place. A double click reverts one object.
+- **A Revert or its Undo is refused,** and says why, if it would bring in a name that another object has,
+  as after a lid was moved or an object renamed. That other part has to be reverted or renamed first.
+  It's also refused if the object has changed in the meantime, so Undo never drops a later edit.
 - **“Changed since you sorted it”** heads “Your rules”, with each listed part whose bin differs from
   what it was at the resident's latest throw of it, however the list changed. Answers that were saved
   by earlier versions of the page are never flagged.
@@ -112,8 +113,8 @@ file, until “Restore the sample”, which “Use the published list” replace
 
 **A saved list that can't be read is never overwritten until the caretaker says yes to replacing it.**
 The page warns, and uses the last list that it read, or after a reload the published one, else the
-sample. Adding, saving, removing and Undo are refused, and what was typed stays, until the caretaker
-opens a list, uses the published one or restores the sample. A refused Undo isn't offered again.
+sample. Adding, saving, removing, Revert and Undo are refused, and what was typed stays, until the
+caretaker opens a list, uses the published one or restores the sample. A refused Undo isn't offered again.
 - Only tested: those refusals, also in a tab that hasn't yet heard of the damage. A browser has no lock
   on its storage, so damage done in the same few milliseconds as an edit can be missed.
 
@@ -136,6 +137,9 @@ the parts that differ.**
   in only one of the lists, or that aren't the same in both. Every part that the other list lacks, or has
   with another bin, trait, picture or reason, is among them.
 - Only tested: the notice, and the table with its pages.
+
+**Revert and its Undo change no other object, and never the copy of the published list or a resident's
+saved answers. After “Reverted”, that object is exactly as published, or gone if it isn't published.**
 
 **A resident hears when a bin moves.**
 - Proved: a throw saves the bin that the list gives its part then. The parts that are worked out for
