@@ -81,6 +81,9 @@ pub fn Catalog.part(self, name: Str) -> Part? {
   @parts.first_where(part => part.name == name)
 }
 
+// The object of exactly this name. A lid or a sleeve isn't one.
+pub fn Catalog.item(self, name: Str) -> Item? { @items.first_where(item => item.body.name == name) }
+
 // The object that has a part of this name.
 pub fn Catalog.item_with(self, name: Str) -> Item? {
   claim (result is none) == (@part(name) is none)
@@ -122,7 +125,21 @@ pub fn Catalog.put(edit self, item: Item, replacing: Item?) {
     none => items.push(item)
   }
 
-  // Other names may look alike in an older list, and that's no reason to refuse this object.
+  self = Catalog.admitting(item, items)
+}
+
+// Adds `item` with `at` objects before it.
+pub fn Catalog.insert(edit self, item: Item, at: Size) {
+  require at <= @items.size
+
+  var items = @items
+  items.insert(at, item)
+  self = Catalog.admitting(item, items)
+}
+
+// `items` includes the item. Other names may look alike in an older list, and that's no reason to
+// refuse this object.
+fn Catalog.admitting(item: Item, take items: List<Item>) -> Catalog {
   edited = Catalog.restore(items)
   for part in item.parts() {
     shown = as_shown(part.name)
@@ -131,7 +148,7 @@ pub fn Catalog.put(edit self, item: Item, replacing: Item?) {
     }
   }
 
-  self = edited
+  edited
 }
 
 pub fn Catalog.remove(edit self, item: Item) {
