@@ -5,6 +5,7 @@ import ./catalog { Catalog }
 import ./comparison { Difference }
 import ./list_file
 import ./published
+import ./swap { Swap }
 import ./waste { Item }
 
 // `own` is none until the caretaker changes something.
@@ -75,6 +76,16 @@ pub fn remove(item: Item) {
   @store.change(saved => {
     var edited = saved.current(published_list)
     edited.remove(item)
+    saved.own = edited
+  })
+}
+
+pub fn apply(change: Swap) {
+  if is_unreadable_now() { fail Unreadable {} }
+  published_list = published.list
+  @store.change(saved => {
+    var edited = saved.current(published_list)
+    change.apply(edit edited)
     saved.own = edited
   })
 }

@@ -37,6 +37,34 @@ pub fn bin_of(tab: BrowserTab, name: Str) -> Text {
   tab.texts(css("tr:has([aria-label='Edit {name}']) .bin-chip")).join(" ")
 }
 
+pub fn move(tab: BrowserTab, name: Str, bin_option: Str) {
+  show_screen(tab, "Caretaker")
+  tab.click("Edit {name}")
+  tab.type("Right bin", bin_option)
+  tab.click("Save")
+}
+
+// These make five differences, since the magazine has a wrapper.
+pub fn make_four_edits(tab: BrowserTab) {
+  move(tab, "Toothbrush", "Yellow (Gelbe Tonne)")
+  tab.click("Edit Envelope")
+  tab.type("Reason, for residents to read", "It is paper.")
+  tab.click("Save")
+  tab.click("Edit Magazine")
+  tab.click("Remove this object")
+  tab.click("Add an object")
+  tab.type("Name", "Cork")
+  tab.type("Right bin", "Take-back (Rückgabe)")
+  tab.click("Save")
+}
+
+// The rows of the table of differences, without the button that each must end in.
+pub fn differences(tab: BrowserTab) -> List<Text> {
+  show_screen(tab, "Caretaker")
+  tab.texts(css(".differences tbody tr"))
+    .map(row => "{row.strip_suffix(" Revert") else panic("“{row}” has no Revert")}")
+}
+
 pub const sample_sentence = "This is a sample list. Your cooperative’s bins may differ."
 pub const failure_sentence = "The published list couldn’t be loaded."
 pub const differs_sentence = "This list differs from the published one."

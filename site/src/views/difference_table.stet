@@ -5,6 +5,7 @@ import ../comparison { Difference }
 import ../cooperative
 import ../waste { Bin }
 import ./evidence { BinChip }
+import ./revert_button { RevertButton }
 
 // A part has `from` and `to` only if its bin has changed.
 data Line { name: Text, change: Text, from: Bin? = none, to: Bin? = none }
@@ -24,17 +25,21 @@ const columns = [
   column("name", "Part", cell_class: "wrap"),
   column("change", "Difference"),
   column("to", "Change of bin"),
+  data_table.actions_column("Revert", width: 96),
 ]
 
 pub view DifferenceTable() {
   live lines = cooperative.differences.map(it => Line.of(it))
   live table = data_table.table(@lines, line => "{line.name}", columns)
 
-  <section class="stack differences">
+  // A reverted row goes, and this takes the focus from its button.
+  <section class="stack differences" tabindex="-1">
     <h3>"{@lines.size.with_noun("difference", "differences")} from the published list"</h3>
     <data_table.Table table={@table} label="Differences from the published list">
       view cell(line, field) {
-        if field != "to" {
+        if field == "actions" {
+          <RevertButton part_name={line.name}/>
+        } else if field != "to" {
           "{@table.cell_text(line, field)}"
         } else if line.from is some(from) and line.to is some(to) {
           <span><BinChip bin={from}/>" to "<BinChip bin={to}/></span>

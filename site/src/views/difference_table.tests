@@ -1,37 +1,23 @@
 // What the page says about an own list that isn't the published one.
 import json
 import test_server { text_response }
-import test_tabs { BrowserTab, css, open_tab }
+import test_tabs { css, open_tab }
 import ../catalog { Catalog }
 import ../examples { small_list }
-import ../hosting { FakeSite, bin_of, differs_sentence, download_of, moved, notices, our_list }
+import ../hosting {
+  FakeSite, bin_of, differences, differs_sentence, download_of, make_four_edits, moved, notices,
+  our_list,
+}
 import ../list_file
-import ../visits { after, open_file, open_with, show_screen }
+import ../visits { after, open_file, open_with }
 
 with test_tabs, Server = FakeSite {}
-
-fn differences(tab: BrowserTab) -> List<Text> {
-  show_screen(tab, "Caretaker")
-  tab.texts(css(".differences tbody tr"))
-}
 
 test "edits are unpublished changes until their download is published, in any order" {
   Server.reply = download_of(our_list())
   caretaker = open_tab("/")
   caretaker.store(:local, "drill", json.encode(after([("Newspaper", :blue)], list: our_list())))
-  show_screen(caretaker, "Caretaker")
-  caretaker.click("Edit Toothbrush")
-  caretaker.type("Right bin", "Yellow (Gelbe Tonne)")
-  caretaker.click("Save")
-  caretaker.click("Edit Envelope")
-  caretaker.type("Reason, for residents to read", "It is paper.")
-  caretaker.click("Save")
-  caretaker.click("Edit Magazine")
-  caretaker.click("Remove this object")
-  caretaker.click("Add an object")
-  caretaker.type("Name", "Cork")
-  caretaker.type("Right bin", "Take-back (Rückgabe)")
-  caretaker.click("Save")
+  make_four_edits(caretaker)
   expect bin_of(caretaker, "Rubber duck") == "Yellow" and notices(caretaker) == [differs_sentence]
   expect differences(caretaker) == [
     "Toothbrush Changed Black to Yellow",

@@ -9,7 +9,7 @@ import ../published
 import ../waste { Bin, Dirt, Item, Material, Purpose }
 import ./drawing { Assembled }
 
-fn cannot_edit() -> Text {
+pub fn cannot_edit() -> Text {
   other_way = if published.is_known { "use the published list" } else { "restore the sample" }
   "The saved list can’t be read. Open a list or {other_way} first."
 }

@@ -2,7 +2,8 @@ import json
 import test_tabs { BrowserTab, css, open_blank_tab }
 import ../drill { Drill }
 import ../hosting {
-  FakeSite, bin_of, corrected_list, differs_sentence, download_of, moved, notices, our_list,
+  FakeSite, bin_of, corrected_list, differences, differs_sentence, download_of, moved, notices,
+  our_list,
 }
 import ../list_file
 import ../visits { after, open_file, open_with_round, show_screen }
@@ -96,7 +97,7 @@ test "an earlier version's list and answers are kept, and those answers are neve
   tab.store(:local, "drill", earlier_answers)
   tab.visit("/")
   expect notices(tab) == [differs_sentence] and bin_of(tab, "Carrier bag") == "Black"
-  expect tab.texts(css(".differences tbody tr"))
+  expect differences(tab)
     == ["Carrier bag Changed Yellow to Black", "Rubber duck Changed Yellow to Black"]
   tab.click("Use the published list")
   tab.click("Cancel")
