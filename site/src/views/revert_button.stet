@@ -7,10 +7,7 @@ import ../swap { Swap }
 import ./editor { cannot_edit }
 
 pub view RevertButton(part_name: Str) {
-  // The second half of a double click would revert the row that has moved up.
-  <button aria-label="Revert {part_name}" on.click={if event.click_count < 2 { revert(part_name) }}>
-    "Revert"
-  </button>
+  <button aria-label="Revert {part_name}" on.click={revert(part_name)}>"Revert"</button>
 }
 
 fn revert(part_name: Str) {

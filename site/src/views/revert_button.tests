@@ -1,13 +1,15 @@
 // Reverting one difference from the published list, and undoing that.
 import test_server { text_response }
-import test_tabs { BrowserTab, css, open_tab, wait }
+import test_tabs { BrowserTab, css, open_tab, role, wait }
 import ../catalog { Catalog }
+import ../examples { bag }
 import ../hosting {
   FakeSite, bin_of, differences, differs_sentence, download_of, make_four_edits, move, moved,
   notices, our_list,
 }
 import ../list_file
-import ../visits { open_with_round, show_screen }
+import ../visits { after, is_within, open_with, open_with_round, show_screen, window_of }
+import ../waste { Item, Part }
 
 with test_tabs, Server = FakeSite { reply: download_of(our_list()) }
 
@@ -152,4 +154,151 @@ test "the answers are judged again, and they, the round and the copy are left as
   tab.click(css(".toast button", text: "Undo"))
   expect judgement(tab) == before
   expect tab.stored(:local, "drill") == answers and tab.stored(:local, "published") == kept_copy
+}
+
+test "on a phone each button is named for its part, and is reached by Tab without scrolling sideways" {
+  set_time_limit(120s)
+  tab = open_with_four_edits()
+  tab.resize(390, 800)
+  expect not tab.overflows_horizontally(css("html"))
+  tab.focus(css(".differences select[aria-label='Sort by']"))
+  for name in ["Toothbrush", "Envelope", "Cork", "Magazine", "Magazine wrapper"] {
+    tab.press("tab")
+    button = role(:button, "Revert {name}")
+    expect tab.is_focused(button) and tab.texts(button) == ["Revert"]
+    expect is_within(tab.bounding_box(button), window_of(390, 800))
+  }
+
+  // The focus stays with the table, though the button has gone.
+  tab.press(each("enter", "space"))
+  expect tab.is_visible("Reverted “Magazine”.")
+  expect tab.count(css(".differences:focus-within")) == 1
+  tab.press("f8")
+  tab.press("enter")
+  expect differences(tab).size == 5
+}
+
+test "a double click reverts one object, though the next row moves under the pointer" {
+  tab = open_with_four_edits()
+  tab.resize(1280, 800)
+  place = tab.bounding_box("Revert Envelope")
+  tab.double_click("Revert Envelope")
+  expect tab.bounding_box("Revert Cork").overlaps(place)
+  expect differences(tab).size == 4
+}
+
+test "reverting the only row of the last page shows the page before it" {
+  extras = List.filled_by(26, at => Item { body: Part { ..bag, name: "Bag {at}" } })
+  tab = open_with(after([]), list: Catalog.of(our_list().items + extras))
+  show_screen(tab, "Caretaker")
+  tab.click(css(".differences [aria-label='Next page']"))
+  expect differences(tab) == ["Bag 25 Added"]
+  tab.click("Revert Bag 25")
+  expect differences(tab).size == 25
+}
+
+fn rename(tab: BrowserTab, name: Str, to: Str) {
+  tab.click("Edit {name}")
+  tab.type(css("[aria-label=Object] .double input"), to)
+  tab.click("Save")
+}
+
+// Pressing the button gives just this message, and saves nothing.
+fn expect_refusal(tab: BrowserTab, button: Str, message: Str) {
+  own = tab.stored(:local, "list")
+  tab.click(button)
+  expect tab.is_visible(message) and not tab.has_text(css("body"), "Reverted “")
+  expect tab.stored(:local, "list") == own
+}
+
+test "a renamed object only comes back once the names of its parts are free" {
+  (name, typed, taken) = each(
+    ("Yoghurt cup", "Yoghurt pot", "Yoghurt foil"),
+    ("Toothbrush", "TOOTHBRUSH", "Toothbrush"),
+    ("Rubber duck", "Rubber  duck", "Rubber duck"),
+  )
+  tab = open_our_list()
+  rename(tab, name, typed)
+  expect_refusal(
+    tab,
+    css("[aria-label='Revert {name}']"),
+    "“{name}” can’t be reverted, since “{taken}” would be on the list twice. Revert or rename that part first.",
+  )
+  tab.click(css("[aria-label='Revert {typed}']"))
+  tab.click("Revert {name}")
+  expect differences(tab).is_empty()
+}
+
+test "Undo is refused if the object has been edited since, or its name given to another part" {
+  tab = open_with_four_edits()
+  if each(true, false) {
+    tab.click("Revert Toothbrush")
+    move(tab, "Toothbrush", "Brown (Biotonne)")
+    expect_refusal(tab, "Undo", "That can’t be undone, since “Toothbrush” has been changed again.")
+  } else {
+    tab.click("Revert Cork")
+    tab.click("Edit Shampoo bottle")
+    tab.type(css("[aria-label=Lid] .double input"), "Cork")
+    tab.click("Save")
+    expect_refusal(tab, "Undo", "Your version can’t come back, since “Cork” is on the list again.")
+  }
+}
+
+test "two tabs revert and undo without losing each other's changes" {
+  first = open_with_four_edits()
+  second = open_tab("/")
+  show_screen(second, "Caretaker")
+  first.click("Revert Toothbrush")
+  second.click("Revert Cork")
+  move(second, "Newspaper", "Black (Restmüll)")
+  first.click("Undo")
+  for tab in [first, second] {
+    expect differences(tab) == [
+      "Toothbrush Changed Black to Yellow",
+      "Newspaper Changed Blue to Black",
+      "Envelope Changed",
+      "Magazine Removed",
+      "Magazine wrapper Removed",
+    ]
+  }
+}
+
+test "a tab that has missed an edit keeps it, and doesn't revert an object that it hasn't shown" {
+  tab = open_with_four_edits()
+  own = tab.stored(:local, "list") else panic("the list wasn't saved")
+  tab.store(:local, "list", own.replace("Cork", "Bung"), is_heard: false)
+  tab.click("Revert Toothbrush")
+  expect differences(tab)[..2] == ["Envelope Changed", "Bung Added"]
+  wait(11s)
+
+  // The other tab has reworded the reason again, or gone back to the published list.
+  missed = each(own.replace("It is paper.", "Paper."), `{"own":null}`)
+  tab.store(:local, "list", missed, is_heard: false)
+  expect_refusal(
+    tab,
+    "Revert Envelope",
+    "“Envelope” has been changed in another tab, so it wasn’t reverted.",
+  )
+}
+
+test "neither Revert nor its Undo saves over a list that can't be read" {
+  button = each("Revert Toothbrush", "Undo")
+  tab = open_with_four_edits()
+  if button == "Undo" { tab.click("Revert Toothbrush") }
+  tab.store(:local, "list", "?", is_heard: each(true, false))
+  expect_refusal(
+    tab,
+    button,
+    "The saved list can’t be read. Open a list or use the published list first.",
+  )
+}
+
+test "without room, a Revert serves this visit and the page says that it wasn't saved" {
+  tab = open_with_four_edits()
+  tab.set_storage_full(true)
+  tab.click("Revert Magazine")
+  expect tab.is_visible("Your changes couldn't be saved on this device.")
+  expect differences(tab).size == 3
+  tab.click("Undo")
+  expect differences(tab).size == 5
 }
