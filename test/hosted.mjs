@@ -69,6 +69,14 @@ async function click(label) {
   await evaluate(`${buttons}.find(it => (it.ariaLabel ?? it.innerText) === "${label}").click()`);
 }
 
+async function press(label, ...texts) {
+  const start = Date.now();
+  await click(label);
+  const shown = await shows(...texts);
+  console.log(`${label}: ${Date.now() - start} ms`);
+  return shown;
+}
+
 // Comes to the page afresh, since a reload would make the browser check its cached files.
 async function visit(title, ...texts) {
   const start = Date.now();
@@ -145,6 +153,10 @@ try {
   await shows("1 difference from the published list");
   publish = response => response.end(list(1e6, "black").replaceAll("\nT", "\nU"));
   await visit("an own list of that size fits beside the copy", "differences from the published");
+
+  const count = (await shows()).match(/[\d,]+ differences from/)[0];
+  assert(!(await press("Revert T0", "Reverted “T0”.")).includes(count));
+  await press("Undo", count);
 } finally {
   chromium.kill();
   await exited;
