@@ -36,6 +36,12 @@ spec fn has_lookalike(part: Part, parts: [Part]) -> Bool {
   parts.count(other => as_shown(other.name) == as_shown(part.name)) > 1
 }
 
+// Whether these objects, which include the item, can be a list once it has been put in.
+pub spec fn admits(items: [Item], item: Item) -> Bool {
+  parts = items.flat_map(it => it.parts())
+  has_distinct_names(parts) and item.parts().all(part => not has_lookalike(part, parts))
+}
+
 pub data NameTaken { name: Text }
 
 // To a resident, two names that only differ in what isn't shown would be one part with two bins.
@@ -81,8 +87,32 @@ pub fn Catalog.part(self, name: Str) -> Part? {
   @parts.first_where(part => part.name == name)
 }
 
+// An object is known by its body's name, so no two objects have the same one.
+pub proof fn objects_are_distinct(items: [Item]) {
+  require has_distinct_names(items.flat_map(item => item.parts()))
+  claim every later in 0..items.size {
+    every earlier in 0..later { items[earlier].body.name != items[later].body.name }
+  }
+
+  if items.is_empty() { return }
+  (rest, last) = (items[..items.size - 1], items[items.size - 1])
+  (parts, earlier_parts) =
+    (items.flat_map(item => item.parts()), rest.flat_map(item => item.parts()))
+  prove parts == earlier_parts + last.parts()
+  prove parts[earlier_parts.size] == last.body
+  prove every item in rest { earlier_parts.has(item.body) }
+  prove every part in earlier_parts { part.name != last.body.name }
+  objects_are_distinct(rest)
+}
+
 // The object of exactly this name. A lid or a sleeve isn't one.
 pub fn Catalog.item(self, name: Str) -> Item? { @items.first_where(item => item.body.name == name) }
+
+pub proof fn Catalog.finds(self, item: Item) {
+  claim if @items.has(item) { @item(item.body.name) == item }
+
+  objects_are_distinct(@items)
+}
 
 // The object that has a part of this name.
 pub fn Catalog.item_with(self, name: Str) -> Item? {
@@ -132,6 +162,10 @@ pub fn Catalog.put(edit self, item: Item, replacing: Item?) {
 pub fn Catalog.insert(edit self, item: Item, at: Size) {
   require at <= @items.size
 
+  spec wanted = (old @items)[..at] + [item] + (old @items)[at..]
+  claim succeeds == admits(wanted, item)
+  claim if fails { identical(self, old self) } else { @items == wanted }
+
   var items = @items
   items.insert(at, item)
   self = Catalog.admitting(item, items)
@@ -140,6 +174,9 @@ pub fn Catalog.insert(edit self, item: Item, at: Size) {
 // `items` includes the item. Other names may look alike in an older list, and that's no reason to
 // refuse this object.
 fn Catalog.admitting(item: Item, take items: List<Item>) -> Catalog {
+  claim succeeds == admits(items, item)
+  claim if succeeds { result.items == items }
+
   edited = Catalog.restore(items)
   for part in item.parts() {
     shown = as_shown(part.name)
