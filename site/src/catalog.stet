@@ -95,13 +95,8 @@ pub proof fn objects_are_distinct(items: [Item]) {
   }
 
   if items.is_empty() { return }
-  (rest, last) = (items[..items.size - 1], items[items.size - 1])
-  (parts, earlier_parts) =
-    (items.flat_map(item => item.parts()), rest.flat_map(item => item.parts()))
-  prove parts == earlier_parts + last.parts()
-  prove parts[earlier_parts.size] == last.body
-  prove every item in rest { earlier_parts.has(item.body) }
-  prove every part in earlier_parts { part.name != last.body.name }
+  rest = items[..items.size - 1]
+  prove every item in rest { rest.flat_map(it => it.parts()).has(item.body) }
   objects_are_distinct(rest)
 }
 

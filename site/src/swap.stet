@@ -29,12 +29,6 @@ pub fn Swap.reverting(part_name: Str, own: Catalog, published: Catalog) -> Swap?
   holder = try (own.item_with(part_name) else published.item_with(part_name))
   name = holder.body.name
   proof own.finds(holder)
-  proof published.finds(holder)
-  prove if own.part(part_name) is none {
-    published.items.has(holder)
-  } else {
-    own.items.has(holder)
-  }
 
   Swap {
     name,
@@ -85,9 +79,7 @@ pub fn Swap.apply(self, edit list: Catalog) {
     (_, some(item), _) => list.put(item, @before)
     (some(item), none, _) => {
       prove every it in list.items { (it == item) == (it.body.name == @name) } by { list.finds(it) }
-      proof filter_same(list.items, it => it != item, it => it.body.name != @name)
       list.remove(item)
-      proof filter_all(list.items, it => it.body.name != @name)
     }
     (none, none, _) => panic("one of the lists has the object")
   }
@@ -103,19 +95,15 @@ pub proof fn undo_restores(part_name: Str, own: Catalog, published: Catalog) {
   (items, name) = (own.items, swap.name)
   catalog.objects_are_distinct(items)
   if items.find_where(it => it.body.name == name) is some(at) {
+    // Taking the object out leaves just what was in front of it and behind it.
     prove swap.before == items[at] and swap.place == at
     (front, back) = (items[..at], items[at + 1..])
-    prove items == front + [items[at]] + back
     filter_all(front, it => it.body.name != name)
     filter_all(back, it => it.body.name != name)
-    prove items.filter(it => it.body.name != name) == front + back
-    prove (front + back).find_where(it => it.body.name == name) is none
     if swap.after is some(item) {
       prove items.with_item_at(at, item).find_where(it => it.body.name == name) == at
     }
-  } else if swap.after is some(item) {
+  } else {
     filter_all(items, it => it.body.name != name)
-    prove swap.applied_to(items) == items + [item]
-    prove (items + [item]).filter(it => it.body.name != name) == items
   }
 }
