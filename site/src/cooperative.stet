@@ -60,32 +60,19 @@ pub fn replace_with(own: Catalog?) {
 // The saved list can't be read, so an edit would be saved over it.
 pub data Unreadable {}
 
-pub fn put(item: Item, replacing: Item?) {
+// The first edit starts from the list in use.
+fn edit_list<E>(make_change: pure fn(edit Catalog) fails E) fails E | Unreadable {
   if is_unreadable_now() { fail Unreadable {} }
   published_list = published.list
   @store.change(saved => {
     var edited = saved.current(published_list)
-    edited.put(item, replacing)
+    make_change(edit edited)
     saved.own = edited
   })
 }
 
-pub fn remove(item: Item) {
-  if is_unreadable_now() { fail Unreadable {} }
-  published_list = published.list
-  @store.change(saved => {
-    var edited = saved.current(published_list)
-    edited.remove(item)
-    saved.own = edited
-  })
-}
+pub fn put(item: Item, replacing: Item?) { edit_list(it => it.put(item, replacing)) }
 
-pub fn apply(change: Swap) {
-  if is_unreadable_now() { fail Unreadable {} }
-  published_list = published.list
-  @store.change(saved => {
-    var edited = saved.current(published_list)
-    change.apply(edit edited)
-    saved.own = edited
-  })
-}
+pub fn remove(item: Item) { edit_list(it => it.remove(item)) }
+
+pub fn apply(change: Swap) { edit_list(it => change.apply(edit it)) }
