@@ -50,15 +50,16 @@ the file. None comes with the page, so keep yours when you upload a new release.
 - **An own list that differs** from the last published one that the browser loaded says so, on every
   screen and the card. The Caretaker screen names each part that's Added, Removed or Changed, by exact
   name. Any column counts, but the order of objects doesn't. An own list that equals the published one
-  is still kept, so later corrections reach that browser only after “Revert” or “Use the published list”.
-- **“Revert”** on a difference takes the part's whole object from the published list that it was compared
-  with. That's its object in the own list, or for a Removed part in the published one, and objects go by
-  exact name. One that both lists have keeps its place, one that's only in the own list is removed, and one
-  that's only published is added at the end. It doesn't ask, and its message offers Undo, which puts the
-  caretaker's version back in its place. A double click reverts one object.
-- **A Revert or its Undo is refused,** and says why, if it would bring in a name that another object has,
-  as after a lid was moved or an object renamed. That other part has to be reverted or renamed first.
-  It's also refused if the object has changed in the meantime, so Undo never drops a later edit.
+  is still kept, so later corrections reach that browser only after “Revert” or “Use the published
+  list”.
+- **“Revert”** on a difference takes the part's whole object from the published list that it was
+  compared with. That's its object in the own list, or for a Removed part in the published one, and
+  objects go by exact name. One that both lists have keeps its place, one that's only in the own list
+  is removed, and one that's only published is added at the end. It doesn't ask, and its message offers
+  Undo, which puts the caretaker's version back in its place. A double click reverts one object.
+- **A Revert or its Undo is refused,** and says why, if it would bring in a name that another object
+  has, as after a lid was moved or an object renamed. That other part has to be reverted or renamed
+  first. It's also refused if the object has changed in the meantime, so Undo never drops a later edit.
 - **“Changed since you sorted it”** heads “Your rules”, with each listed part whose bin differs from
   what it was at the resident's latest throw of it, however the list changed. Answers that were saved
   by earlier versions of the page are never flagged.
@@ -114,7 +115,8 @@ file, until “Restore the sample”, which “Use the published list” replace
 **A saved list that can't be read is never overwritten until the caretaker says yes to replacing it.**
 The page warns, and uses the last list that it read, or after a reload the published one, else the
 sample. Adding, saving, removing, Revert and Undo are refused, and what was typed stays, until the
-caretaker opens a list, uses the published one or restores the sample. A refused Undo isn't offered again.
+caretaker opens a list, uses the published one or restores the sample. A refused Undo isn't offered
+again.
 - Only tested: those refusals, also in a tab that hasn't yet heard of the damage. A browser has no lock
   on its storage, so damage done in the same few milliseconds as an edit can be missed.
 
@@ -140,6 +142,18 @@ the parts that differ.**
 
 **Revert and its Undo change no other object, and never the copy of the published list or a resident's
 saved answers. After “Reverted”, that object is exactly as published, or gone if it isn't published.**
+Where that would give two parts one name, Revert is refused. So two objects that have traded lids can't
+be reverted until one of the lids has been renamed or taken off.
+- Proved: the object that's worked out for a part is the one that has it in the own list, else in the
+  published one. An accepted Revert leaves that object as published, in its place or at the end, or
+  gone. Neither Revert nor Undo changes, adds, drops or reorders any other object.
+- Proved: an Undo that's accepted straight after gives back the very same list. While the saved list
+  can be read, either is refused just for a name that's taken or an object that has changed, and then
+  changes nothing.
+- Only tested: that the copy and the answers stay the same byte for byte, which lists and which part
+  the button passes on, saving, the messages, two tabs, and the buttons by keyboard in a window 390
+  wide. Their names are checked, but no real screen reader has been tried. test/hosted.mjs reverts with
+  two lists of 1 MB.
 
 **A resident hears when a bin moves.**
 - Proved: a throw saves the bin that the list gives its part then. The parts that are worked out for
@@ -195,7 +209,7 @@ time, whenever it's loaded.
 | In site/src | |
 |-|-|
 | waste, picture, catalog, list_file, spelling, draft | The cooperative's list, its file and its editing |
-| publication, comparison | The site's reply, and how an own list differs from the published one |
+| publication, comparison, swap | The site's reply, how an own list differs from the published one, and reverting that |
 | rule, finding, inference, diagnosis | Rules, their evidence, and fitting them |
 | drill, round, deal, standing, reminder | A resident's rounds, and their card |
 | cooperative, published, resident, navigation, printer | The page's state, loading and printing |
