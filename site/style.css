@@ -78,6 +78,9 @@ button.large { height: auto; padding: 0.625rem 1.375rem; font-size: 1.0625rem; f
 /* A notice would otherwise lie on the editor's Save and Cancel. */
 :root:has(.editor) .toasts { --toasts-inset: 0.5rem 0.5rem auto auto }
 
+/* A long name would otherwise push Undo off the screen. */
+.toast { overflow-wrap: anywhere }
+
 .library { position: absolute }
 
 .drawing {

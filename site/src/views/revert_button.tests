@@ -203,6 +203,20 @@ fn rename(tab: BrowserTab, name: Str, to: Str) {
   tab.click("Save")
 }
 
+test "a long name of one word leaves Undo on a phone's screen" {
+  name = "Lebensmittelverpackungsverschlussklammer"
+  tab = open_with(
+    after([]),
+    list: Catalog.of(our_list().items + [Item { body: Part { ..bag, name } }]),
+  )
+  tab.resize(390, 800)
+  show_screen(tab, "Caretaker")
+  tab.click("Revert {name}")
+  wait(1s)
+  undo = tab.bounding_box("Undo")
+  expect is_within(undo, tab.bounding_box(css(".toast"))) and is_within(undo, window_of(390, 800))
+}
+
 // Pressing the button gives just this message, and saves nothing.
 fn expect_refusal(tab: BrowserTab, button: Str, message: Str) {
   own = tab.stored(:local, "list")
