@@ -87,8 +87,9 @@ exact name, so they stop counting while that name isn't on the list.
 **The list alone decides the right bin, and each separable part has exactly one.**
 - Proved: no list has two parts of the same name, whatever their capitals, so looking a part up
   gives its one entry. Every answer is judged by a part that's on the list now.
-- Proved: an edit saves what was typed and chosen for each part, never a default bin, and changes no
-  other object. While the saved list can be read, it's refused just for a missing name or bin, a text
+- Proved: an edit saves what the editor holds for each part, and changes no other object. Spaces at the
+  ends of a name or a reason are dropped, even if that field wasn't touched.
+- Proved: while the saved list can be read, an edit is refused only for a missing name or bin, a text
   that's too long, a name that's taken, or an object that has changed since its editor was opened, as
   it may in another tab. Such an object can't be removed from that editor either.
 - Proved: a list and the rows of its file have the same parts, with the same bins, on the same
@@ -98,6 +99,7 @@ exact name, so they stop counting while that name isn't on the list.
   nothing.
 - Proved: only the caretaker's screen calls the functions that change the list. Replacing the whole
   list, or starting over for a new resident, needs a yes in a dialog.
+- Only tested: that a new part starts with no bin chosen, so that the page never guesses one.
 - Only tested: turning rows into CSV text and back, with both spellings of every value, that a good
   file is accepted, and the 1 MB limit. Each download is read back as it's made, and comes with a
   warning if it would be refused.
@@ -126,47 +128,51 @@ again.
 **A published list is used whole or not at all, and a browser with a copy never falls back to the
 sample.** If a newer list finds no room, the earlier copy stays, with its own day. A copy that can't be
 read counts as none, until a good load replaces it.
-- Proved: a reply only gives a list if its status is 200, none of it was cut off, and all of it passes
-  as a file for “Open a list”. Such a list replaces the last one whole, and no other reply changes or
-  drops that. A missing file is a failure just if there's a last one.
+- Proved: the site's reply only gives a list if its status is 200, the browser saw no sign that it broke
+  off, and all that arrived passes as a file for “Open a list”. That list replaces the last good one
+  whole, and no other reply changes or drops it. A missing file is a failure if there's a last good
+  list, and not otherwise.
+- Neither proved nor checked: that what arrived is all of the caretaker's file. One that's cut short
+  between rows or inside a reason, as by a broken upload, can pass as a shorter list, with no notice.
+  So look at the count of objects on the Caretaker screen after publishing.
 - Only tested: that a good file is used, which list is in use, saving the copy and reading it back, the
   five seconds, what counts as missing, the notices, and two tabs that load at once. test/hosted.mjs
   tries the built page in a folder of a caching site, with 1 MB and with the storage full.
 
 **An own list that differs from the published one always says so, and the caretaker is shown exactly
 the parts that differ.**
-- Proved: the differences that are worked out are just the rows, as a download has them, whose name is
-  in only one of the lists, or that aren't the same in both. Every part that the other list lacks, or has
-  with another bin, trait, picture or reason, is among them.
+- Proved: the differences are exactly the parts whose name is in only one of the two lists, or whose
+  row in a download isn't the same in both. So no change of bin, trait, picture or reason is missed.
 - Only tested: the notice, and the table with its pages.
 
 **Revert and its Undo change no other object, and never the copy of the published list or a resident's
 saved answers. After “Reverted”, that object is exactly as published, or gone if it isn't published.**
 Where that would give two parts one name, Revert is refused. So two objects that have traded lids can't
 be reverted until one of the lids has been renamed or taken off.
-- Proved: the object that's worked out for a part is the one that has it in the own list, else in the
-  published one. An accepted Revert leaves that object as published, in its place or at the end, or
-  gone. Neither Revert nor Undo changes, adds, drops or reorders any other object.
-- Proved: an Undo that's accepted straight after gives back the very same list. While the saved list
-  can be read, either is refused just for a name that's taken or an object that has changed, and then
-  changes nothing.
+- Proved: Revert acts on the object that has the part in the own list, else in the published one. If
+  it's accepted, that object is as published, in its place or at the end, or gone. Neither Revert nor
+  Undo changes, adds, drops or reorders any other object.
+- Proved: an Undo that's accepted straight after its Revert gives back the very same list. If other
+  objects have come or gone in between, a removed object may come back in another place.
+- Proved: while the saved list can be read, Revert and Undo are refused only for a name that's taken or
+  an object that has changed. A refusal changes nothing.
 - Only tested: that the copy and the answers stay the same byte for byte, which lists and which part
   the button passes on, saving, the messages, two tabs, and the buttons by keyboard in a window 390
   wide. Their names are checked, but no real screen reader has been tried. test/hosted.mjs reverts with
   two lists of 1 MB.
 
 **A resident hears when a bin moves.**
-- Proved: a throw saves the bin that the list gives its part then. The parts that are worked out for
-  “Changed since you sorted it” are just the listed ones whose latest throw saved another bin than
-  today's, in the list's order.
+- Proved: each throw saves the bin that the list gave its part at the time. “Changed since you sorted
+  it” gets exactly the listed parts whose latest throw saved another bin than today's, in the list's
+  order. Parts go by exact name, so nobody hears of one that was renamed as well as moved.
 - Only tested: what the screen shows of them, and that earlier versions' answers still open.
 
 **An inferred rule is shown with the true count of answers that it explains.**
 - Proved: in “explains 3 of your 4 answers”, the second number counts the throws of listed parts that
   fit the rule's condition, and the first counts those of them that went in the rule's bin.
 - Proved: the search follows “How a rule is found”, with those numbers. Each step takes a best habit,
-  and the search ends just when none is left, however many there are. The rules that are worked out
-  for the screen are all of those habits, and each rule tested earlier that still explains an answer.
+  and the search goes on until none is left. The screen gets all of those habits, and each rule that
+  the resident tested earlier and that still explains an answer.
 - Tested for all 1,680 rules that can be written: a rule's sentence names its bin, and describes
   just the parts that fit its condition.
 - Only tested: the order that rules are shown in, which of two equally good rules wins, and that a
@@ -176,8 +182,9 @@ be reverted until one of the lids has been renamed or taken off.
 - Proved: a rule's counterexamples are exactly the listed parts that do. Nothing else is dealt as
   one, lies on the counter as one, is marked as one or is put on the card as one, even if the list is
   edited mid-round.
-- Proved: the card only says that a part caught you out if you once put it in a wrong bin. Every
-  listed part that you did get wrong is on the card, or counted under “and N more”.
+- Proved: the card only says that a part caught you out if you once put it in a bin that's wrong by
+  today's list, though it may have been right at the time. Every such part is on the card, or counted
+  under “and N more”.
 - Only tested: the order of the card's entries, its stamps and its key, and that a full card from the
   sample fits one sheet, even with a long name and its notices. Longer reasons may need a second.
 - “Print the card” is tested to call the `Printer` port, whose provider is proved to ask the browser
@@ -195,14 +202,16 @@ rules, tested habits, other habits. A rule is skipped if all that breaks it is p
 never covers the prompt, whatever its name.**
 - Only tested: both, in Chromium at four window sizes each. No real phone's keyboard has been tried.
 
-**Where the proofs stop.** Apart from the rules about who changes the list, asking first, what a
-load writes and printing, which rest on Stet's experimental model of a page, they're about the files in
-site/src that have no vars or views. They cover calls that return, and only the search is proved to
-end. What the page's state passes to them and what the page draws from them is only tested, as are
-dragging, the keys and saving. audit.tests checks that stretch for twelve made-up residents and lists:
-it reads each rule's sentence off the screen, and works out its count and counterexamples again. No
-test judges whether a drawing looks like its object. A saved list is checked for repeated names at run
-time, whenever it's loaded.
+**Where the proofs stop.**
+- They cover the calculations, which are in the files of site/src that have no vars or views. Which
+  list and answers the page hands to them, and what it then shows, is only tested. So are dragging, the
+  keys and saving. For twelve made-up residents and lists, audit.tests reads each rule off the screen,
+  and works out its count and counterexamples again.
+- Four rules are about the page itself, and rest on Stet's experimental model of a page: who changes
+  the list, asking first, what a load writes, and printing.
+- A proof says what holds if a calculation finishes. Only the search for rules is proved to finish.
+- A saved list is checked for repeated names whenever it's loaded.
+- No test judges whether a drawing looks like its object.
 
 ## The code
 
