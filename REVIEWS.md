@@ -64,3 +64,60 @@ Each of these was seen, and may be as intended.
   keeps that notice and saves nothing more, even once there's room.
 - **Saved answers that can't be read are dropped without a word.** The resident gets the welcome screen,
   whereas an unreadable list gets a warning.
+
+## 9 January 2027, a second look, at 6ef0951
+
+Two small bugs. No wrong bin, count or counterexample was found, and no lost data. The code is the same as
+above, and I didn't try that review's findings again.
+
+### What I tried
+
+All of it was in the built page, in Chromium, with touch emulated.
+
+- The counter: all 62 parts dragged by their drawings, by mouse and by finger. Held keys, double taps, two
+  fingers, the right button, keys in a dialog, two tabs, and an object removed mid-round.
+- 150 random residents against a separate model of “How a rule is found”, and of the card's bins, stamps,
+  order and “and N more”. All agreed, and each card made a PDF of one A4 page, from dark mode. So did a full
+  card with reasons of 140 characters. With 3,000 answers, a screen took under half a second.
+- Searching, sorting and paging the tables. Five removals in a row, and their Undos. Long German names in
+  windows 320 and 390 wide, a phone on its side, and a browser that blocks storage.
+- 35 more odd files, such as repeated or misspelt columns, stray quotes, and names that look like formulas
+  or numbers. Each was refused with a reason, or opened and came back the same from its download.
+- Sites that compress the list, redirect it, mislabel it, or want a cookie or a password.
+
+### Bugs, worst first
+
+**1. Searching “All your answers” finds nothing for words that its rows show, even a bin's name.**
+- Input: on the sample, throw Flat battery in take-back, Olive oil bottle in the glass bank, and Carrier
+  bag, Grape punnet and Toothbrush in yellow. On “Your rules”, search for “Take-back”, then “Glass bank”,
+  then “Plastic”.
+- Right: Flat battery, then Olive oil bottle, then the other three. Their rows show just those words, and
+  the Caretaker screen's search finds both bins by them. “Plastic” is what a resident would type to check
+  “Anything plastic goes in yellow. It explains 3 of your 3 answers”.
+- Seen: “No results” each time. “Yellow”, “Glass” and “Take back” do find their rows.
+
+**2. Undo of a removal puts the object last, so it can look as if nothing came back.**
+- Input: publish the sample. On the Caretaker screen, open Toothbrush, which is row 13. Press “Remove this
+  object”, and then Undo.
+- Right: the list as it was, with Toothbrush in row 13. TICKET.md likens this Undo to Revert's, which
+  keeps the place, and the page has no way to move an object back.
+- Seen: the message goes, and Toothbrush is still missing from the page of the table that's showing. It's
+  row 62, on page 3, and last in a download. Nothing is lost.
+
+### For the owner to decide
+
+Each of these was seen, and may be as intended.
+
+- **Two buildings with a folder each get each other's bins.** README.md allows one copy on a site, but
+  nothing enforces that. With Rubber duck black in one folder's list and yellow in the other's, opening
+  the second in another tab turns the first tab's duck yellow, with no notice.
+- **Trying Remove and Undo on the sample makes it “The cooperative’s list”.** No part has changed, but the
+  sentence about the sample goes, and stays away until “Restore the sample”.
+- **A resident with no mistake can get a card that's stamped “Mostly wrong”.** It happened in 1 of 40
+  flawless first rounds. With 12 of 12 right, the card had “Any clean packaging goes in yellow.”, from
+  Grape punnet, Carrier bag and Empty deodorant can, though they had put Egg box in blue.
+- **On a phone on its side, no bin is in sight when a round begins,** at 844 by 390. Dragging to the edge
+  doesn't scroll, so the resident has to let go and scroll first.
+- **A quick second tap on the same bin is dropped without a sign,** as a double tap, even at 0.35 seconds.
+  Someone who doesn't notice gives their next answer for the wrong piece.
+- **Escape doesn't call off a drag.** Letting go over a bin still throws, and a counterexample has no Undo.
