@@ -1,9 +1,11 @@
 // Save changes what the caretaker changed, and nothing else.
+import test_server { text_response }
 import test_tabs { BrowserTab, css, open_tab, wait }
 import ../hosting {
   FakeSite, bin_of, differences, download_of, move, moved, notices, our_list, sample_sentence,
 }
-import ../visits { show_screen }
+import ../visits { after, open_with, show_screen }
+import ../waste { Role }
 
 with test_tabs, Server = FakeSite {}
 
@@ -55,4 +57,75 @@ test "the sample is a sample until a real edit, which is kept even if it's taken
     save_unchanged(tab)
     expect tab.stored(:local, "list") == own and notices(tab).is_empty()
   }
+}
+
+// Where the list in use came from. An `unsaved` one has an edit that the browser had no room for.
+type Source = sample | published | kept_copy | own | unsaved
+
+// `other` is a value for the field that the object may not have.
+table Field | place: Int | other: Str {
+  part_name | 1          | "Thing"
+  bin       | 2          | "Brown (Biotonne)"
+  material  | 3          | "Wood"
+  purpose   | 4          | "Leftover"
+  dirt      | 5          | "Very dirty"
+  reason    | 7          | "Just so."
+}
+
+// What someone may do in the editor that leaves the object as it is.
+type Detour = change_back(Role, Field) | add_space(Role) | switch_twice(Role)
+type Detours = List<Detour> where it.size <= 4
+type RowNumber = Int where 1 <= it <= 25
+
+fn field(role: Role, place: Int) -> Text {
+  label = if role == :body { place } else { place + 1 }
+  css("[aria-label={role.label}] > label:nth-of-type({label}) > :is(input, select)")
+}
+
+fn make(tab: BrowserTab, detour: Detour) {
+  match detour {
+    :change_back(role, it) if tab.is_visible(field(role, it.place)) => {
+      shown = tab.value(field(role, it.place))
+      for typed in [it.other, shown] { tab.type(field(role, it.place), typed) }
+    }
+    :add_space(role) if tab.is_visible(field(role, 1)) =>
+      tab.type(field(role, 1), "{tab.value(field(role, 1))} ")
+    :switch_twice(role) if role != :body => for _ in 0..2 {
+      tab.click("It has a {role.name} that comes off")
+    }
+    else => {}
+  }
+}
+
+// All that the browser has saved, and all that the screen says about its list.
+fn situation(tab: BrowserTab) -> List<Text> {
+  tab.stored_keys(:local).map(key => "{key}: {tab.stored(:local, key) else ""}")
+    + tab.texts(css(".list-note, main"))
+}
+
+test "a Save that leaves an object as it is alters nothing, whichever list is in use" (
+  row: RowNumber,
+  detours: Detours,
+) {
+  set_time_limit(120s)
+  source = each(Source.all)
+  if source != :sample { Server.reply = download_of(our_list()) }
+  tab = if source == :own { open_with(after([]), list: our_list()) } else { open_tab("/") }
+  if source == :kept_copy {
+    Server.reply = text_response(500, "")
+    tab.reload()
+  }
+
+  if source == :unsaved {
+    tab.set_storage_full(true)
+    move(tab, "Envelope", "Black (Restmüll)")
+    tab.set_storage_full(false)
+  }
+
+  show_screen(tab, "Caretaker")
+  before = situation(tab)
+  tab.click(css("tbody tr:nth-child({row}) [aria-label^=Edit]"))
+  for detour in detours { make(tab, detour) }
+  tab.click("Save")
+  expect situation(tab) == before
 }
