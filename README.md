@@ -39,7 +39,8 @@ index.html, under just the name bin-list.csv. There's nothing to rebuild. To cor
 the file. None comes with the page, so keep yours when you upload a new release.
 
 - **The list in use** is this browser's own (a saved edit or an opened file), else the published one,
-  else the sample. The first edit starts from the list in use.
+  else the sample. The first edit starts from the list in use, and makes an own list even if it's taken
+  back later.
 - **Every load fetches the file afresh,** and reads it as “Open a list” would. The browser keeps a copy
   of the last good one, and uses that at once. Without room for a copy, the list serves that visit. A
   browser that has only the sample shows “Loading the list…”, for five seconds at most.
@@ -107,11 +108,18 @@ exact name, so they stop counting while that name isn't on the list.
   hyphen. An older saved list that has such a pair still loads, and its other objects can be edited.
   Neither of the pair can be saved, or brought back by Undo, while the other has its name.
 
+**Opening an object and saving it unchanged never alters what the browser has saved, or which list is in
+use.** A Save that would leave the object exactly as it is closes the editor, and says “Nothing was
+changed.” It's refused wherever an edit would be. It doesn't try again to save an earlier edit that the
+browser had no room for, which the next real edit does.
+- Only tested: for generated objects and changes that are taken back before Save, with the sample, a
+  published list, its copy, an own list, and one that couldn't be saved.
+
 **The sample is never passed off as the cooperative's list, on screen or on paper.** While it's in
 use, every screen and the card say “This is a sample list. Your cooperative’s bins may differ.” A
 published list is the cooperative's, even if it equals the sample. So is a saved edit or an opened
 file, until “Restore the sample”, which “Use the published list” replaces once one is known.
-- Only tested: all four screens, on screen and in print, for eight ways to come by a list with nothing
+- Only tested: all four screens, on screen and in print, for nine ways to come by a list with nothing
   published, and on screen for a published list and for each way that its load can fail.
 
 **A saved list that can't be read is never overwritten until the caretaker says yes to replacing it.**

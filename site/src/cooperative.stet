@@ -71,7 +71,19 @@ fn edit_list<E>(make_change: pure fn(edit Catalog) fails E) fails E | Unreadable
   })
 }
 
-pub fn put(item: Item, replacing: Item?) { edit_list(it => it.put(item, replacing)) }
+data Unchanged {}
+
+// Returns false, and saves nothing, if the object is just as it was. It's refused like any edit.
+pub fn put(item: Item, replacing: Item?) -> Bool {
+  edit_list(it => {
+    it.put(item, replacing)
+    if replacing == item { fail Unchanged {} }
+  }) catch Unchanged(_) {
+    return false
+  }
+
+  true
+}
 
 pub fn remove(item: Item) { edit_list(it => it.remove(item)) }
 

@@ -2,7 +2,7 @@
 import json
 import test_tabs { BrowserTab, css, open_tab }
 import ./examples
-import ./hosting { FakeSite, sample_sentence }
+import ./hosting { FakeSite, move, sample_sentence }
 import ./navigation { Screen }
 import ./visits { after, open_file, open_with, show_screen, sort_by_material }
 import ./waste { Bin }
@@ -48,7 +48,8 @@ const warning =
 // The ways to come by a list. Each gives just the sample's objects, so those can't tell them apart.
 table History          | ends_in_sample: Bool {
   fresh                | true
-  edit_saved           | false
+  saved_unchanged      | true
+  edit_taken_back      | false
   removal_undone       | false
   file_opened          | false
   restored             | true
@@ -61,11 +62,16 @@ fn open_after(history: History) -> BrowserTab {
   tab = open_tab("/")
   show_screen(tab, "Caretaker")
   tab.click("Edit Rubber duck")
-  tab.click(match history {
-    :fresh | :file_opened => "Cancel"
-    :removal_undone => "Remove this object"
-    else => "Save"
-  })
+  match history {
+    :fresh | :file_opened => tab.click("Cancel")
+    :saved_unchanged => tab.click("Save")
+    :removal_undone => tab.click("Remove this object")
+    else => {
+      tab.type("Right bin", "Yellow (Gelbe Tonne)")
+      tab.click("Save")
+      move(tab, "Rubber duck", "Black (Restmüll)")
+    }
+  }
 
   match history {
     :removal_undone => tab.click("Undo")
@@ -148,6 +154,7 @@ test "an unreadable list can't be edited until the caretaker agrees to replace i
   tab.click("Replace the list")
   expect not tab.is_visible(warning)
   tab.click("Edit Carrier bag")
+  tab.type("Dirt", "Very dirty")
   tab.click("Save")
   expect tab.is_visible("Saved “Carrier bag”.")
 }

@@ -83,6 +83,7 @@ test "the first edit starts from the published list" {
   tab = open_tab("/")
   show_screen(tab, "Caretaker")
   tab.click("Edit Envelope")
+  tab.type("Dirt", "Very dirty")
   tab.click(each("Save", "Remove this object"))
   Server.reply = download_of(small_list())
   tab.reload()
@@ -339,6 +340,7 @@ test "the published list stands in for an unreadable one, which is kept until a 
   tab.click("Replace the list")
   expect not tab.is_visible(warning)
   tab.click("Edit Carrier bag")
+  tab.type("Dirt", "Very dirty")
   tab.click("Save")
   expect tab.is_visible("Saved “Carrier bag”.") and bin_of(tab, "Rubber duck") == "Yellow"
 }

@@ -101,11 +101,12 @@ test "an edit is only called saved if the browser had room for it" {
   expect not tab.is_visible("Saved “Sack”.")
   tab.set_storage_full(false)
   tab.click("Edit Sack")
+  tab.type("Dirt", "Very dirty")
   tab.click("Save")
   expect tab.is_visible("Saved “Sack”.")
   tab.reload()
   show_screen(tab, "Caretaker")
-  expect rows(tab)[3] == "Sack Plastic Packaging Clean Yellow"
+  expect rows(tab)[3] == "Sack Plastic Packaging Very dirty Yellow"
 }
 
 test "a lid's row opens its object, where the lid can be taken off the list" {

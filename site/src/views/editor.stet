@@ -22,7 +22,7 @@ pub view Editor(original: Item?, on.close) {
   fn refuse(reason: Str) { @problem = reason }
 
   fn save() {
-    cooperative.put(@typed.finish(), original) catch refusal {
+    has_changed = cooperative.put(@typed.finish(), original) catch refusal {
       return refuse(match refusal {
         Incomplete(incomplete) => incomplete.reason
         NameTaken(taken) =>
@@ -32,7 +32,9 @@ pub view Editor(original: Item?, on.close) {
       })
     }
 
-    if cooperative.is_saved {
+    if not has_changed {
+      toasts.show("Nothing was changed.")
+    } else if cooperative.is_saved {
       toasts.show("Saved “{@typed.body.name.trim()}”.", kind: :success)
     }
 
@@ -99,7 +101,7 @@ action offer_undo(item: Item) {
   overlap if running
 
   if not await toasts.show_with_button("Removed “{item.body.name}”.", "Undo") { return }
-  cooperative.put(item, none) catch refusal {
+  _ = cooperative.put(item, none) catch refusal {
     reason: Text = match refusal {
       NameTaken(taken) => "It can’t come back, since “{taken.name}” is on the list again."
       Unreadable(_) => cannot_edit()

@@ -1,6 +1,7 @@
 // Save changes what the caretaker changed, and nothing else.
 import test_server { text_response }
 import test_tabs { BrowserTab, css, open_tab, wait }
+import ../examples { small_list }
 import ../hosting {
   FakeSite, bin_of, differences, download_of, move, moved, notices, our_list, sample_sentence,
 }
@@ -75,7 +76,7 @@ table Field | place: Int | other: Str {
 // What someone may do in the editor that leaves the object as it is.
 type Detour = change_back(Role, Field) | add_space(Role) | switch_twice(Role)
 type Detours = List<Detour> where it.size <= 4
-type RowNumber = Int where 1 <= it <= 25
+type RowNumber = Int where 1 <= it <= 12
 
 fn field(role: Role, place: Int) -> Text {
   label = if role == :body { place } else { place + 1 }
@@ -104,13 +105,13 @@ fn situation(tab: BrowserTab) -> List<Text> {
 }
 
 test "a Save that leaves an object as it is alters nothing, whichever list is in use" (
+  source: Source,
   row: RowNumber,
   detours: Detours,
 ) {
   set_time_limit(120s)
-  source = each(Source.all)
-  if source != :sample { Server.reply = download_of(our_list()) }
-  tab = if source == :own { open_with(after([]), list: our_list()) } else { open_tab("/") }
+  if source != :sample { Server.reply = download_of(small_list()) }
+  tab = if source == :own { open_with(after([])) } else { open_tab("/") }
   if source == :kept_copy {
     Server.reply = text_response(500, "")
     tab.reload()
@@ -118,7 +119,7 @@ test "a Save that leaves an object as it is alters nothing, whichever list is in
 
   if source == :unsaved {
     tab.set_storage_full(true)
-    move(tab, "Envelope", "Black (Restmüll)")
+    move(tab, "News", "Black (Restmüll)")
     tab.set_storage_full(false)
   }
 
