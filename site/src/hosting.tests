@@ -18,6 +18,12 @@ pub FakeSite is Server {
 
 pub fn download_of(list: Catalog) -> TestResponse { text_response(200, list_file.write(list)) }
 
+// The file that “Download” gives now.
+pub fn downloaded_file(tab: BrowserTab) -> Text {
+  tab.click("Download")
+  tab.downloads().last()?.text() else panic("nothing was downloaded")
+}
+
 pub fn moved(list: Catalog, name: Str, bin: Bin) -> Catalog {
   var edited = list
   item = list.item_with(name) else panic("{name} isn't on the list")

@@ -4,7 +4,7 @@ import test_tabs { BrowserTab, css, open_tab, role, wait }
 import ../catalog { Catalog }
 import ../examples { bag }
 import ../hosting {
-  FakeSite, bin_of, differences, differs_sentence, download_of, make_four_edits, move, moved,
+  FakeSite, bin_of, differences, differs_sentence, download_of, downloaded_file, make_four_edits, move, moved,
   notices, our_list,
 }
 import ../list_file
@@ -27,10 +27,7 @@ fn open_with_four_edits() -> BrowserTab {
   tab
 }
 
-fn downloaded(tab: BrowserTab) -> Catalog {
-  tab.click("Download")
-  list_file.read(tab.downloads().last()?.text() else panic("nothing was downloaded"))
-}
+fn downloaded(tab: BrowserTab) -> Catalog { list_file.read(downloaded_file(tab)) }
 
 test "a reverted object is as published and keeps its place, also after a reload" {
   tab = open_with_four_edits()

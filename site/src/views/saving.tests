@@ -3,9 +3,11 @@ import test_server { text_response }
 import test_tabs { BrowserTab, css, open_tab, wait }
 import ../examples { small_list }
 import ../hosting {
-  FakeSite, bin_of, differences, download_of, move, moved, notices, our_list, sample_sentence,
+  FakeSite, bin_of, differences, download_of, downloaded_file, move, moved, notices, our_list,
+  sample_sentence,
 }
-import ../visits { after, open_with, show_screen }
+import ../list_file
+import ../visits { after, open_with, open_with_round, show_screen }
 import ../waste { Role }
 
 with test_tabs, Server = FakeSite {}
@@ -58,6 +60,45 @@ test "the sample is a sample until a real edit, which is kept even if it's taken
     save_unchanged(tab)
     expect tab.stored(:local, "list") == own and notices(tab).is_empty()
   }
+}
+
+fn our_file() -> Text { list_file.write(our_list()) }
+
+test "moving a part keeps the no-break space in its name, so a resident hears of it" {
+  Server.reply = text_response(200, our_file().replace("Newspaper", "Newspaper\u{a0}"))
+  resident = open_with_round(["Newspaper\u{a0}", "Envelope"])
+  for _ in 0..2 { resident.click("Blue") }
+  caretaker = open_tab("/", browser: "office")
+  show_screen(caretaker, "Caretaker")
+  caretaker.click(css("[aria-label^='Edit Newspaper']"))
+  caretaker.type("Right bin", "Black (Restmüll)")
+  caretaker.click("Save")
+  expect differences(caretaker) == ["Newspaper Changed Blue to Black"]
+
+  Server.reply = text_response(200, downloaded_file(caretaker))
+  resident.reload()
+  show_screen(resident, "Your rules")
+  expect resident.texts(css(".moved li, .score"))
+    == ["Newspaper Black", "The cooperative’s list agrees with 1 of your 2 answers."]
+}
+
+test "a reason's line break shows as a space, and is kept until that reason is changed" {
+  two_lines = "Take the letter out{each("\n", "\r\n")}Window may stay in"
+  file = our_file().replace("Even the little window may stay in.", "\"{two_lines}\"")
+  Server.reply = text_response(200, file)
+  reason = "Reason, for residents to read"
+  tab = open_caretaker()
+  tab.click("Edit Envelope")
+  expect tab.value(reason) == "Take the letter out Window may stay in"
+  save_unchanged(tab)
+  move(tab, "Envelope", "Black (Restmüll)")
+  expect list_file.read(downloaded_file(tab)).part("Envelope")?.note == two_lines
+
+  tab.click("Edit Envelope")
+  tab.type(reason, "{tab.value(reason)}.")
+  tab.click("Save")
+  expect list_file.read(downloaded_file(tab)).part("Envelope")?.note
+    == "Take the letter out Window may stay in."
 }
 
 // Where the list in use came from. An `unsaved` one has an edit that the browser had no room for.
