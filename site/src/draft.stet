@@ -125,6 +125,42 @@ fn PartDraft.finish(self) -> Part {
   Part { name, material: @material, purpose: @purpose, dirt: @dirt, bin, picture: @picture, note }
 }
 
+// The form after each of its fields has been set to what `input` has there.
+spec fn PartDraft.set_to(self, input: PartDraft) -> PartDraft {
+  PartDraft { is_included, picture, name, material, purpose, dirt, bin, note, .. } = input
+  PartDraft { ..self, is_included, picture, name, material, purpose, dirt, bin, note }
+}
+
+// Whatever is the same in `input` as in this form is the same in the part, before and after.
+spec fn PartDraft.keeps(self, input: PartDraft, before: Part?, after: Part?) -> Bool {
+  (some(was), some(now)) = (before, after)
+    else return (before is none) == (after is none) or input.is_included != @is_included
+
+  (input.name != @name or now.name == was.name)
+    and (input.note != @note or now.note == was.note)
+    and (input.bin != @bin or now.bin == was.bin)
+    and (input.material != @material or now.material == was.material)
+    and (input.purpose != @purpose or now.purpose == was.purpose)
+    and (input.dirt != @dirt or now.dirt == was.dirt)
+    and (input.picture != @picture or now.picture == was.picture)
+}
+
+// An edit changes only the fields that the caretaker changed.
+pub proof fn untouched_fields_are_kept(item: Item, input: Draft) {
+  spec opened = Draft.of(item)
+  spec edited = Draft {
+    body: opened.body.set_to(input.body),
+    lid: opened.lid.set_to(input.lid),
+    sleeve: opened.sleeve.set_to(input.sleeve),
+  }
+
+  claim if edited.finish() returns saved {
+    opened.body.keeps(input.body, item.body, saved.body)
+      and opened.lid.keeps(input.lid, item.lid, saved.lid)
+      and opened.sleeve.keeps(input.sleeve, item.sleeve, saved.sleeve)
+  }
+}
+
 // The object as it would be drawn. Its names and bins are only stand-ins.
 pub fn Draft.preview(self) -> Item {
   Item {
