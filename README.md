@@ -88,8 +88,7 @@ exact name, so they stop counting while that name isn't on the list.
 **The list alone decides the right bin, and each separable part has exactly one.**
 - Proved: no list has two parts of the same name, whatever their capitals, so looking a part up
   gives its one entry. Every answer is judged by a part that's on the list now.
-- Proved: an edit saves what the editor holds for each part, and changes no other object. Spaces at the
-  ends of a name or a reason are dropped, even if that field wasn't touched.
+- Proved: an edit saves what the editor holds for each part, and changes no other object.
 - Proved: while the saved list can be read, an edit is refused only for a missing name or bin, a text
   that's too long, a name that's taken, or an object that has changed since its editor was opened, as
   it may in another tab. Such an object can't be removed from that editor either.
@@ -107,6 +106,12 @@ exact name, so they stop counting while that name isn't on the list.
 - Only tested: which names count as taken because they look alike, as with a doubled space or a soft
   hyphen. An older saved list that has such a pair still loads, and its other objects can be edited.
   Neither of the pair can be saved, or brought back by Undo, while the other has its name.
+
+**An edit changes only the fields that the caretaker changed.** The editor shows each line break in a
+name or a reason as one space. Besides LF, CR and CR LF, that's Unicode's VT, FF, NEL, LS and PS.
+- Proved: a field that's still as the editor first showed it is saved exactly as it was, on a lid or a
+  sleeve too. Any other name or reason is saved as it stands in its field, without spaces at its ends.
+- Only tested: how line breaks are shown, and that the browser's fields hand back what they were given.
 
 **Opening an object and saving it unchanged never alters what the browser has saved, or which list is in
 use.** A Save that would leave the object exactly as it is closes the editor, and says “Nothing was

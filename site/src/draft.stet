@@ -15,6 +15,8 @@ pub data PartDraft {
   // There's no default, since the right bin is never the page's to guess.
   bin: Bin? = none,
   note: Text = "",
+  // The part that the form was filled in from.
+  original: Part? = none,
 }
 
 pub data Draft {
@@ -35,15 +37,36 @@ pub data Draft {
 // What has to be put right before the draft can be saved, in a sentence for the caretaker.
 pub data Incomplete { reason: Text }
 
+// A field has one line, and a browser would run the words on either side of a break together.
+fn on_one_line(text: Str) -> Text {
+  unicode.split_where(text.replace("\r\n", "\n"), is_line_break).join(" ")
+}
+
+fn is_line_break(character: Char) -> Bool {
+  character is '\n'..='\r' | '\u{85}' | '\u{2028}' | '\u{2029}'
+}
+
 // Whether the form shows this part, or is switched off where there's none.
 spec fn PartDraft.shows(self, part: Part?) -> Bool {
   it = part else return not @is_included
-  @is_included and @has_choices_of(it) and @name == it.name and @note == it.note
+  @is_included
+    and @has_choices_of(it)
+    and @original == it
+    and @name == on_one_line(it.name)
+    and @note == on_one_line(it.note)
 }
 
-// Whether this is the part that was typed, apart from spaces at the ends.
+// Whether this is the part that was typed.
 spec fn PartDraft.gives(self, part: Part) -> Bool {
-  @has_choices_of(part) and part.name == unicode.trim(@name) and part.note == unicode.trim(@note)
+  @has_choices_of(part)
+    and is_saved_for(part.name, @name, @original?.name)
+    and is_saved_for(part.note, @note, @original?.note)
+}
+
+// Words that are as they were shown stay as they were, and others lose the spaces at their ends.
+spec fn is_saved_for(saved: Str, typed: Str, original: Str?) -> Bool {
+  if original is some(words) and typed == on_one_line(words) { return saved == words }
+  saved == unicode.trim(typed)
 }
 
 spec fn PartDraft.has_choices_of(self, part: Part) -> Bool {
@@ -77,12 +100,13 @@ fn PartDraft.fill_in(edit self, part: Part) {
     role: @role,
     is_included: true,
     picture,
-    name,
+    name: on_one_line(name),
     material,
     purpose,
     dirt,
     bin,
-    note,
+    note: on_one_line(note),
+    original: part,
   }
 }
 
@@ -113,13 +137,19 @@ pub fn Draft.finish(self) -> Item {
 
 fn PartDraft.finish(self) -> Part {
   what = @role.label.lower_ascii()
-  name = Name.of(unicode.trim(@name)) else fail Incomplete {
+  var name = Name.of(unicode.trim(@name)) else fail Incomplete {
     reason: "Give the {what} a name of up to {waste.max_name_length} characters.",
   }
 
   bin = @bin else fail Incomplete { reason: "Choose the right bin for the {what}." }
-  note = Note.of(unicode.trim(@note)) else fail Incomplete {
+  var note = Note.of(unicode.trim(@note)) else fail Incomplete {
     reason: "Keep the {what}’s reason to {waste.max_note_length} characters.",
+  }
+
+  // Words that were left alone keep their line breaks, and any spaces at their ends.
+  if @original is some(original) {
+    if @name == on_one_line(original.name) { name = original.name }
+    if @note == on_one_line(original.note) { note = original.note }
   }
 
   Part { name, material: @material, purpose: @purpose, dirt: @dirt, bin, picture: @picture, note }
