@@ -211,6 +211,10 @@ rules, tested habits, other habits. A rule is skipped if all that breaks it is p
   that have caused at least as many mistakes.
 - Only tested: the order of ties and of the other rules.
 
+**A search finds a row by any of the words that it shows,** in any capitals, in “All your answers” and on
+the Caretaker screen. With several words, a row needs them all. “Wrong” finds the wrong answers too.
+- Only tested: every word in both tables, for a list with each role, trait and bin.
+
 **The editor keeps Save and Cancel in sight, without covering the field in use or a refusal. A tag
 never covers the prompt, whatever its name.**
 - Only tested: both, in Chromium at four window sizes each. No real phone's keyboard has been tried.

@@ -1,7 +1,6 @@
 // The list as a CSV file, with a row for each part. A lid's or a sleeve's row names the object that
 // it's on, so the rows may be in any order.
 import csv
-import fields
 import unicode
 import ./catalog { Catalog, NameTaken }
 import ./picture { Picture }
@@ -21,7 +20,6 @@ pub data Row {
 }
 
 Row is csv.Csv
-pub Row is fields.Fields
 
 // A row as the caretaker may have typed it.
 data TypedRow {

@@ -25,10 +25,14 @@ pub view BinChip(bin: Bin) {
 // Whether the list agrees with an answer.
 pub view Mark(answer: Answer) {
   if answer.is_right() {
-    <span class="mark success"><Icon name={icons.check}/>"Right"</span>
+    <span class="mark success"><Icon name={icons.check}/>{mark_text(answer)}</span>
   } else {
-    <span class="mark danger"><Icon name={icons.x}/>"Not {answer.chosen.label.lower_ascii()}"</span>
+    <span class="mark danger"><Icon name={icons.x}/>{mark_text(answer)}</span>
   }
+}
+
+pub fn mark_text(answer: Answer) -> Text {
+  if answer.is_right() { "Right" } else { "Not {answer.chosen.label.lower_ascii()}" }
 }
 
 // A part in a `<ul class="tiles">`, with `children` under its name.
