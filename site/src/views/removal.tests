@@ -1,7 +1,11 @@
 // Undo puts a removed object back where it was.
+import json
 import test_tabs { BrowserTab, css, open_tab }
+import ../catalog { Catalog }
+import ../examples { bag, duck, news, peel, yoghurt }
 import ../hosting { FakeSite, download_of, downloaded_file, our_list }
-import ../visits { show_screen }
+import ../visits { after, open_with, show_screen }
+import ../waste { Item }
 
 with test_tabs, Server = FakeSite { reply: download_of(our_list()) }
 
@@ -31,4 +35,44 @@ test "a removed object comes back in its row, also after a reload" {
   for name in ["Yoghurt cup", "Envelope"] { remove(tab, name) }
   for _ in 0..2 { undo_latest(tab) }
   expect downloaded_file(tab) == before
+}
+
+const objects: List<Item> = [Item { body: bag }, yoghurt, Item { body: duck }]
+
+// None of the objects is published, so Revert removes one too.
+type Way = editor | revert
+
+// What another tab has just done, which this one hasn't heard of yet.
+type Missed = nothing | added_in_front | removed_in_front
+
+fn saved(items: List<Item>) -> Text { json.fill(`{"own":?}`, Catalog.of(items)) }
+
+test "however objects are removed, undoing the latest first gives back each earlier list" {
+  set_time_limit(120s)
+  (way, missed, first) = (each(Way.all), each(Missed.all), each(0..objects.size))
+  tab = open_with(after([]), list: Catalog.of([Item { body: news }] + objects))
+  show_screen(tab, "Caretaker")
+  items = match missed {
+    :nothing => [Item { body: news }] + objects
+    :added_in_front => [Item { body: peel }, Item { body: news }] + objects
+    :removed_in_front => objects
+  }
+
+  tab.store(:local, "list", saved(items), is_heard: false)
+
+  var earlier = List<Text?>()
+  for item in objects[first..] + objects[..first] {
+    earlier.push(tab.stored(:local, "list"))
+    match way {
+      :editor => remove(tab, item.body.name)
+      :revert => tab.click("Revert {item.body.name}")
+    }
+
+    expect not tab.is_visible("Edit {item.body.name}")
+  }
+
+  for list in reverse earlier {
+    undo_latest(tab)
+    expect tab.stored(:local, "list") == list
+  }
 }
