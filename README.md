@@ -174,6 +174,13 @@ be reverted until one of the lids has been renamed or taken off.
   wide. Their names are checked, but no real screen reader has been tried. test/hosted.mjs reverts with
   two lists of 1 MB.
 
+**Undo straight after a removal gives back the same objects in the same order.** As after Revert, the
+object may come back in another place if others have come or gone in between. The own list stays.
+- Proved: a removal takes out just that object, and an Undo that's accepted straight after it gives back
+  the very same list.
+- Only tested: the button and saving, several removals that are undone with the latest first, and a tab
+  that has missed another's edit.
+
 **A resident hears when a bin moves.**
 - Proved: each throw saves the bin that the list gave its part at the time. “Changed since you sorted
   it” gets exactly the listed parts whose latest throw saved another bin than today's, in the list's

@@ -25,7 +25,6 @@ claim before resident.start_over() { dialog.confirm returned true }
 
 // Nothing that a resident does on the other screens can change which bin is right.
 claim never uses cooperative.put except [Caretaker]
-claim never uses cooperative.remove except [Caretaker]
 claim never uses cooperative.apply except [Caretaker]
 claim never uses cooperative.replace_with except [Caretaker]
 

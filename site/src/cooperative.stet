@@ -61,13 +61,14 @@ pub fn replace_with(own: Catalog?) {
 pub data Unreadable {}
 
 // The first edit starts from the list in use.
-fn edit_list<E>(make_change: pure fn(edit Catalog) fails E) fails E | Unreadable {
+fn edit_list<R: Owned, E>(make_change: pure fn(edit Catalog) -> R fails E) -> R fails E | Unreadable {
   if is_unreadable_now() { fail Unreadable {} }
   published_list = published.list
   @store.change(saved => {
     var edited = saved.current(published_list)
-    make_change(edit edited)
+    outcome = make_change(edit edited)
     saved.own = edited
+    outcome
   })
 }
 
@@ -85,6 +86,5 @@ pub fn put(item: Item, replacing: Item?) -> Bool {
   true
 }
 
-pub fn remove(item: Item) { edit_list(it => it.remove(item)) }
-
-pub fn apply(change: Swap) { edit_list(it => change.apply(edit it)) }
+// Returns the swap that undoes the change.
+pub fn apply(change: Swap) -> Swap { edit_list(it => change.apply(edit it)) }

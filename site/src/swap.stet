@@ -1,4 +1,4 @@
-// Reverting one object of an own list to what's published, and undoing that.
+// Removing one object of a list or reverting it to what's published, and undoing either.
 import ./catalog { Catalog, Outdated }
 import ./waste { Item, Name }
 
@@ -7,12 +7,18 @@ pub type Swap {
   pub readonly name: Name,
   before: Item?,
   after: Item?,
-  // Where the own list had the object, so that Undo can put it back there.
-  place: Size?,
+  // For an Undo, where the list had the object, so that it can go back there.
+  place: Size? = none,
 }
   claim @before is not none or @after is not none
   claim if @before is some(item) { item.body.name == @name }
   claim if @after is some(item) { item.body.name == @name }
+
+pub fn Swap.removing(item: Item) -> Swap {
+  claim result.before == item and result.after is none
+
+  Swap { name: item.body.name, before: item, after: none }
+}
 
 // What “Revert” does on the row of this part, or none if neither list has the part.
 pub fn Swap.reverting(part_name: Str, own: Catalog, published: Catalog) -> Swap? {
@@ -21,7 +27,7 @@ pub fn Swap.reverting(part_name: Str, own: Catalog, published: Catalog) -> Swap?
   claim if result is some(it) {
     it.before == own.item(it.name)
       and it.after == published.item(it.name)
-      and it.place == own.items.find_where(item => item.body.name == it.name)
+      and it.place is none
       and (if own.part(part_name) is none { it.after } else { it.before }) is some(item)
       and item.parts().any(part => part.name == part_name)
   }
@@ -30,15 +36,14 @@ pub fn Swap.reverting(part_name: Str, own: Catalog, published: Catalog) -> Swap?
   name = holder.body.name
   proof own.finds(holder)
 
-  Swap {
-    name,
-    before: own.item(name),
-    after: published.item(name),
-    place: own.items.find_where(item => item.body.name == name),
-  }
+  Swap { name, before: own.item(name), after: published.item(name) }
 }
 
-pub fn Swap.reversed(self) -> Swap { Swap { ..self, before: @after, after: @before } }
+// `list` is the one that this swap is about to change.
+fn Swap.reversed(self, list: Catalog) -> Swap {
+  place = list.items.find_where(item => item.body.name == @name)
+  Swap { name: @name, before: @after, after: @before, place }
+}
 
 spec fn others(list: Catalog, name: Str) -> List<Item> {
   list.items.filter(item => item.body.name != name)
@@ -56,7 +61,8 @@ spec fn Swap.applied_to(self, items: [Item]) -> List<Item> {
   items[..at] + [item] + items[at..]
 }
 
-pub fn Swap.apply(self, edit list: Catalog) {
+// Returns the swap that undoes this one.
+pub fn Swap.apply(self, edit list: Catalog) -> Swap {
   // No other object is changed, lost or added, and they stay in their order.
   claim others(list, @name) == others(old list, @name)
 
@@ -73,7 +79,15 @@ pub fn Swap.apply(self, edit list: Catalog) {
     == ((old list).item(@name) == @before
       and (if @after is some(item) { catalog.admits(wanted, item) }))
 
+  // Undo straight afterwards gives back the same objects in the same order.
+  claim if succeeds {
+    (result.name, result.before, result.after) == (@name, @after, @before)
+      and result.applied_to(list.items) == old list.items
+  }
+
   if list.item(@name) != @before { fail Outdated { name: @name } }
+  undo = @reversed(list)
+  proof undo_restores(self, list)
   match (@before, @after, @place) {
     (none, some(item), some(at)) if at < list.items.size => list.insert(item, at)
     (_, some(item), _) => list.put(item, @before)
@@ -83,20 +97,19 @@ pub fn Swap.apply(self, edit list: Catalog) {
     }
     (none, none, _) => panic("one of the lists has the object")
   }
+
+  undo
 }
 
-// Undo straight after Revert gives back the very list that the caretaker had.
-pub proof fn undo_restores(part_name: Str, own: Catalog, published: Catalog) {
-  claim if Swap.reverting(part_name, own, published) is some(it) {
-    it.reversed().applied_to(it.applied_to(own.items)) == own.items
-  }
+proof fn undo_restores(swap: Swap, list: Catalog) {
+  require list.item(swap.name) == swap.before
+  claim swap.reversed(list).applied_to(swap.applied_to(list.items)) == list.items
 
-  swap = Swap.reverting(part_name, own, published) else return
-  (items, name) = (own.items, swap.name)
+  (items, name) = (list.items, swap.name)
   catalog.objects_are_distinct(items)
   if items.find_where(it => it.body.name == name) is some(at) {
     // Taking the object out leaves just what was in front of it and behind it.
-    prove swap.before == items[at] and swap.place == at
+    prove swap.before == items[at] and swap.reversed(list).place == at
     (front, back) = (items[..at], items[at + 1..])
     filter_all(front, it => it.body.name != name)
     filter_all(back, it => it.body.name != name)

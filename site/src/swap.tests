@@ -16,9 +16,9 @@ fn swap_for(part_name: Str, own: Catalog, published: List<Item>) -> Swap {
 fn reverted(part_name: Str, own: List<Item>, published: List<Item>) -> List<Item> {
   var list = Catalog.of(own)
   swap = swap_for(part_name, list, published)
-  swap.apply(edit list)
+  undo = swap.apply(edit list)
   items = copy list.items
-  swap.reversed().apply(edit list)
+  _ = undo.apply(edit list)
   expect list.items == own
   items
 }
@@ -56,19 +56,19 @@ test "a lid isn't taken away from another object" {
 test "Undo keeps later edits of other objects, even if they leave no such place" {
   var list = Catalog.of([plain_bag, plain_duck, plain_brush])
   swap = swap_for("Brush", list, [plain_bag])
-  swap.apply(edit list)
+  undo = swap.apply(edit list)
   list.remove(plain_duck)
   list.put(black_bag, plain_bag)
-  swap.reversed().apply(edit list)
+  _ = undo.apply(edit list)
   expect list.items == [black_bag, plain_brush]
 }
 
 test "Undo doesn't drop a later edit of the same object" {
   var list = Catalog.of(each([black_bag], []))
   swap = swap_for("Bag", list, [plain_bag])
-  swap.apply(edit list)
+  undo = swap.apply(edit list)
   list.put(Item { body: bag, sleeve: band }, plain_bag)
-  expect swap.reversed().apply(edit list) fails Outdated { name: "Bag" }
+  expect undo.apply(edit list) fails Outdated { name: "Bag" }
 }
 
 // Every list of up to two objects from these, whose names meet in each role.

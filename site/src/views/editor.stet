@@ -6,6 +6,7 @@ import ../catalog { NameTaken, Outdated }
 import ../cooperative { Unreadable }
 import ../draft { Draft, Incomplete, PartDraft }
 import ../published
+import ../swap { Swap }
 import ../waste { Bin, Dirt, Item, Material, Purpose }
 import ./drawing { Assembled }
 
@@ -42,14 +43,15 @@ pub view Editor(original: Item?, on.close) {
   }
 
   fn remove(item: Item) {
-    cooperative.remove(item) catch refusal {
+    undo = cooperative.apply(Swap.removing(item)) catch refusal {
       return refuse(match refusal {
+        NameTaken(_) => panic("removing an object can't repeat a name")
         Outdated(outdated) => explain(outdated)
         Unreadable(_) => cannot_edit()
       })
     }
 
-    offer_undo(item)
+    offer_undo(undo)
     on.close()
   }
 
@@ -97,15 +99,15 @@ fn explain(outdated: Outdated) -> Text {
   "“{outdated.name}” has been changed or removed in {place}. Cancel to see the list as it is now."
 }
 
-action offer_undo(item: Item) {
+action offer_undo(undo: Swap) {
   overlap if running
 
-  if not await toasts.show_with_button("Removed “{item.body.name}”.", "Undo") { return }
-  _ = cooperative.put(item, none) catch refusal {
+  if not await toasts.show_with_button("Removed “{undo.name}”.", "Undo") { return }
+  _ = cooperative.apply(undo) catch refusal {
     reason: Text = match refusal {
-      NameTaken(taken) => "It can’t come back, since “{taken.name}” is on the list again."
+      NameTaken(NameTaken { name }) | Outdated(Outdated { name }) =>
+        "It can’t come back, since “{name}” is on the list again."
       Unreadable(_) => cannot_edit()
-      Outdated(_) => panic("an object that replaces nothing can't be outdated")
     }
 
     toasts.show(reason, kind: :error)

@@ -15,7 +15,7 @@ fn revert(part_name: Str) {
   change = Swap.reverting(part_name, cooperative.list, published_list)
     else panic("a part that differs is on one of the lists")
 
-  cooperative.apply(change) catch refusal {
+  undo = cooperative.apply(change) catch refusal {
     return refuse(match refusal {
       NameTaken(taken) => "“{change.name}” can’t be reverted, since “{taken.name}” would be on the list twice. Revert or rename that part first."
       Outdated(_) => "“{change.name}” has been changed in another tab, so it wasn’t reverted."
@@ -23,17 +23,17 @@ fn revert(part_name: Str) {
     })
   }
 
-  offer_undo(change)
+  offer_undo(undo)
 }
 
-action offer_undo(change: Swap) {
+action offer_undo(undo: Swap) {
   overlap if running
 
-  if not await toasts.show_with_button("Reverted “{change.name}”.", "Undo") { return }
-  cooperative.apply(change.reversed()) catch refusal {
+  if not await toasts.show_with_button("Reverted “{undo.name}”.", "Undo") { return }
+  _ = cooperative.apply(undo) catch refusal {
     refuse(match refusal {
       NameTaken(taken) => "Your version can’t come back, since “{taken.name}” is on the list again."
-      Outdated(_) => "That can’t be undone, since “{change.name}” has been changed again."
+      Outdated(_) => "That can’t be undone, since “{undo.name}” has been changed again."
       Unreadable(_) => cannot_edit()
     })
   }

@@ -4,8 +4,8 @@ import test_tabs { BrowserTab, css, open_tab, role, wait }
 import ../catalog { Catalog }
 import ../examples { bag }
 import ../hosting {
-  FakeSite, bin_of, differences, differs_sentence, download_of, downloaded_file, make_four_edits, move, moved,
-  notices, our_list,
+  FakeSite, bin_of, differences, differs_sentence, download_of, downloaded_file, make_four_edits,
+  move, moved, notices, our_list,
 }
 import ../list_file
 import ../visits { after, is_within, open_with, open_with_round, show_screen, window_of }
