@@ -37,6 +37,20 @@ test "a removed object comes back in its row, also after a reload" {
   expect downloaded_file(tab) == before
 }
 
+test "a refused Undo names the part that's in the way, as the list spells it" {
+  name = each("TOOTHBRUSH", "Toothbrush")
+  tab = open_tab("/")
+  show_screen(tab, "Caretaker")
+  remove(tab, "Toothbrush")
+  tab.click("Add an object")
+  tab.type("Name", name)
+  tab.type("Right bin", "Black (Restmüll)")
+  tab.click("Save")
+  tab.click("Undo")
+  expect tab.is_visible("It can’t come back, since “{name}” is on the list again.")
+  expect tab.has_text(css(".totals"), "48 objects in 62 parts.")
+}
+
 const objects: List<Item> = [Item { body: bag }, yoghurt, Item { body: duck }]
 
 // None of the objects is published, so Revert removes one too.

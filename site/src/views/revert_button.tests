@@ -240,6 +240,29 @@ test "a renamed object only comes back once the names of its parts are free" {
   expect differences(tab).is_empty()
 }
 
+test "a refusal names the part that's in the way, and not the one that was asked for" {
+  tab = open_our_list()
+  rename(tab, "Toothbrush", "TOOTHBRUSH")
+  expect_refusal(
+    tab,
+    css("[aria-label='Revert Toothbrush']"),
+    "“Toothbrush” can’t be reverted, since “TOOTHBRUSH” is on the list already. Revert or rename that part first.",
+  )
+  tab.click("Add an object")
+  tab.type("Name", "toothbrush")
+  tab.type("Right bin", "Black (Restmüll)")
+  expect_refusal(
+    tab,
+    "Save",
+    "“TOOTHBRUSH” is on the list already, and a part can have only one bin.",
+  )
+  tab.click("Cancel")
+
+  tab.click("Revert TOOTHBRUSH")
+  tab.click("Revert Toothbrush")
+  expect differences(tab).is_empty()
+}
+
 test "Undo is refused if the object has been edited since, or its name given to another part" {
   tab = open_with_four_edits()
   if each(true, false) {
@@ -249,9 +272,14 @@ test "Undo is refused if the object has been edited since, or its name given to 
   } else {
     tab.click("Revert Cork")
     tab.click("Edit Shampoo bottle")
-    tab.type(css("[aria-label=Lid] .double input"), "Cork")
+    name = each("Cork", "CORK")
+    tab.type(css("[aria-label=Lid] .double input"), name)
     tab.click("Save")
-    expect_refusal(tab, "Undo", "Your version can’t come back, since “Cork” is on the list again.")
+    expect_refusal(
+      tab,
+      "Undo",
+      "Your version can’t come back, since “{name}” is on the list again.",
+    )
   }
 }
 
