@@ -61,7 +61,8 @@ pub fn replace_with(own: Catalog?) {
 pub data Unreadable {}
 
 // The first edit starts from the list in use.
-fn edit_list<R: Owned, E>(make_change: pure fn(edit Catalog) -> R fails E) -> R fails E | Unreadable {
+fn edit_list<R: Owned, E>(make_change: pure fn(edit Catalog) -> R fails E) -> R
+    fails E | Unreadable {
   if is_unreadable_now() { fail Unreadable {} }
   published_list = published.list
   @store.change(saved => {

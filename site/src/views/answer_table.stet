@@ -33,7 +33,9 @@ fn Line.of(number: Int, answer: Answer) -> Line {
 }
 
 const columns = [
-  column("answer.part.name", "Part", cell_class: "wrap", also_shows: ["traits", "answer.part.note"]),
+  column("answer.part.name", "Part", cell_class: "wrap", also_shows: [
+    "traits", "answer.part.note",
+  ]),
   column("answer.chosen", "You chose", also_shows: ["chosen_label"]),
   column("answer.part.bin", "The list says", also_shows: ["listed_label"]),
   column("result", "Result", filter: true, also_shows: ["mark"]),

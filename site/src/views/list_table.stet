@@ -12,7 +12,10 @@ data Line { part: Part, detail: Text }
 Line is fields.Fields
 
 fn Line.of(row: Row) -> Line {
-  Line { part: row.part(), detail: if row.role == :body { "" } else { "{row.role.label} of {row.on}" } }
+  Line {
+    part: row.part(),
+    detail: if row.role == :body { "" } else { "{row.role.label} of {row.on}" },
+  }
 }
 
 const columns = [
