@@ -42,6 +42,14 @@ pub spec fn admits(items: [Item], item: Item) -> Bool {
   has_distinct_names(parts) and item.parts().all(part => not has_lookalike(part, parts))
 }
 
+// If the other objects have parts that are in the item's way, `name` is exactly one of theirs.
+pub spec fn is_fair_to_blame(name: Str, item: Item, others: [Item]) -> Bool {
+  in_the_way = others
+    .flat_map(it => it.parts())
+    .filter(other => item.parts().any(part => as_shown(part.name) == as_shown(other.name)))
+  in_the_way.is_empty() or in_the_way.any(other => other.name == name)
+}
+
 pub data NameTaken { name: Text }
 
 // To a resident, two names that only differ in what isn't shown would be one part with two bins.
@@ -140,6 +148,9 @@ pub fn Catalog.put(edit self, item: Item, replacing: Item?) {
       and has_distinct_names(parts)
       and item.parts().all(part => not has_lookalike(part, parts)))
   claim if succeeds { @items == wanted }
+  claim if fails NameTaken(taken) {
+    is_fair_to_blame(taken.name, item, (old @items).filter(other => replacing != other))
+  }
 
   var items = @items
   match replacing {
@@ -160,6 +171,7 @@ pub fn Catalog.insert(edit self, item: Item, at: Size) {
   spec wanted = (old @items)[..at] + [item] + (old @items)[at..]
   claim succeeds == admits(wanted, item)
   claim if fails { identical(self, old self) } else { @items == wanted }
+  claim if fails NameTaken(taken) { is_fair_to_blame(taken.name, item, old @items) }
 
   var items = @items
   items.insert(at, item)

@@ -1,5 +1,5 @@
 // Removing one object of a list or reverting it to what's published, and undoing either.
-import ./catalog { Catalog, Outdated }
+import ./catalog { Catalog, NameTaken, Outdated }
 import ./waste { Item, Name }
 
 // One version of an object gives way to another. A version is none if its list has no such object.
@@ -78,6 +78,9 @@ pub fn Swap.apply(self, edit list: Catalog) -> Swap {
   claim succeeds
     == ((old list).item(@name) == @before
       and (if @after is some(item) { catalog.admits(wanted, item) }))
+  claim if fails NameTaken(taken) {
+    @after is some(item) and catalog.is_fair_to_blame(taken.name, item, others(old list, @name))
+  }
 
   // Undo straight afterwards gives back the same objects in the same order.
   claim if succeeds {

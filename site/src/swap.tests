@@ -1,4 +1,3 @@
-import ./catalog { NameTaken }
 import ./comparison
 import ./examples { bag, band, brush, cup, duck, foil, yoghurt }
 import ./waste { Part }
