@@ -181,6 +181,12 @@ object may come back in another place if others have come or gone in between. Th
 - Only tested: the button and saving, several removals that are undone with the latest first, and a tab
   that has missed another's edit.
 
+**When the editor, Revert or an Undo refuses a name that another object has, it names the part that's in
+the way,** as the list in use spells it. If several are, it names the first on the list.
+- Proved: if a name is refused, and other objects have parts that look like the object's own, the
+  refusal carries the exact name of one of those parts.
+- Only tested: the sentences that show that name.
+
 **A resident hears when a bin moves.**
 - Proved: each throw saves the bin that the list gave its part at the time. “Changed since you sorted
   it” gets exactly the listed parts whose latest throw saved another bin than today's, in the list's

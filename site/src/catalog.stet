@@ -161,7 +161,9 @@ pub fn Catalog.put(edit self, item: Item, replacing: Item?) {
     none => items.push(item)
   }
 
-  self = Catalog.admitting(item, items)
+  self = Catalog.admitting(item, items) catch NameTaken(taken) {
+    fail taken.as_spelled_in(@items.filter(other => replacing != other), item)
+  }
 }
 
 // Adds `item` with `at` objects before it.
@@ -175,7 +177,18 @@ pub fn Catalog.insert(edit self, item: Item, at: Size) {
 
   var items = @items
   items.insert(at, item)
-  self = Catalog.admitting(item, items)
+  self = Catalog.admitting(item, items) catch NameTaken(taken) {
+    fail taken.as_spelled_in(@items, item)
+  }
+}
+
+// Names the part of another object that's in the item's way. With none, two of its own parts clash.
+fn NameTaken.as_spelled_in(self, others: [Item], item: Item) -> NameTaken {
+  claim is_fair_to_blame(result.name, item, others)
+
+  wanted = item.parts().map(part => as_shown(part.name))
+  in_the_way = others.flat_map(it => it.parts()).first_where(it => wanted.has(as_shown(it.name)))
+  NameTaken { name: in_the_way?.name else @name }
 }
 
 // `items` includes the item. Other names may look alike in an older list, and that's no reason to

@@ -19,8 +19,11 @@ test "a new name can't differ from another just in what a page doesn't show" {
   twin = Item { body: Part { ..cup, name, bin: :black } }
   expect Catalog.of([jar, twin]) fails NameTaken { .. }
   var list = Catalog.of([jar, yoghurt])
-  expect list.put(twin, none) fails NameTaken { .. }
-  expect list.put(Item { ..yoghurt, sleeve: twin.body }, yoghurt) fails NameTaken { .. }
+  expect list.put(twin, none) fails NameTaken { name: "Jam jar" }
+  expect list.put(Item { ..yoghurt, sleeve: twin.body }, yoghurt) fails NameTaken {
+    name: "Jam jar",
+  }
+
   expect Catalog.of([jar, Item { body: Part { ..cup, name: "Jamjar" } }]) succeeds
 
   // A list that was saved before this rule can still be read, and put right.
@@ -32,6 +35,10 @@ test "a new name can't differ from another just in what a page doesn't show" {
 
 test "an object's own parts need different names" {
   expect Catalog.of([Item { body: cup, lid: cup }]) fails NameTaken { name: "Cup" }
+  var list = small_list()
+  expect list.put(Item { body: cup, lid: Part { ..foil, name: "CUP" } }, yoghurt) fails NameTaken {
+    name: "CUP",
+  }
 }
 
 test "an edited object keeps its place, and a new one goes last" {

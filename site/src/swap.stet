@@ -91,13 +91,12 @@ pub fn Swap.apply(self, edit list: Catalog) -> Swap {
   if list.item(@name) != @before { fail Outdated { name: @name } }
   undo = @reversed(list)
   proof undo_restores(self, list)
+  prove every it in list.items { (@before == it) == (it.body.name == @name) } by { list.finds(it) }
+  prove others(list, @name) == list.items.filter(other => @before != other)
   match (@before, @after, @place) {
     (none, some(item), some(at)) if at < list.items.size => list.insert(item, at)
     (_, some(item), _) => list.put(item, @before)
-    (some(item), none, _) => {
-      prove every it in list.items { (it == item) == (it.body.name == @name) } by { list.finds(it) }
-      list.remove(item)
-    }
+    (some(item), none, _) => list.remove(item)
     (none, none, _) => panic("one of the lists has the object")
   }
 

@@ -43,7 +43,7 @@ test "a part that has become an object is reverted as that object" {
 test "objects go by their exact names, and no name can be given twice" {
   shouted = Item { body: Part { ..bag, name: "BAG" } }
   expect reverted("BAG", [shouted], [plain_bag]).is_empty()
-  expect reverted("Bag", [shouted], [plain_bag]) fails NameTaken { name: "Bag" }
+  expect reverted("Bag", [shouted], [plain_bag]) fails NameTaken { name: "BAG" }
 }
 
 test "a lid isn't taken away from another object" {

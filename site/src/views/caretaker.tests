@@ -84,7 +84,7 @@ test "a name that's taken is refused, and Cancel changes nothing" {
   tab.click("Edit Bag")
   tab.type("Name", "FOIL")
   tab.click("Save")
-  expect tab.is_visible("“FOIL” is on the list already, and a part can have only one bin.")
+  expect tab.is_visible("“Foil” is on the list already, and a part can have only one bin.")
   tab.click("Cancel")
   expect rows(tab) == before
   tab.click("Edit Bag")

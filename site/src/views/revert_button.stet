@@ -17,7 +17,7 @@ fn revert(part_name: Str) {
 
   undo = cooperative.apply(change) catch refusal {
     return refuse(match refusal {
-      NameTaken(taken) => "“{change.name}” can’t be reverted, since “{taken.name}” would be on the list twice. Revert or rename that part first."
+      NameTaken(taken) => "“{change.name}” can’t be reverted, since “{taken.name}” is on the list already. Revert or rename that part first."
       Outdated(_) => "“{change.name}” has been changed in another tab, so it wasn’t reverted."
       Unreadable(_) => cannot_edit()
     })

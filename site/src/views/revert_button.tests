@@ -225,7 +225,8 @@ fn expect_refusal(tab: BrowserTab, button: Str, message: Str) {
 test "a renamed object only comes back once the names of its parts are free" {
   (name, typed, taken) = each(
     ("Yoghurt cup", "Yoghurt pot", "Yoghurt foil"),
-    ("Toothbrush", "TOOTHBRUSH", "Toothbrush"),
+    ("Toothbrush", "TOOTHBRUSH", "TOOTHBRUSH"),
+    // A page shows two spaces as one.
     ("Rubber duck", "Rubber  duck", "Rubber duck"),
   )
   tab = open_our_list()
@@ -233,7 +234,7 @@ test "a renamed object only comes back once the names of its parts are free" {
   expect_refusal(
     tab,
     css("[aria-label='Revert {name}']"),
-    "“{name}” can’t be reverted, since “{taken}” would be on the list twice. Revert or rename that part first.",
+    "“{name}” can’t be reverted, since “{taken}” is on the list already. Revert or rename that part first.",
   )
   tab.click(css("[aria-label='Revert {typed}']"))
   tab.click("Revert {name}")
