@@ -69,6 +69,11 @@ async function click(label) {
   await evaluate(`${buttons}.find(it => (it.ariaLabel ?? it.innerText) === "${label}").click()`);
 }
 
+async function type(selector, text) {
+  await evaluate(`document.querySelector("${selector}").select()`);
+  await send("Input.insertText", { text });
+}
+
 async function press(label, ...texts) {
   const start = Date.now();
   await click(label);
@@ -147,10 +152,23 @@ try {
   publish = response => response.writeHead(500).end();
   await visit("its copy is used", failure, totals(largest));
 
-  await click("Edit First");
-  await shows("Remove this object");
-  await click("Remove this object");
-  await shows("1 difference from the published list");
+  await press("Edit First", "Remove this object");
+  await press("Save", "Nothing was changed.");
+  assert.equal(await evaluate("localStorage.getItem('list')"), null);
+
+  await press("Edit T1", "Remove this object");
+  await type(".editor input", "t2");
+  await press("Save", "“T2” is on the list already");
+  await press("Remove this object", "1 difference from the published list");
+  assert.match(await press("Undo", totals(largest)), /\bT0\b[^]*\bT1\b[^]*\bT2\b/);
+
+  await type("[type=search]", "WOOD t20000");
+  await shows("T20000");
+  await type("[type=search]", "");
+  await shows("First");
+
+  await press("Edit First", "Remove this object");
+  await press("Remove this object", "1 difference from the published list");
   publish = response => response.end(list(1e6, "black").replaceAll("\nT", "\nU"));
   await visit("an own list of that size fits beside the copy", "differences from the published");
 
