@@ -175,14 +175,16 @@ be reverted until one of the lids has been renamed or taken off.
   two lists of 1 MB.
 
 **Undo straight after a removal gives back the same objects in the same order.** As after Revert, the
-object may come back in another place if others have come or gone in between. The own list stays.
+object may come back in another place if others have come or gone in between. The own list stays. Undo
+is still refused while the saved list can't be read, and for one of an older list's look-alike pair,
+since a resident would see one part with two bins.
 - Proved: a removal takes out just that object, and an Undo that's accepted straight after it gives back
   the very same list.
 - Only tested: the button and saving, several removals that are undone with the latest first, and a tab
   that has missed another's edit.
 
 **When the editor, Revert or an Undo refuses a name that another object has, it names the part that's in
-the way,** as the list in use spells it. If several are, it names the first on the list.
+the way,** as the list in use spells it.
 - Proved: if a name is refused, and other objects have parts that look like the object's own, the
   refusal carries the exact name of one of those parts.
 - Only tested: the sentences that show that name.
@@ -248,7 +250,7 @@ never covers the prompt, whatever its name.**
 | In site/src | |
 |-|-|
 | waste, picture, catalog, list_file, spelling, draft | The cooperative's list, its file and its editing |
-| publication, comparison, swap | The site's reply, how an own list differs from the published one, and reverting that |
+| publication, comparison, swap | The site's reply, how an own list differs from the published one, and reverting or removing an object, with Undo |
 | rule, finding, inference, diagnosis | Rules, their evidence, and fitting them |
 | drill, round, deal, standing, reminder | A resident's rounds, and their card |
 | cooperative, published, resident, navigation, printer | The page's state, loading and printing |

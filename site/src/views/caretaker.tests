@@ -171,6 +171,15 @@ test "a removal can be undone in a list where other names look alike" {
   expect tab.texts(css("tbody strong")) == ["Jam jar", "Jam jar", "Tea tin", "Tea tin", "Duck"]
 }
 
+test "Undo doesn't bring back one of two names that look alike" {
+  tab = open_list_with_twins()
+  tab.click(css("tbody tr:nth-child(2) button"))
+  tab.click("Remove this object")
+  tab.click("Undo")
+  expect tab.is_visible("It can’t come back, since “Jam jar” is on the list again.")
+  expect tab.texts(css("tbody strong")) == ["Jam jar", "Tea tin", "Tea tin", "Duck"]
+}
+
 test "names that look alike can be put right one pair at a time" {
   tab = open_list_with_twins()
   tab.click(css("tbody tr:nth-child(2) button"))
