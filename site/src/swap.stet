@@ -115,10 +115,5 @@ proof fn undo_restores(swap: Swap, list: Catalog) {
     (front, back) = (items[..at], items[at + 1..])
     filter_all(front, it => it.body.name != name)
     filter_all(back, it => it.body.name != name)
-    if swap.after is some(item) {
-      prove items.with_item_at(at, item).find_where(it => it.body.name == name) == at
-    }
-  } else {
-    filter_all(items, it => it.body.name != name)
   }
 }
