@@ -1,7 +1,8 @@
 import test_tabs { BrowserTab, css, open_tab, wait }
 import ./hosting { FakeSite }
 import ./picture { Picture }
-import ./visits { open_round, saved_throws, show_screen, sort_by_material }
+import ./screens { show_screen }
+import ./visits { open_round, saved_throws, sort_by_material }
 import ./waste { Bin }
 
 with test_tabs, Server = FakeSite {}

@@ -9,7 +9,8 @@ import ./inference
 import ./list_file
 import ./reading
 import ./rule { Condition, Rule }
-import ./visits { after, open_with, show_screen }
+import ./screens { show_screen }
+import ./visits { after, open_with }
 import ./waste { Bin, Item, Material, Part }
 
 with test_tabs, Server = FakeSite {}

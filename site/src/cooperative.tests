@@ -1,10 +1,12 @@
 // What the page says about the list that's in use, and how it guards one that it can't read.
 import json
 import test_tabs { BrowserTab, css, open_tab }
+import ./caretaking { change_bin, open_file, remove_object, rename_object }
 import ./examples
-import ./hosting { FakeSite, move, sample_sentence }
+import ./hosting { FakeSite }
 import ./navigation { Screen }
-import ./visits { after, open_file, open_with, show_screen, sort_by_material }
+import ./screens { sample_sentence, show_screen }
+import ./visits { after, open_with, sort_by_material }
 import ./waste { Bin }
 
 with test_tabs, Server = FakeSite {}
@@ -29,10 +31,7 @@ test "the sample is called a sample until it's edited, and again once it's resto
   show_screen(tab, "Kitchen card")
   expect tab.has_text(css(".sheet"), sample_sentence)
 
-  show_screen(tab, "Caretaker")
-  tab.click("Edit Rubber duck")
-  tab.type("Right bin", "Yellow (Gelbe Tonne)")
-  tab.click("Save")
+  change_bin(tab, "Rubber duck", "Yellow (Gelbe Tonne)")
   expect screens_with_sentence(tab) == 0
   tab.reload()
   expect screens_with_sentence(tab) == 0
@@ -69,7 +68,7 @@ fn open_after(history: History) -> BrowserTab {
     else => {
       tab.type("Right bin", "Yellow (Gelbe Tonne)")
       tab.click("Save")
-      move(tab, "Rubber duck", "Black (Restmüll)")
+      change_bin(tab, "Rubber duck", "Black (Restmüll)")
     }
   }
 
@@ -162,8 +161,7 @@ test "an unreadable list can't be edited until the caretaker agrees to replace i
 test "an open editor and an Undo are refused once the list has become unreadable" {
   tab = open_with(after([]), list: list_file.sample())
   show_screen(tab, "Caretaker")
-  tab.click("Edit Rubber duck")
-  tab.click("Remove this object")
+  remove_object(tab, "Rubber duck")
   tab.click("Edit Carrier bag")
   tab.type("Reason, for residents to read", "Use it again.")
   tab.store(:local, "list", "?")
@@ -197,8 +195,7 @@ test "no edit changes an unreadable list, whatever the damage and whenever it wa
     tab = open_with(after([]))
     show_screen(tab, "Caretaker")
     tab.set_storage_full(discovery == :unheard_after_failed_save)
-    tab.click("Edit Duck")
-    tab.click("Remove this object")
+    remove_object(tab, "Duck")
     tab.set_storage_full(false)
     if discovery == :on_load {
       tab.store(:local, "list", damaged)
@@ -234,9 +231,7 @@ test "no edit changes an unreadable list, whatever the damage and whenever it wa
     open_file(tab, list_file.write(examples.small_list()).bytes)
     expect saved_list(tab) == damaged
     tab.click("Replace the list")
-    tab.click("Edit Bag")
-    tab.type("Name", "Sack")
-    tab.click("Save")
+    rename_object(tab, "Bag", "Sack")
     expect saved_list(tab).contains("Sack") and not tab.is_visible(warning)
     tab.close()
   }

@@ -1,5 +1,4 @@
-import ./examples { answer, bag, brush, cup, foil, plastic_is_yellow, small_list }
-import ./hosting
+import ./examples { answer, bag, brush, cup, foil, plastic_is_yellow, small_list, with_new_bin }
 import ./waste { Item }
 
 fn yoghurt_then_bag() -> Drill {
@@ -49,10 +48,10 @@ test "the list as it is now decides what was right" {
   drill.begin(none, ["Brush"])
   drill.throw(list, "Brush", :yellow)
   expect drill.answers(list).map(it => it.is_right()) == [false]
-  moved = Item { body: Part { ..brush, bin: :yellow } }
-  list.put(moved, Item { body: brush })
+  yellow_brush = Item { body: Part { ..brush, bin: :yellow } }
+  list.put(yellow_brush, Item { body: brush })
   expect drill.answers(list).map(it => it.is_right()) == [true]
-  list.remove(moved)
+  list.remove(yellow_brush)
   expect drill.answers(list).is_empty()
 }
 
@@ -88,7 +87,7 @@ test "a part has moved if its bin isn't what it was at its latest throw, whateve
   for name in ["Duck", "Tub", "Bag"] { throw_alone(edit drill, small_list(), name, :blue) }
   expect moved_parts(drill, small_list()).is_empty()
   var list = small_list()
-  for name in ["Duck", "Bag", "Brush"] { list = hosting.moved(list, name, :blue) }
+  for name in ["Duck", "Bag", "Brush"] { list = with_new_bin(list, name, :blue) }
   expect moved_parts(drill, list) == ["Bag blue", "Duck blue"]
 
   throw_alone(edit drill, list, "Duck", :black)

@@ -1,6 +1,7 @@
-// A small list that the tests share, and whose answers can be worked out by hand.
+// The lists that the tests share. The small one's answers can be worked out by hand.
 import ./catalog { Catalog }
 import ./finding { Answer }
+import ./list_file
 import ./rule { Condition, Rule }
 import ./waste { Bin, Dirt, Item, Material, Name, Part, Purpose }
 
@@ -36,6 +37,21 @@ pub const yoghurt = Item { body: cup, lid: foil, sleeve: band }
 pub fn small_list() -> Catalog {
   others = [bag, tub, brush, duck, dryer, news, carton, tissue, peel].map(body => Item { body })
   Catalog.of([yoghurt] + others)
+}
+
+// The list with one object in another bin.
+pub fn with_new_bin(list: Catalog, name: Str, bin: Bin) -> Catalog {
+  var edited = list
+  item = list.item_with(name) else panic("{name} isn't on the list")
+  edited.put(Item { ..item, body: Part { ..item.body, bin } }, item)
+  edited
+}
+
+// What a cooperative publishes, and then publishes in its place.
+pub fn our_list() -> Catalog { with_new_bin(list_file.sample(), "Rubber duck", :yellow) }
+
+pub fn corrected_list() -> Catalog {
+  with_new_bin(with_new_bin(our_list(), "Rubber duck", :black), "Cracked bucket", :take_back)
 }
 
 pub const plastic_is_yellow = Rule { condition: Condition { material: :plastic }, bin: :yellow }

@@ -1,14 +1,12 @@
 // Loading the published list.
 import test_server { TestResponse, text_response }
 import test_tabs { BrowserTab, css, open_blank_tab, open_tab, wait }
-import ./examples { small_list }
-import ./hosting {
-  FakeSite, bin_of, corrected_list, download_of, failure_sentence, moved, notices, our_list,
-  sample_sentence,
-}
+import ./examples { corrected_list, our_list, small_list, with_new_bin }
+import ./hosting { FakeSite, download_of }
 import ./list_file
 import ./navigation { Screen }
-import ./visits { after, open_with, open_with_round, saved_throws, show_screen }
+import ./screens { bin_of, failure_sentence, notices, sample_sentence, show_screen }
+import ./visits { after, open_with, open_with_round, saved_throws }
 
 with test_tabs, Server = FakeSite {}
 
@@ -186,7 +184,7 @@ table Fault | reason: Str {
 
 // A reply that has a list in it would move Carrier bag to black.
 fn Fault.reply(self) -> TestResponse? {
-  file = list_file.write(moved(our_list(), "Carrier bag", :black))
+  file = list_file.write(with_new_bin(our_list(), "Carrier bag", :black))
   match self {
     :error => text_response(500, file)
     :missing => text_response(404, "")

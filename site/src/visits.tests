@@ -1,6 +1,6 @@
 // Opens the page part-way through a visit, with the tests' small list.
 import json
-import test_tabs { BoundingBox, BrowserTab, css, open_blank_tab }
+import test_tabs { BrowserTab, css, open_blank_tab }
 import ./catalog { Catalog }
 import ./drill { Drill }
 import ./examples { small_list }
@@ -51,8 +51,6 @@ pub fn saved_throws(tab: BrowserTab) -> List<Text> {
   progress.throws.map(it => "{it.name} {it.chosen.name}")
 }
 
-pub fn show_screen(tab: BrowserTab, label: Str) { tab.click(css("[role=tab]", text: label)) }
-
 // Sorts a round of the sample as a resident would who goes by material alone.
 pub fn sort_by_material(tab: BrowserTab) {
   keys = [("Plastic", "1"), ("Metal", "1"), ("Paper", "2"), ("Organic", "3"), ("Glass", "5")]
@@ -61,20 +59,4 @@ pub fn sort_by_material(tab: BrowserTab) {
     traits = tab.texts(css(".in-hand small"))[0]
     tab.press(keys.first_where(it => traits.starts_with(it.0)).map(it => it.1) else "4")
   }
-}
-
-pub fn open_file(tab: BrowserTab, contents: [u8]) {
-  tab.add_file("list.csv", "text/csv", contents)
-  tab.type(css("input[type=file]"), "list.csv")
-}
-
-pub fn window_of(width: Int, height: Int) -> BoundingBox {
-  BoundingBox { x: 0.0, y: 0.0, width: F64(width), height: F64(height) }
-}
-
-pub fn is_within(inner: BoundingBox, outer: BoundingBox) -> Bool {
-  outer.x <= inner.x
-    and outer.y <= inner.y
-    and inner.x + inner.width <= outer.x + outer.width
-    and inner.y + inner.height <= outer.y + outer.height
 }

@@ -1,8 +1,10 @@
 import test_tabs { BrowserTab, css, open_tab, wait }
+import ../caretaking { change_bin, open_file, remove_object, rename_object }
 import ../catalog { Catalog }
 import ../examples { bag, duck }
 import ../hosting { FakeSite }
-import ../visits { after, open_file, open_with, show_screen }
+import ../screens { show_screen }
+import ../visits { after, open_with }
 import ../waste { Bin, Item, Name, Part }
 
 with test_tabs, Server = FakeSite {}
@@ -81,9 +83,7 @@ test "the list can be narrowed to one bin" {
 test "a name that's taken is refused, and Cancel changes nothing" {
   tab = open_list()
   before = rows(tab)
-  tab.click("Edit Bag")
-  tab.type("Name", "FOIL")
-  tab.click("Save")
+  rename_object(tab, "Bag", "FOIL")
   expect tab.is_visible("“Foil” is on the list already, and a part can have only one bin.")
   tab.click("Cancel")
   expect rows(tab) == before
@@ -94,9 +94,7 @@ test "a name that's taken is refused, and Cancel changes nothing" {
 test "an edit is only called saved if the browser had room for it" {
   tab = open_list()
   tab.set_storage_full(true)
-  tab.click("Edit Bag")
-  tab.type("Name", "Sack")
-  tab.click("Save")
+  rename_object(tab, "Bag", "Sack")
   expect tab.is_visible("Your changes couldn't be saved on this device.")
   expect not tab.is_visible("Saved “Sack”.")
   tab.set_storage_full(false)
@@ -122,9 +120,7 @@ test "a new bin on the list changes the marks and the counterexamples, but not t
   tab = open_list(answers: [
     ("Bag", :yellow), ("Tub", :yellow), ("Duck", :yellow), ("News", :blue), ("Band", :blue),
   ])
-  tab.click("Edit Duck")
-  tab.type("Right bin", "Yellow (Gelbe Tonne)")
-  tab.click("Save")
+  change_bin(tab, "Duck", "Yellow (Gelbe Tonne)")
   show_screen(tab, "Your rules")
   expect tab.has_text(css(".score"), "agrees with 5 of your 5 answers")
   expect tab.texts(css(".quote h3, .count strong, .broken .name"))
@@ -133,8 +129,7 @@ test "a new bin on the list changes the marks and the counterexamples, but not t
 
 test "a removal can be undone, which brings its answers back" {
   tab = open_list(answers: [("Foil", :yellow), ("Bag", :black)])
-  tab.click("Edit Cup")
-  tab.click("Remove this object")
+  remove_object(tab, "Cup")
   expect tab.has_text(css(".totals"), "9 objects in 9 parts.")
   show_screen(tab, "Your rules")
   expect tab.has_text(css(".score"), "agrees with 0 of your 1 answer.")
@@ -144,11 +139,8 @@ test "a removal can be undone, which brings its answers back" {
 
 test "a removal can't be undone once its name has been given to another part" {
   tab = open_list()
-  tab.click("Edit Duck")
-  tab.click("Remove this object")
-  tab.click("Edit Bag")
-  tab.type("Name", "Duck")
-  tab.click("Save")
+  remove_object(tab, "Duck")
+  rename_object(tab, "Bag", "Duck")
   tab.click("Undo")
   expect tab.is_visible("It can’t come back, since “Duck” is on the list again.")
   expect rows(tab).filter(row => row.starts_with("Duck")) == ["Duck Plastic Packaging Clean Yellow"]
@@ -165,8 +157,7 @@ fn open_list_with_twins() -> BrowserTab {
 
 test "a removal can be undone in a list where other names look alike" {
   tab = open_list_with_twins()
-  tab.click("Edit Duck")
-  tab.click("Remove this object")
+  remove_object(tab, "Duck")
   tab.click("Undo")
   expect tab.texts(css("tbody strong")) == ["Jam jar", "Jam jar", "Tea tin", "Tea tin", "Duck"]
 }
@@ -242,8 +233,7 @@ test "a tab that has missed an edit doesn't undo it, and catches up" {
 test "an emptied list says so on the counter" {
   tab = open_list()
   for name in tab.texts(css("tbody strong")).filter(name => name != "Foil" and name != "Band") {
-    tab.click("Edit {name}")
-    tab.click("Remove this object")
+    remove_object(tab, name)
     wait(11s)
   }
 

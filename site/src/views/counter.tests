@@ -4,7 +4,8 @@ import ../catalog { Catalog }
 import ../drill { Drill }
 import ../examples { part }
 import ../hosting { FakeSite }
-import ../visits { is_within, open_with, window_of }
+import ../screens { is_within, window_of }
+import ../visits { open_with }
 import ../waste { Name, Part }
 
 with test_tabs, Server = FakeSite {}

@@ -2,14 +2,13 @@
 import json
 import test_server { text_response }
 import test_tabs { css, open_tab }
+import ../caretaking { make_four_edits, open_file }
 import ../catalog { Catalog }
-import ../examples { small_list }
-import ../hosting {
-  FakeSite, bin_of, differences, differs_sentence, download_of, make_four_edits, moved, notices,
-  our_list,
-}
+import ../examples { our_list, small_list, with_new_bin }
+import ../hosting { FakeSite, download_of }
 import ../list_file
-import ../visits { after, open_file, open_with }
+import ../screens { bin_of, differences, differs_sentence, notices }
+import ../visits { after, open_with }
 
 with test_tabs, Server = FakeSite {}
 
@@ -43,13 +42,13 @@ test "edits are unpublished changes until their download is published, in any or
 
   // The own list is still kept, so it differs from the next one that's published.
   expect caretaker.stored(:local, "list") == own
-  Server.reply = download_of(moved(downloaded, "Cork", :brown))
+  Server.reply = download_of(with_new_bin(downloaded, "Cork", :brown))
   caretaker.reload()
   expect differences(caretaker) == ["Cork Changed Brown to Take-back"]
 }
 
 test "an own list is compared with the copy when a load fails" {
-  Server.reply = download_of(moved(small_list(), "Duck", :yellow))
+  Server.reply = download_of(with_new_bin(small_list(), "Duck", :yellow))
   tab = open_with(after([("Bag", :yellow)]))
   Server.reply = text_response(each(404, 500), "")
   tab.reload()
@@ -62,7 +61,7 @@ test "an opened file differs too, also from a list that there was no room to cop
   Server.reply = download_of(small_list())
   tab.reload()
   expect notices(tab).is_empty()
-  open_file(tab, list_file.write(moved(small_list(), "Bag", :black)).bytes)
+  open_file(tab, list_file.write(with_new_bin(small_list(), "Bag", :black)).bytes)
   tab.click("Replace the list")
   expect notices(tab) == [differs_sentence] and differences(tab) == ["Bag Changed Yellow to Black"]
 }

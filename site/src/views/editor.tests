@@ -1,7 +1,8 @@
 // What's in sight in the editor. caretaker.tests has what it does to the list.
 import test_tabs { BoundingBox, BrowserTab, css, open_tab, wait }
+import ../caretaking { remove_object }
 import ../hosting { FakeSite }
-import ../visits { is_within, show_screen, window_of }
+import ../screens { is_within, show_screen, window_of }
 
 with test_tabs, Server = FakeSite {}
 
@@ -68,8 +69,7 @@ test "the notices of earlier edits cover nothing in the next editor" {
   tab = open_tab("/")
   tab.resize(width, height)
   show_screen(tab, "Caretaker")
-  tab.click("Edit Shampoo bottle")
-  tab.click("Remove this object")
+  remove_object(tab, "Shampoo bottle")
   tab.click("Edit Yoghurt cup")
   wait(1s)
   expect tab.is_visible("Undo")

@@ -1,11 +1,11 @@
 import test_tabs { BrowserTab, css, open_tab }
-import ../hosting {
-  FakeSite, differs_sentence, download_of, failure_sentence, our_list, sample_sentence,
-}
+import ../examples { our_list }
+import ../hosting { FakeSite, download_of }
 import ../list_file
 import ../printer { Printer }
 import ../rule { Condition, Rule }
-import ../visits { after, open_with, show_screen, sort_by_material }
+import ../screens { differs_sentence, failure_sentence, sample_sentence, show_screen }
+import ../visits { after, open_with, sort_by_material }
 import ../waste { Bin, Material, Part }
 
 with test_tabs, Server = FakeSite {}

@@ -1,12 +1,12 @@
 import json
 import test_tabs { BrowserTab, css, open_blank_tab }
+import ../caretaking { change_bin, open_file }
 import ../drill { Drill }
-import ../hosting {
-  FakeSite, bin_of, corrected_list, differences, differs_sentence, download_of, moved, notices,
-  our_list,
-}
+import ../examples { corrected_list, our_list, with_new_bin }
+import ../hosting { FakeSite, download_of }
 import ../list_file
-import ../visits { after, open_file, open_with_round, show_screen }
+import ../screens { bin_of, differences, differs_sentence, notices, show_screen }
+import ../visits { open_with_round }
 
 with test_tabs, Server = FakeSite {}
 
@@ -68,12 +68,7 @@ test "a round carries on under a new list, and the resident hears of it however 
       Server.reply = download_of(our_list())
       tab.reload()
     }
-    "edited" => {
-      show_screen(tab, "Caretaker")
-      tab.click("Edit Rubber duck")
-      tab.type("Right bin", "Yellow (Gelbe Tonne)")
-      tab.click("Save")
-    }
+    "edited" => change_bin(tab, "Rubber duck", "Yellow (Gelbe Tonne)")
     else => {
       show_screen(tab, "Caretaker")
       open_file(tab, list_file.write(our_list()).bytes)
@@ -91,7 +86,7 @@ const earlier_answers = `{"throws":[{"name":"Carrier bag","chosen":"black"},{"na
 
 test "an earlier version's list and answers are kept, and those answers are never flagged" {
   Server.reply = download_of(our_list())
-  own = json.fill(`{"own":?}`, moved(list_file.sample(), "Carrier bag", :black))
+  own = json.fill(`{"own":?}`, with_new_bin(list_file.sample(), "Carrier bag", :black))
   tab = open_blank_tab()
   tab.store(:local, "list", own)
   tab.store(:local, "drill", earlier_answers)

@@ -1,18 +1,15 @@
 // Undo puts a removed object back where it was.
 import json
 import test_tabs { BrowserTab, css, open_tab }
+import ../caretaking { add_object, downloaded_file, remove_object }
 import ../catalog { Catalog }
-import ../examples { bag, duck, news, peel, yoghurt }
-import ../hosting { FakeSite, download_of, downloaded_file, our_list }
-import ../visits { after, open_with, show_screen }
+import ../examples { bag, duck, news, our_list, peel, yoghurt }
+import ../hosting { FakeSite, download_of }
+import ../screens { show_screen }
+import ../visits { after, open_with }
 import ../waste { Item }
 
 with test_tabs, Server = FakeSite { reply: download_of(our_list()) }
-
-fn remove(tab: BrowserTab, name: Str) {
-  tab.click("Edit {name}")
-  tab.click("Remove this object")
-}
 
 // F8 goes to the newest message's button.
 fn undo_latest(tab: BrowserTab) {
@@ -24,7 +21,7 @@ test "a removed object comes back in its row, also after a reload" {
   tab = open_tab("/")
   show_screen(tab, "Caretaker")
   before = downloaded_file(tab)
-  remove(tab, "Toothbrush")
+  remove_object(tab, "Toothbrush")
   tab.click("Undo")
   expect tab.texts(css("tbody strong"))[12] == "Toothbrush"
   tab.reload()
@@ -32,7 +29,7 @@ test "a removed object comes back in its row, also after a reload" {
   expect tab.texts(css("tbody strong"))[12] == "Toothbrush"
   expect downloaded_file(tab) == before
 
-  for name in ["Yoghurt cup", "Envelope"] { remove(tab, name) }
+  for name in ["Yoghurt cup", "Envelope"] { remove_object(tab, name) }
   for _ in 0..2 { undo_latest(tab) }
   expect downloaded_file(tab) == before
 }
@@ -41,11 +38,8 @@ test "a refused Undo names the part that's in the way, as the list spells it" {
   name = each("TOOTHBRUSH", "Toothbrush")
   tab = open_tab("/")
   show_screen(tab, "Caretaker")
-  remove(tab, "Toothbrush")
-  tab.click("Add an object")
-  tab.type("Name", name)
-  tab.type("Right bin", "Black (Restmüll)")
-  tab.click("Save")
+  remove_object(tab, "Toothbrush")
+  add_object(tab, name, "Black (Restmüll)")
   tab.click("Undo")
   expect tab.is_visible("It can’t come back, since “{name}” is on the list again.")
   expect tab.has_text(css(".totals"), "48 objects in 62 parts.")
@@ -78,7 +72,7 @@ test "however objects are removed, undoing the latest first gives back each earl
   for item in objects[first..] + objects[..first] {
     earlier.push(tab.stored(:local, "list"))
     match way {
-      :editor => remove(tab, item.body.name)
+      :editor => remove_object(tab, item.body.name)
       :revert => tab.click("Revert {item.body.name}")
     }
 

@@ -1,14 +1,15 @@
 // Reverting one difference from the published list, and undoing that.
 import test_server { text_response }
 import test_tabs { BrowserTab, css, open_tab, role, wait }
+import ../caretaking { change_bin, downloaded_file, make_four_edits, rename_object }
 import ../catalog { Catalog }
-import ../examples { bag }
-import ../hosting {
-  FakeSite, bin_of, differences, differs_sentence, download_of, downloaded_file, make_four_edits,
-  move, moved, notices, our_list,
-}
+import ../examples { bag, our_list, with_new_bin }
+import ../hosting { FakeSite, download_of }
 import ../list_file
-import ../visits { after, is_within, open_with, open_with_round, show_screen, window_of }
+import ../screens {
+  bin_of, differences, differs_sentence, is_within, notices, show_screen, window_of,
+}
+import ../visits { after, open_with, open_with_round }
 import ../waste { Item, Part }
 
 with test_tabs, Server = FakeSite { reply: download_of(our_list()) }
@@ -98,8 +99,8 @@ test "a lid's or a sleeve's row reverts its whole object" {
 
 test "a later correction can be taken by itself, also from the browser's copy" {
   tab = open_our_list()
-  move(tab, "Toothbrush", "Yellow (Gelbe Tonne)")
-  Server.reply = download_of(moved(our_list(), "Cracked bucket", :take_back))
+  change_bin(tab, "Toothbrush", "Yellow (Gelbe Tonne)")
+  Server.reply = download_of(with_new_bin(our_list(), "Cracked bucket", :take_back))
   tab.reload()
   if each(false, true) {
     Server.reply = text_response(500, "")
@@ -122,7 +123,7 @@ test "the answers are judged again, and they, the round and the copy are left as
   tab = open_with_round([
     "Carrier bag", "Grape punnet", "Toothbrush", "Newspaper", "Envelope", "Egg box",
   ])
-  move(tab, "Toothbrush", "Yellow (Gelbe Tonne)")
+  change_bin(tab, "Toothbrush", "Yellow (Gelbe Tonne)")
   show_screen(tab, "Sort")
   for bin in ["Yellow", "Yellow", "Yellow", "Blue", "Blue"] { tab.click(bin) }
   before = judgement(tab)
@@ -194,12 +195,6 @@ test "reverting the only row of the last page shows the page before it" {
   expect differences(tab).size == 25
 }
 
-fn rename(tab: BrowserTab, name: Str, to: Str) {
-  tab.click("Edit {name}")
-  tab.type(css("[aria-label=Object] .double input"), to)
-  tab.click("Save")
-}
-
 test "a long name of one word leaves Undo on a phone's screen" {
   name = "Lebensmittelverpackungsverschlussklammer"
   tab = open_with(
@@ -230,7 +225,7 @@ test "a renamed object only comes back once the names of its parts are free" {
     ("Rubber duck", "Rubber  duck", "Rubber duck"),
   )
   tab = open_our_list()
-  rename(tab, name, typed)
+  rename_object(tab, name, typed)
   expect_refusal(
     tab,
     css("[aria-label='Revert {name}']"),
@@ -243,7 +238,7 @@ test "a renamed object only comes back once the names of its parts are free" {
 
 test "a refusal names the part that's in the way, and not the one that was asked for" {
   tab = open_our_list()
-  rename(tab, "Toothbrush", "TOOTHBRUSH")
+  rename_object(tab, "Toothbrush", "TOOTHBRUSH")
   expect_refusal(
     tab,
     css("[aria-label='Revert Toothbrush']"),
@@ -268,7 +263,7 @@ test "Undo is refused if the object has been edited since, or its name given to 
   tab = open_with_four_edits()
   if each(true, false) {
     tab.click("Revert Toothbrush")
-    move(tab, "Toothbrush", "Brown (Biotonne)")
+    change_bin(tab, "Toothbrush", "Brown (Biotonne)")
     expect_refusal(tab, "Undo", "That can’t be undone, since “Toothbrush” has been changed again.")
   } else {
     tab.click("Revert Cork")
@@ -290,7 +285,7 @@ test "two tabs revert and undo without losing each other's changes" {
   show_screen(second, "Caretaker")
   first.click("Revert Toothbrush")
   second.click("Revert Cork")
-  move(second, "Newspaper", "Black (Restmüll)")
+  change_bin(second, "Newspaper", "Black (Restmüll)")
   first.click("Undo")
   for tab in [first, second] {
     expect differences(tab) == [

@@ -1,10 +1,12 @@
 import json
 import test_tabs { BrowserTab, css, open_tab }
+import ../caretaking { change_bin }
 import ../catalog { Catalog }
 import ../drill { Drill }
 import ../examples { peel, plastic_is_yellow, small_list }
 import ../hosting { FakeSite }
-import ../visits { after, open_with, saved_throws, show_screen }
+import ../screens { show_screen }
+import ../visits { after, open_with, saved_throws }
 import ../waste { Bin, Item }
 
 with test_tabs, Server = FakeSite {}
@@ -100,10 +102,7 @@ test "a verdict goes once the list no longer makes its part a counterexample" {
   tab.click("Sort 3 counterexamples")
   tab.click("Black")
   expect tab.texts(css(".verdict h2")) == ["Duck: it goes in black."]
-  show_screen(tab, "Caretaker")
-  tab.click("Edit Duck")
-  tab.type("Right bin", "Yellow (Gelbe Tonne)")
-  tab.click("Save")
+  change_bin(tab, "Duck", "Yellow (Gelbe Tonne)")
   show_screen(tab, "Sort")
   expect tab.is_visible("Everything in this round breaks it.")
   expect tab.texts(css(".verdict h2, .tag strong")) == ["Dryer"]

@@ -1,13 +1,12 @@
 // Save changes what the caretaker changed, and nothing else.
 import test_server { text_response }
 import test_tabs { BrowserTab, css, open_tab, wait }
-import ../examples { small_list }
-import ../hosting {
-  FakeSite, bin_of, differences, download_of, downloaded_file, move, moved, notices, our_list,
-  sample_sentence,
-}
+import ../caretaking { change_bin, downloaded_file }
+import ../examples { our_list, small_list, with_new_bin }
+import ../hosting { FakeSite, download_of }
 import ../list_file
-import ../visits { after, open_with, open_with_round, show_screen }
+import ../screens { bin_of, differences, notices, sample_sentence, show_screen }
+import ../visits { after, open_with, open_with_round }
 import ../waste { Role }
 
 with test_tabs, Server = FakeSite {}
@@ -40,7 +39,7 @@ test "a browser still gets corrections after a Save that changed nothing" {
   save_unchanged(tab)
   expect not tab.is_visible("Use the published list")
 
-  Server.reply = download_of(moved(our_list(), "Cracked bucket", :take_back))
+  Server.reply = download_of(with_new_bin(our_list(), "Cracked bucket", :take_back))
   tab.reload()
   expect bin_of(tab, "Cracked bucket") == "Take-back"
   expect notices(tab).is_empty() and differences(tab).is_empty()
@@ -53,7 +52,7 @@ test "the sample is a sample until a real edit, which is kept even if it's taken
   expect notices(tab) == [sample_sentence]
 
   for bin in ["Yellow (Gelbe Tonne)", "Black (Restmüll)"] {
-    move(tab, "Toothbrush", bin)
+    change_bin(tab, "Toothbrush", bin)
     own = tab.stored(:local, "list")
     expect own is not none and tab.is_visible("The cooperative’s list")
     tab.click("Edit Toothbrush")
@@ -91,7 +90,7 @@ test "a reason's line break shows as a space, and is kept until that reason is c
   tab.click("Edit Envelope")
   expect tab.value(reason) == "Take the letter out Window may stay in"
   save_unchanged(tab)
-  move(tab, "Envelope", "Black (Restmüll)")
+  change_bin(tab, "Envelope", "Black (Restmüll)")
   expect list_file.read(downloaded_file(tab)).part("Envelope")?.note == two_lines
 
   tab.click("Edit Envelope")
@@ -160,7 +159,7 @@ test "a Save that leaves an object as it is alters nothing, whichever list is in
 
   if source == :unsaved {
     tab.set_storage_full(true)
-    move(tab, "News", "Black (Restmüll)")
+    change_bin(tab, "News", "Black (Restmüll)")
     tab.set_storage_full(false)
   }
 

@@ -4,7 +4,8 @@ import unicode
 import ../catalog { Catalog }
 import ../examples { band, cup, foil }
 import ../hosting { FakeSite }
-import ../visits { after, open_with, open_with_round, show_screen }
+import ../screens { show_screen }
+import ../visits { after, open_with, open_with_round }
 import ../waste { Bin, Dirt, Item, Material, Part, Purpose }
 
 with test_tabs, Server = FakeSite {}
