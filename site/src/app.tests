@@ -2,7 +2,7 @@ import test_tabs { BrowserTab, css, open_tab, wait }
 import ./hosting { FakeSite }
 import ./picture { Picture }
 import ./screens { show_screen }
-import ./visits { open_round, saved_throws, sort_by_material }
+import ./visits { open_round_on_small_list, saved_throws, sort_by_material }
 import ./waste { Bin }
 
 with test_tabs, Server = FakeSite {}
@@ -33,7 +33,7 @@ test "the next resident gets another round" {
 
 test "each bin has its own names and colour, and takes what a tap or its key sends it" {
   for at, bin in Bin.all {
-    tab = open_round(["Bag", "News"])
+    tab = open_round_on_small_list(["Bag", "News"])
     button = "#bin-{bin.name}[data-bin={bin.name}]"
     expect tab.texts(css("{button} small")) == ["{bin.german}"]
     expect tab.texts(css("{button} strong"))[0].ends_with(bin.label)
@@ -46,7 +46,7 @@ test "each bin has its own names and colour, and takes what a tap or its key sen
 }
 
 test "an object has to come apart, and each piece gets its own answer" {
-  tab = open_round(["Cup", "Bag"])
+  tab = open_round_on_small_list(["Cup", "Bag"])
   tab.click("Yellow")
   expect tab.texts(css(".prompt")) == ["Pull the lid off first. It might belong in another bin."]
   tab.click("Pull off the lid")
@@ -62,7 +62,7 @@ test "an object has to come apart, and each piece gets its own answer" {
 }
 
 test "undo puts the last piece back in hand, even after the round's end" {
-  tab = open_round(["Bag"])
+  tab = open_round_on_small_list(["Bag"])
   tab.click("Brown")
   expect tab.is_visible("The counter is clear.") and tab.is_disabled("Brown")
   tab.click("Undo")
@@ -71,7 +71,7 @@ test "undo puts the last piece back in hand, even after the round's end" {
 }
 
 test "a look at the rules halfway through a round leads back to that round" {
-  tab = open_round(["Bag", "News"])
+  tab = open_round_on_small_list(["Bag", "News"])
   tab.click("Yellow")
   show_screen(tab, "Your rules")
   tab.click("Back to the counter")
@@ -84,19 +84,19 @@ test "a piece is drawn with its own picture, and with just the dirt that its tag
     ("Peel", ["lump", "a_bit_dirty"][..]),
     ("Tub", ["lump", "very_dirty"][..]),
   )
-  tab = open_round(["{name}"])
+  tab = open_round_on_small_list(["{name}"])
   expect tab.count(css(".piece .placed use")) == drawn.size
   expect drawn.all(art => tab.count(css(".piece [href='#art-{art}']")) == 1)
 }
 
 test "a double click on a bin throws one thing" {
-  tab = open_round(["Bag", "News"])
+  tab = open_round_on_small_list(["Bag", "News"])
   tab.double_click("Yellow")
   expect saved_throws(tab) == ["Bag yellow"]
 }
 
 test "a reload keeps a half-sorted object as it was" {
-  tab = open_round(["Cup"])
+  tab = open_round_on_small_list(["Cup"])
   tab.click("Pull off the lid")
   tab.click("Yellow")
   tab.click("Pull off the sleeve")
@@ -105,7 +105,7 @@ test "a reload keeps a half-sorted object as it was" {
 }
 
 test "two tabs share one round, and neither counts a piece twice" {
-  first = open_round(["Bag", "News", "Peel"])
+  first = open_round_on_small_list(["Bag", "News", "Peel"])
   second = open_tab("/")
   first.click("Yellow")
   second.click("Blue")
@@ -115,7 +115,7 @@ test "two tabs share one round, and neither counts a piece twice" {
 }
 
 test "a tab that has missed a throw can't repeat it" {
-  tab = open_round(["Bag", "News"])
+  tab = open_round_on_small_list(["Bag", "News"])
   before = tab.stored(:local, "drill")
   tab.click("Yellow")
   after = tab.stored(:local, "drill")
@@ -127,7 +127,7 @@ test "a tab that has missed a throw can't repeat it" {
 }
 
 test "a whole object can be sorted by the keys, and a held key throws once" {
-  tab = open_round(["Cup", "Bag", "News"])
+  tab = open_round_on_small_list(["Cup", "Bag", "News"])
   for key in ["1", "p", "4", "p", "3", "u", "2"] { tab.press(key) }
   tab.key_down("1")
   tab.key_repeat("1")
@@ -150,7 +150,7 @@ fn drop_in(tab: BrowserTab, bin: Str) {
 }
 
 test "a lid can be dragged straight to a bin, and a sleeve down onto the counter" {
-  tab = open_round(["Cup"])
+  tab = open_round_on_small_list(["Cup"])
   grab(tab, "lid", 27.0)
   expect tab.texts(css(".prompt")) == ["Foil: Metal · Packaging · A bit dirty"]
   drop_in(tab, "Glass bank")
@@ -163,7 +163,7 @@ test "a lid can be dragged straight to a bin, and a sleeve down onto the counter
 }
 
 test "an object that's dragged to a bin with its lid on comes back" {
-  tab = open_round(["Cup"])
+  tab = open_round_on_small_list(["Cup"])
   grab(tab, "body", 92.0)
   expect tab.count(css(".carried .placed")) == 3
   drop_in(tab, "Yellow")
@@ -172,7 +172,7 @@ test "an object that's dragged to a bin with its lid on comes back" {
 }
 
 test "a finger drags a piece by its tag, and an interrupted drag changes nothing" {
-  tab = open_round(["Cup"])
+  tab = open_round_on_small_list(["Cup"])
   tab.resize(390, 760)
   tab.finger_down("Pull off the lid", 20.0, 20.0)
   tab.finger_move("Blue", 40.0, 40.0)
@@ -186,7 +186,7 @@ test "a finger drags a piece by its tag, and an interrupted drag changes nothing
 }
 
 test "a piece that a key throws during its drag isn't thrown again, nor is the next" {
-  tab = open_round(["Bag", "News"])
+  tab = open_round_on_small_list(["Bag", "News"])
   grab(tab, "body", 70.0)
   tab.press("1")
   tab.point_at("Black", 40.0, 40.0)
@@ -208,5 +208,5 @@ test "on a small phone every bin is in reach, and no screen scrolls sideways" {
 
 test "nothing that's done at random breaks the page" {
   set_time_limit(120s)
-  open_round(["Cup", "Bag", "Tub", "Duck"]).run_random_steps(80)
+  open_round_on_small_list(["Cup", "Bag", "Tub", "Duck"]).run_random_steps(80)
 }

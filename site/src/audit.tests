@@ -10,7 +10,7 @@ import ./list_file
 import ./reading
 import ./rule { Condition, Rule }
 import ./screens { show_screen }
-import ./visits { after, open_with }
+import ./visits { after, open_with_own }
 import ./waste { Bin, Item, Material, Part }
 
 with test_tabs, Server = FakeSite {}
@@ -43,7 +43,7 @@ fn visit(seed: Int) -> Visit {
 
   var progress = after(answers.map(it => (it.part.name[..], it.chosen)), list: list)
   progress.begin(tested, [])
-  Visit { tab: open_with(progress, list: list), list, answers, tested }
+  Visit { tab: open_with_own(list, progress: progress), list, answers, tested }
 }
 
 fn Visit.sentences(self, within: Str) -> List<Text> {

@@ -2,11 +2,11 @@
 import json
 import test_tabs { BrowserTab, css, open_tab }
 import ./caretaking { change_bin, open_file, remove_object, rename_object }
-import ./examples
+import ./examples { small_list }
 import ./hosting { FakeSite }
 import ./navigation { Screen }
 import ./screens { sample_sentence, show_screen }
-import ./visits { after, open_with, sort_by_material }
+import ./visits { after, open_caretaker, open_caretaker_with_own, open_with_own, sort_by_material }
 import ./waste { Bin }
 
 with test_tabs, Server = FakeSite {}
@@ -58,8 +58,7 @@ table History          | ends_in_sample: Bool {
 }
 
 fn open_after(history: History) -> BrowserTab {
-  tab = open_tab("/")
-  show_screen(tab, "Caretaker")
+  tab = open_caretaker()
   tab.click("Edit Rubber duck")
   match history {
     :fresh | :file_opened => tab.click("Cancel")
@@ -126,7 +125,7 @@ const refusal = "The saved list can’t be read. Open a list or restore the samp
 fn saved_list(tab: BrowserTab) -> Text { tab.stored(:local, "list") else panic("no list is saved") }
 
 test "an unreadable list can't be edited until the caretaker agrees to replace it" {
-  tab = open_with(after([]), list: list_file.sample())
+  tab = open_with_own(list_file.sample())
   damaged = saved_list(tab).replace("Cracked bucket", "Rubber duck")
   tab.store(:local, "list", damaged)
   tab.reload()
@@ -159,8 +158,7 @@ test "an unreadable list can't be edited until the caretaker agrees to replace i
 }
 
 test "an open editor and an Undo are refused once the list has become unreadable" {
-  tab = open_with(after([]), list: list_file.sample())
-  show_screen(tab, "Caretaker")
+  tab = open_caretaker_with_own(list_file.sample())
   remove_object(tab, "Rubber duck")
   tab.click("Edit Carrier bag")
   tab.type("Reason, for residents to read", "Use it again.")
@@ -185,15 +183,14 @@ test "no edit changes an unreadable list, whatever the damage and whenever it wa
   // A reload takes the offer to undo with it.
   if discovery == :on_load and edit_made == "Undo" { return }
 
-  good = json.fill(`{"own": ?}`, examples.small_list())
+  good = json.fill(`{"own": ?}`, small_list())
   for damaged in [
     good.replace("Tub", "Duck"),
     good.replace("take_back", "green"),
     good.first_bytes(500),
     "",
   ] {
-    tab = open_with(after([]))
-    show_screen(tab, "Caretaker")
+    tab = open_caretaker_with_own(small_list())
     tab.set_storage_full(discovery == :unheard_after_failed_save)
     remove_object(tab, "Duck")
     tab.set_storage_full(false)
@@ -228,7 +225,7 @@ test "no edit changes an unreadable list, whatever the damage and whenever it wa
     }
 
     // A file only replaces it after a yes, and then edits are saved again.
-    open_file(tab, list_file.write(examples.small_list()).bytes)
+    open_file(tab, list_file.write(small_list()).bytes)
     expect saved_list(tab) == damaged
     tab.click("Replace the list")
     rename_object(tab, "Bag", "Sack")
@@ -238,7 +235,7 @@ test "no edit changes an unreadable list, whatever the damage and whenever it wa
 }
 
 test "an unreadable list can be replaced by a download of the list that's still showing" {
-  tab = open_with(after([]))
+  tab = open_with_own(small_list())
   good = saved_list(tab)
   show_screen(tab, "Caretaker")
   tab.click("Download")
@@ -250,13 +247,13 @@ test "an unreadable list can be replaced by a download of the list that's still 
 
 test "the caretaker is only told that a download keeps the list if it would" {
   is_damaged = each(true, false)
-  tab = open_with(after([]))
+  tab = open_with_own(small_list())
   if is_damaged { tab.store(:local, "list", "?") }
   tab.reload()
   show_screen(tab, "Caretaker")
   match each("the sample", "a file") {
     "the sample" => tab.click("Restore the sample")
-    else => open_file(tab, list_file.write(examples.small_list()).bytes)
+    else => open_file(tab, list_file.write(small_list()).bytes)
   }
 
   expect tab.has_text(css("dialog"), "To keep it, download it first.") != is_damaged

@@ -6,7 +6,7 @@ import ./hosting { FakeSite, download_of }
 import ./list_file
 import ./navigation { Screen }
 import ./screens { bin_of, failure_sentence, notices, sample_sentence, show_screen }
-import ./visits { after, open_with, open_with_round, saved_throws }
+import ./visits { after, open_caretaker, open_round_without_own_list, open_with_own, saved_throws }
 
 with test_tabs, Server = FakeSite {}
 
@@ -14,7 +14,9 @@ const loading = "Loading the list…"
 
 test "a fresh browser teaches the published list, as the cooperative's" {
   Server.reply = download_of(our_list())
-  tab = open_with_round(["Carrier bag", "Grape punnet", "Rubber duck", "Newspaper", "Envelope"])
+  tab = open_round_without_own_list([
+    "Carrier bag", "Grape punnet", "Rubber duck", "Newspaper", "Envelope",
+  ])
   for bin in ["Yellow", "Yellow", "Yellow", "Blue", "Blue"] { tab.click(bin) }
   expect notices(tab).is_empty()
   expect tab.is_visible("The cooperative’s list")
@@ -36,7 +38,7 @@ test "a published list is the cooperative's even if it equals the sample" {
 
 test "nothing can be dealt, thrown or edited until the list has come" {
   Server.reply = download_of(our_list()).after(3s)
-  tab = open_with_round(["Rubber duck"])
+  tab = open_round_without_own_list(["Rubber duck"])
   tab.press("1")
   wait(2s)
   for screen in Screen.all {
@@ -70,7 +72,7 @@ test "with a 404, or a web page in the file's place, nothing is published" {
 
 test "an own list is used at once, and stays in use" {
   Server.reply = download_of(our_list()).after(3s)
-  tab = open_with(after([]))
+  tab = open_with_own(small_list())
   expect bin_of(tab, "Duck") == "Black"
   wait(3s)
   expect tab.has_text(css(".totals"), "10 objects in 12 parts.")
@@ -78,8 +80,7 @@ test "an own list is used at once, and stays in use" {
 
 test "the first edit starts from the published list" {
   Server.reply = download_of(our_list())
-  tab = open_tab("/")
-  show_screen(tab, "Caretaker")
+  tab = open_caretaker()
   tab.click("Edit Envelope")
   tab.type("Dirt", "Very dirty")
   tab.click(each("Save", "Remove this object"))
@@ -207,7 +208,7 @@ test "after a failed load the copy is used, and every screen gives its day" {
   set_time_limit(120s)
   fault = each(Fault.all)
   Server.reply = download_of(our_list())
-  tab = open_with_round(["Newspaper"])
+  tab = open_round_without_own_list(["Newspaper"])
   tab.click("Blue")
   wait(24h)
 
@@ -242,7 +243,7 @@ test "after a failed load without a copy the sample is used, and every screen sa
 
 test "with an own list, just the caretaker hears of a failure" {
   Server.reply = Fault.green_bin.reply()
-  tab = open_with(after([("Bag", :yellow)]))
+  tab = open_with_own(small_list(), progress: after([("Bag", :yellow)]))
   expect notices(tab).is_empty() and failure_shown(tab) == [Fault.green_bin.reason]
 }
 
@@ -268,7 +269,7 @@ test "a good load in another tab clears the notice" {
 
 test "no load alters an own list, readable or not, or the answers" {
   set_time_limit(120s)
-  tab = open_with(after([("Bag", :yellow)]))
+  tab = open_with_own(small_list(), progress: after([("Bag", :yellow)]))
   tab.store(:local, "name", `"Aylin"`)
   if each(true, false) { tab.store(:local, "list", "?") }
   keys = ["list", "drill", "name"]
@@ -284,7 +285,7 @@ test "no load alters an own list, readable or not, or the answers" {
 
 test "on a small phone the notices leave every bin in reach" {
   if each(true, false) { Server.reply = download_of(our_list()) }
-  tab = open_with_round(["Yoghurt cup"])
+  tab = open_round_without_own_list(["Yoghurt cup"])
   Server.reply = none
   tab.reload()
   tab.resize(360, 620)
@@ -293,8 +294,7 @@ test "on a small phone the notices leave every bin in reach" {
 }
 
 test "the Caretaker screen says how to publish" {
-  tab = open_tab("/")
-  show_screen(tab, "Caretaker")
+  tab = open_caretaker()
   expect tab.has_text(
     css("main"),
     "in this page’s folder on the site, under just the name bin-list.csv",
@@ -303,7 +303,7 @@ test "the Caretaker screen says how to publish" {
 
 test "“Use the published list” asks, drops the own list, and lets later corrections through" {
   Server.reply = download_of(our_list())
-  tab = open_with(after([("Bag", :yellow)]))
+  tab = open_with_own(small_list(), progress: after([("Bag", :yellow)]))
   (own, answers) = (tab.stored(:local, "list"), tab.stored(:local, "drill"))
   show_screen(tab, "Caretaker")
   expect not tab.is_visible("Restore the sample")

@@ -1,12 +1,14 @@
-// Opens the page part-way through a visit, with the tests' small list.
+// Opens the page part-way through a visit. A browser with no list of its own uses the one that the
+// test has published, or else the sample.
 import json
-import test_tabs { BrowserTab, css, open_blank_tab }
+import test_tabs { BrowserTab, css, open_blank_tab, open_tab }
 import ./catalog { Catalog }
 import ./drill { Drill }
 import ./examples { small_list }
+import ./screens { show_screen }
 import ./waste { Bin }
 
-pub fn open_with(progress: Drill, list: Catalog = small_list()) -> BrowserTab {
+pub fn open_with_own(list: Catalog, progress: Drill = Drill()) -> BrowserTab {
   tab = open_blank_tab()
   tab.store(:local, "list", json.fill(`{"own": ?}`, list))
   tab.store(:local, "drill", json.encode(progress))
@@ -14,21 +16,35 @@ pub fn open_with(progress: Drill, list: Catalog = small_list()) -> BrowserTab {
   tab
 }
 
-// A round of these objects has just begun.
-pub fn open_round(names: List<Text>) -> BrowserTab {
-  var progress = Drill()
-  progress.begin(none, names)
-  open_with(progress)
+// This saves nothing first, so a second call gives a second tab on the same list.
+pub fn open_caretaker(browser: Str = "tab") -> BrowserTab {
+  tab = open_tab("/", browser: browser)
+  show_screen(tab, "Caretaker")
+  tab
 }
 
-// A browser with no list of its own, in which a round of these objects has just begun.
-pub fn open_with_round(names: List<Text>) -> BrowserTab {
-  var progress = Drill()
-  progress.begin(none, names)
+pub fn open_caretaker_with_own(list: Catalog, progress: Drill = Drill()) -> BrowserTab {
+  tab = open_with_own(list, progress: progress)
+  show_screen(tab, "Caretaker")
+  tab
+}
+
+pub fn open_round_on_small_list(names: List<Text>) -> BrowserTab {
+  open_with_own(small_list(), progress: round_of(names))
+}
+
+pub fn open_round_without_own_list(names: List<Text>) -> BrowserTab {
   tab = open_blank_tab()
-  tab.store(:local, "drill", json.encode(progress))
+  tab.store(:local, "drill", json.encode(round_of(names)))
   tab.visit("/")
   tab
+}
+
+// A round of these objects has just begun.
+pub fn round_of(names: List<Text>) -> Drill {
+  var progress = Drill()
+  progress.begin(none, names)
+  progress
 }
 
 // The resident has finished a round for each of these answers.

@@ -1,24 +1,18 @@
-import test_tabs { BrowserTab, css, open_tab, wait }
+import test_tabs { BrowserTab, css, wait }
 import ../caretaking { change_bin, open_file, remove_object, rename_object }
 import ../catalog { Catalog }
-import ../examples { bag, duck }
+import ../examples { bag, duck, small_list }
 import ../hosting { FakeSite }
 import ../screens { show_screen }
-import ../visits { after, open_with }
+import ../visits { after, open_caretaker, open_caretaker_with_own }
 import ../waste { Bin, Item, Name, Part }
 
 with test_tabs, Server = FakeSite {}
 
-fn open_list(answers: [(Str, Bin)] = []) -> BrowserTab {
-  tab = open_with(after(answers))
-  show_screen(tab, "Caretaker")
-  tab
-}
-
 fn rows(tab: BrowserTab) -> List<Text> { tab.texts(css("tbody tr")) }
 
 test "each part has a row, and a lid says what it's on" {
-  tab = open_list()
+  tab = open_caretaker_with_own(small_list())
   expect tab.has_text(css(".totals"), "10 objects in 12 parts.")
   expect rows(tab)[..3] == [
     "Cup Plastic Packaging A bit dirty Yellow",
@@ -31,7 +25,7 @@ test "each part has a row, and a lid says what it's on" {
 }
 
 test "an object with a lid can be added, once each part has a name and a bin" {
-  tab = open_list()
+  tab = open_caretaker_with_own(small_list())
   tab.click("Add an object")
   tab.click("Save")
   expect tab.texts(css("[role=alert].alert")) == ["Give the object a name of up to 40 characters."]
@@ -56,7 +50,7 @@ test "an object with a lid can be added, once each part has a name and a bin" {
 }
 
 test "each of the editor's fields reaches the list, for a sleeve too" {
-  tab = open_list()
+  tab = open_caretaker_with_own(small_list())
   tab.click("Edit Bag")
   tab.click("It has a sleeve that comes off")
   for at, typed in [
@@ -74,14 +68,14 @@ test "each of the editor's fields reaches the list, for a sleeve too" {
 }
 
 test "the list can be narrowed to one bin" {
-  tab = open_list()
+  tab = open_caretaker_with_own(small_list())
   tab.click("Filter by Bin")
   tab.click("Blue")
   expect tab.texts(css("tbody strong")) == ["Band", "News", "Carton"]
 }
 
 test "a name that's taken is refused, and Cancel changes nothing" {
-  tab = open_list()
+  tab = open_caretaker_with_own(small_list())
   before = rows(tab)
   rename_object(tab, "Bag", "FOIL")
   expect tab.is_visible("“Foil” is on the list already, and a part can have only one bin.")
@@ -92,7 +86,7 @@ test "a name that's taken is refused, and Cancel changes nothing" {
 }
 
 test "an edit is only called saved if the browser had room for it" {
-  tab = open_list()
+  tab = open_caretaker_with_own(small_list())
   tab.set_storage_full(true)
   rename_object(tab, "Bag", "Sack")
   expect tab.is_visible("Your changes couldn't be saved on this device.")
@@ -108,7 +102,7 @@ test "an edit is only called saved if the browser had room for it" {
 }
 
 test "a lid's row opens its object, where the lid can be taken off the list" {
-  tab = open_list()
+  tab = open_caretaker_with_own(small_list())
   tab.click("Edit Foil")
   expect tab.is_visible("Edit “Cup”")
   tab.click("It has a lid that comes off")
@@ -117,9 +111,9 @@ test "a lid's row opens its object, where the lid can be taken off the list" {
 }
 
 test "a new bin on the list changes the marks and the counterexamples, but not the rule" {
-  tab = open_list(answers: [
+  tab = open_caretaker_with_own(small_list(), progress: after([
     ("Bag", :yellow), ("Tub", :yellow), ("Duck", :yellow), ("News", :blue), ("Band", :blue),
-  ])
+  ]))
   change_bin(tab, "Duck", "Yellow (Gelbe Tonne)")
   show_screen(tab, "Your rules")
   expect tab.has_text(css(".score"), "agrees with 5 of your 5 answers")
@@ -128,7 +122,7 @@ test "a new bin on the list changes the marks and the counterexamples, but not t
 }
 
 test "a removal can be undone, which brings its answers back" {
-  tab = open_list(answers: [("Foil", :yellow), ("Bag", :black)])
+  tab = open_caretaker_with_own(small_list(), progress: after([("Foil", :yellow), ("Bag", :black)]))
   remove_object(tab, "Cup")
   expect tab.has_text(css(".totals"), "9 objects in 9 parts.")
   show_screen(tab, "Your rules")
@@ -138,7 +132,7 @@ test "a removal can be undone, which brings its answers back" {
 }
 
 test "a removal can't be undone once its name has been given to another part" {
-  tab = open_list()
+  tab = open_caretaker_with_own(small_list())
   remove_object(tab, "Duck")
   rename_object(tab, "Bag", "Duck")
   tab.click("Undo")
@@ -150,9 +144,7 @@ test "a removal can't be undone once its name has been given to another part" {
 fn open_list_with_twins() -> BrowserTab {
   names: List<Name> = ["Jam jar", "Jam  jar", "Tea tin", "Tea  tin"]
   items = names.map(name => Item { body: Part { ..bag, name } }) + [Item { body: duck }]
-  tab = open_with(after([]), list: Catalog.from_stand_in(items) else panic("the list was lost"))
-  show_screen(tab, "Caretaker")
-  tab
+  open_caretaker_with_own(Catalog.from_stand_in(items) else panic("the list was lost"))
 }
 
 test "a removal can be undone in a list where other names look alike" {
@@ -182,9 +174,8 @@ test "names that look alike can be put right one pair at a time" {
 }
 
 test "edits in two tabs are both kept" {
-  first = open_list()
-  second = open_tab("/")
-  show_screen(second, "Caretaker")
+  first = open_caretaker_with_own(small_list())
+  second = open_caretaker()
   first.click("Edit Bag")
   second.click("Edit Tub")
   first.type("Name", "Sack")
@@ -197,9 +188,8 @@ test "edits in two tabs are both kept" {
 test "an editor that was left open can't save or remove an object that has changed since" {
   change = each("a lid's bin", "its name", "removal")
   button = each("Save", "Remove this object")
-  first = open_list()
-  second = open_tab("/")
-  show_screen(second, "Caretaker")
+  first = open_caretaker_with_own(small_list())
+  second = open_caretaker()
   first.click("Edit Cup")
   second.click("Edit Cup")
   match change {
@@ -220,7 +210,7 @@ test "an editor that was left open can't save or remove an object that has chang
 }
 
 test "a tab that has missed an edit doesn't undo it, and catches up" {
-  tab = open_list()
+  tab = open_caretaker_with_own(small_list())
   saved = tab.stored(:local, "list") else panic("the list wasn't saved")
   tab.store(:local, "list", saved.replace("Foil", "Seal"), is_heard: false)
   tab.click("Edit Cup")
@@ -231,7 +221,7 @@ test "a tab that has missed an edit doesn't undo it, and catches up" {
 }
 
 test "an emptied list says so on the counter" {
-  tab = open_list()
+  tab = open_caretaker_with_own(small_list())
   for name in tab.texts(css("tbody strong")).filter(name => name != "Foil" and name != "Band") {
     remove_object(tab, name)
     wait(11s)
@@ -247,11 +237,10 @@ test "an emptied list says so on the counter" {
 const header = "name,role,on,material,purpose,dirt,bin,picture,note\n"
 
 test "a downloaded list can be opened on another device, and the sample restored there" {
-  caretaker = open_list()
+  caretaker = open_caretaker_with_own(small_list())
   caretaker.click("Download")
   expect caretaker.downloads().map(file => file.name) == ["bin-list.csv"]
-  phone = open_tab("/", browser: "phone")
-  show_screen(phone, "Caretaker")
+  phone = open_caretaker(browser: "phone")
   open_file(phone, caretaker.downloads()[0].body)
   phone.click("Cancel")
   expect phone.has_text(css(".totals"), "48 objects in 62 parts.")
@@ -266,7 +255,7 @@ test "a downloaded list can be opened on another device, and the sample restored
 }
 
 test "a file that can't be used says why, and leaves the list alone" {
-  tab = open_list()
+  tab = open_caretaker_with_own(small_list())
   open_file(tab, "{header}Jar,body,,glass,packaging,clean,green,jar,\n".bytes)
   expect tab.has_text(css(".toast"), "line 2")
   open_file(tab, [0x4d, 0xfc, 0x6c, 0x6c])
@@ -281,7 +270,7 @@ fn gherkins(bin: Str) -> Text {
 }
 
 test "a file in the page's own words opens, and downloads in the file's" {
-  tab = open_list()
+  tab = open_caretaker_with_own(small_list())
   open_file(tab, gherkins("Glass bank").bytes)
   expect tab.is_visible("Use the 1 object in this file?")
   tab.click("Replace the list")
@@ -297,7 +286,7 @@ test "a file in the page's own words opens, and downloads in the file's" {
 }
 
 test "such a file is still refused for a bin that's empty or unknown" {
-  tab = open_list()
+  tab = open_caretaker_with_own(small_list())
   saved = tab.stored(:local, "list")
   open_file(tab, gherkins(each("", "green")).bytes)
   expect tab.has_text(css(".toast"), "That file can’t be used. bin: ")
@@ -306,7 +295,7 @@ test "such a file is still refused for a bin that's empty or unknown" {
 }
 
 test "a file of 1 MB can be opened, and one that's a byte longer can't" {
-  tab = open_list()
+  tab = open_caretaker_with_own(small_list())
   jar = "{header}Jar,body,,glass,packaging,clean,glass,jar,"
   open_file(tab, jar.pad_end(1_000_001).bytes)
   expect tab.has_text(css(".toast"), "That file can’t be used. It is over 1 MB.")
@@ -321,7 +310,7 @@ test "the most objects that 1 MB can hold are still there after a reload" {
   var text: Text = header
   for number in 0..24_000 { text.add("T{number},body,,wood,hygiene,clean,blue,cup,\n") }
   expect 990_000 < text.size <= 1_000_000
-  tab = open_list()
+  tab = open_caretaker_with_own(small_list())
   open_file(tab, text.bytes)
   tab.click("Replace the list")
   tab.reload()
@@ -340,7 +329,7 @@ fn wordy_file(objects: Size) -> Text {
 }
 
 fn open_wordy_list(objects: Size) -> BrowserTab {
-  tab = open_list()
+  tab = open_caretaker_with_own(small_list())
   open_file(tab, wordy_file(objects).bytes)
   tab.click("Replace the list")
   tab
@@ -357,15 +346,14 @@ test "the caretaker is told if a download is too large to be opened again" {
 test "a download either opens on another device as the same list, or comes with a warning" {
   set_time_limit(120s)
   tab = match each("small", "look-alike names", "just under 1 MB", "just over 1 MB") {
-    "small" => open_list()
+    "small" => open_caretaker_with_own(small_list())
     "look-alike names" => open_list_with_twins()
     "just under 1 MB" => open_wordy_list(5_235)
     else => open_wordy_list(5_236)
   }
 
   tab.click("Download")
-  phone = open_tab("/", browser: "phone")
-  show_screen(phone, "Caretaker")
+  phone = open_caretaker(browser: "phone")
   open_file(phone, tab.downloads()[0].body)
   if tab.has_text(css("body"), "This download can’t be opened again") {
     expect phone.has_text(css(".toast"), "That file can’t be used.")
@@ -377,7 +365,7 @@ test "a download either opens on another device as the same list, or comes with 
 }
 
 test "a saved list that gives a part two bins isn't used, and the page says so" {
-  tab = open_list()
+  tab = open_caretaker_with_own(small_list())
   saved = tab.stored(:local, "list") else panic("the list wasn't saved")
   tab.store(:local, "list", saved.replace("Duck", "Bag"))
   expect tab.has_text(css(".page > .alert"), "saved list couldn’t be read")

@@ -1,11 +1,10 @@
 // What's in sight on the counter. app.tests has the sorting itself.
 import test_tabs { BrowserTab, css }
 import ../catalog { Catalog }
-import ../drill { Drill }
 import ../examples { part }
 import ../hosting { FakeSite }
 import ../screens { is_within, window_of }
-import ../visits { open_with }
+import ../visits { open_with_own, round_of }
 import ../waste { Name, Part }
 
 with test_tabs, Server = FakeSite {}
@@ -14,9 +13,7 @@ with test_tabs, Server = FakeSite {}
 fn named(name: Name) -> Part { part(name, :composite, :household, :a_bit_dirty, :black) }
 
 fn open_counter(item: Item, width: Int) -> BrowserTab {
-  var progress = Drill()
-  progress.begin(none, ["{item.body.name}"])
-  tab = open_with(progress, list: Catalog.of([item]))
+  tab = open_with_own(Catalog.of([item]), progress: round_of(["{item.body.name}"]))
   tab.resize(width, 740)
   tab
 }

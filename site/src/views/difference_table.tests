@@ -8,7 +8,7 @@ import ../examples { our_list, small_list, with_new_bin }
 import ../hosting { FakeSite, download_of }
 import ../list_file
 import ../screens { bin_of, differences, differs_sentence, notices }
-import ../visits { after, open_with }
+import ../visits { after, open_with_own }
 
 with test_tabs, Server = FakeSite {}
 
@@ -49,14 +49,14 @@ test "edits are unpublished changes until their download is published, in any or
 
 test "an own list is compared with the copy when a load fails" {
   Server.reply = download_of(with_new_bin(small_list(), "Duck", :yellow))
-  tab = open_with(after([("Bag", :yellow)]))
+  tab = open_with_own(small_list(), progress: after([("Bag", :yellow)]))
   Server.reply = text_response(each(404, 500), "")
   tab.reload()
   expect notices(tab) == [differs_sentence] and differences(tab) == ["Duck Changed Yellow to Black"]
 }
 
 test "an opened file differs too, also from a list that there was no room to copy" {
-  tab = open_with(after([]))
+  tab = open_with_own(small_list())
   tab.set_storage_full(true)
   Server.reply = download_of(small_list())
   tab.reload()
@@ -71,13 +71,13 @@ test "a list from before the sample was reworded differs in those two reasons" {
   earlier = list_file.write(list_file.sample())
     .replace("The yellow bin", "Our yellow bin")
     .replace("The brown bin", "Our brown bin")
-  tab = open_with(after([]), list: list_file.read(earlier))
+  tab = open_with_own(list_file.read(earlier))
   expect differences(tab) == ["Toothbrush Changed", "Eggshells Changed"]
 }
 
 test "many differences are paged, and none is left out" {
   Server.reply = download_of(our_list())
-  tab = open_with(after([]))
+  tab = open_with_own(small_list())
   var shown = differences(tab)
   next = css(".differences [aria-label='Next page']")
   while tab.is_enabled(next) {

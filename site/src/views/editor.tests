@@ -1,16 +1,16 @@
 // What's in sight in the editor. caretaker.tests has what it does to the list.
-import test_tabs { BoundingBox, BrowserTab, css, open_tab, wait }
+import test_tabs { BoundingBox, BrowserTab, css, wait }
 import ../caretaking { remove_object }
 import ../hosting { FakeSite }
-import ../screens { is_within, show_screen, window_of }
+import ../screens { is_within, window_of }
+import ../visits { open_caretaker }
 
 with test_tabs, Server = FakeSite {}
 
 test "Save and Cancel show without scrolling, for an object with three parts" {
   (width, height) = each((1280, 800), (360, 740))
-  tab = open_tab("/")
+  tab = open_caretaker()
   tab.resize(width, height)
-  show_screen(tab, "Caretaker")
   tab.click("Edit Yoghurt cup")
   wait(1s)
   for button in ["Save", "Cancel"] {
@@ -44,9 +44,8 @@ test "the buttons, the field in use and a refusal are all in sight, in any windo
 
   // The last is what a phone's keyboard leaves.
   (width, height) = each((1280, 800), (360, 740), (740, 360), (360, 420))
-  tab = open_tab("/")
+  tab = open_caretaker()
   tab.resize(width, height)
-  show_screen(tab, "Caretaker")
   tab.click("Edit Yoghurt cup")
   tab.type(css("[aria-label=Object] .double input"), "Rubber duck")
   wait(1s)
@@ -66,9 +65,8 @@ test "the buttons, the field in use and a refusal are all in sight, in any windo
 
 test "the notices of earlier edits cover nothing in the next editor" {
   (width, height) = each((1280, 800), (360, 740))
-  tab = open_tab("/")
+  tab = open_caretaker()
   tab.resize(width, height)
-  show_screen(tab, "Caretaker")
   remove_object(tab, "Shampoo bottle")
   tab.click("Edit Yoghurt cup")
   wait(1s)

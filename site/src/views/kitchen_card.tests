@@ -1,17 +1,17 @@
 import test_tabs { BrowserTab, css, open_tab }
-import ../examples { our_list }
+import ../examples { our_list, small_list }
 import ../hosting { FakeSite, download_of }
 import ../list_file
 import ../printer { Printer }
 import ../rule { Condition, Rule }
 import ../screens { differs_sentence, failure_sentence, sample_sentence, show_screen }
-import ../visits { after, open_with, sort_by_material }
+import ../visits { after, open_with_own, sort_by_material }
 import ../waste { Bin, Material, Part }
 
 with test_tabs, Server = FakeSite {}
 
 fn open_card(answers: [(Str, Bin)]) -> BrowserTab {
-  tab = open_with(after(answers))
+  tab = open_with_own(small_list(), progress: after(answers))
   show_screen(tab, "Kitchen card")
   tab
 }
@@ -86,7 +86,7 @@ fn open_outgrown_card(in_black: [Str]) -> BrowserTab {
     progress.begin(Rule { condition: Condition { material }, bin }, [])
   }
 
-  tab = open_with(progress)
+  tab = open_with_own(small_list(), progress: progress)
   tab.store(:local, "list", none)
   show_screen(tab, "Kitchen card")
   tab
@@ -209,7 +209,7 @@ fn fullest_choice(part: Part) -> Bin {
 fn open_fullest_card() -> BrowserTab {
   sample = list_file.sample()
   answers = sample.parts.map(part => (part.name[..], fullest_choice(part)))
-  open_with(after(answers, list: sample), list: sample)
+  open_with_own(sample, progress: after(answers, list: sample))
 }
 
 fn expect_one_full_sheet(tab: BrowserTab) {

@@ -6,7 +6,7 @@ import ../examples { corrected_list, our_list, with_new_bin }
 import ../hosting { FakeSite, download_of }
 import ../list_file
 import ../screens { bin_of, differences, differs_sentence, notices, show_screen }
-import ../visits { open_with_round }
+import ../visits { open_round_without_own_list }
 
 with test_tabs, Server = FakeSite {}
 
@@ -20,7 +20,9 @@ fn flagged(tab: BrowserTab) -> List<Text> {
 }
 
 fn sort_five_things() -> BrowserTab {
-  tab = open_with_round(["Carrier bag", "Grape punnet", "Rubber duck", "Newspaper", "Envelope"])
+  tab = open_round_without_own_list([
+    "Carrier bag", "Grape punnet", "Rubber duck", "Newspaper", "Envelope",
+  ])
   for bin in ["Yellow", "Yellow", "Yellow", "Blue", "Blue"] { tab.click(bin) }
   expect flagged(tab).is_empty()
   tab
@@ -61,7 +63,7 @@ test "throwing the part again clears it, in any bin, and Undo brings it back" {
 }
 
 test "a round carries on under a new list, and the resident hears of it however it came" {
-  tab = open_with_round(["Rubber duck", "Newspaper"])
+  tab = open_round_without_own_list(["Rubber duck", "Newspaper"])
   tab.click("Black")
   match each("published", "edited", "opened") {
     "published" => {

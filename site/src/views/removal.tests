@@ -1,12 +1,12 @@
 // Undo puts a removed object back where it was.
 import json
-import test_tabs { BrowserTab, css, open_tab }
+import test_tabs { BrowserTab, css }
 import ../caretaking { add_object, downloaded_file, remove_object }
 import ../catalog { Catalog }
 import ../examples { bag, duck, news, our_list, peel, yoghurt }
 import ../hosting { FakeSite, download_of }
 import ../screens { show_screen }
-import ../visits { after, open_with }
+import ../visits { open_caretaker, open_caretaker_with_own }
 import ../waste { Item }
 
 with test_tabs, Server = FakeSite { reply: download_of(our_list()) }
@@ -18,8 +18,7 @@ fn undo_latest(tab: BrowserTab) {
 }
 
 test "a removed object comes back in its row, also after a reload" {
-  tab = open_tab("/")
-  show_screen(tab, "Caretaker")
+  tab = open_caretaker()
   before = downloaded_file(tab)
   remove_object(tab, "Toothbrush")
   tab.click("Undo")
@@ -36,8 +35,7 @@ test "a removed object comes back in its row, also after a reload" {
 
 test "a refused Undo names the part that's in the way, as the list spells it" {
   name = each("TOOTHBRUSH", "Toothbrush")
-  tab = open_tab("/")
-  show_screen(tab, "Caretaker")
+  tab = open_caretaker()
   remove_object(tab, "Toothbrush")
   add_object(tab, name, "Black (Restmüll)")
   tab.click("Undo")
@@ -58,8 +56,7 @@ fn saved(items: List<Item>) -> Text { json.fill(`{"own":?}`, Catalog.of(items)) 
 test "however objects are removed, undoing the latest first gives back each earlier list" {
   set_time_limit(120s)
   (way, missed, first) = (each(Way.all), each(Missed.all), each(0..objects.size))
-  tab = open_with(after([]), list: Catalog.of([Item { body: news }] + objects))
-  show_screen(tab, "Caretaker")
+  tab = open_caretaker_with_own(Catalog.of([Item { body: news }] + objects))
   items = match missed {
     :nothing => [Item { body: news }] + objects
     :added_in_front => [Item { body: peel }, Item { body: news }] + objects

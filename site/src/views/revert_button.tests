@@ -1,6 +1,6 @@
 // Reverting one difference from the published list, and undoing that.
 import test_server { text_response }
-import test_tabs { BrowserTab, css, open_tab, role, wait }
+import test_tabs { BrowserTab, css, role, wait }
 import ../caretaking { change_bin, downloaded_file, make_four_edits, rename_object }
 import ../catalog { Catalog }
 import ../examples { bag, our_list, with_new_bin }
@@ -9,20 +9,14 @@ import ../list_file
 import ../screens {
   bin_of, differences, differs_sentence, is_within, notices, show_screen, window_of,
 }
-import ../visits { after, open_with, open_with_round }
+import ../visits { open_caretaker, open_caretaker_with_own, open_round_without_own_list }
 import ../waste { Item, Part }
 
 with test_tabs, Server = FakeSite { reply: download_of(our_list()) }
 
-fn open_our_list() -> BrowserTab {
-  tab = open_tab("/")
-  show_screen(tab, "Caretaker")
-  tab
-}
-
 // The messages of the edits have gone, so the only Undo is a Revert's.
 fn open_with_four_edits() -> BrowserTab {
-  tab = open_our_list()
+  tab = open_caretaker()
   make_four_edits(tab)
   wait(11s)
   tab
@@ -75,7 +69,7 @@ test "a removed object comes back last, and the own list is kept after the last 
 }
 
 test "a lid's or a sleeve's row reverts its whole object" {
-  tab = open_our_list()
+  tab = open_caretaker()
   tab.click("Edit Yoghurt cup")
   tab.type(css("[aria-label=Lid] .double select"), "Black (Restmüll)")
   tab.click("It has a sleeve that comes off")
@@ -98,7 +92,7 @@ test "a lid's or a sleeve's row reverts its whole object" {
 }
 
 test "a later correction can be taken by itself, also from the browser's copy" {
-  tab = open_our_list()
+  tab = open_caretaker()
   change_bin(tab, "Toothbrush", "Yellow (Gelbe Tonne)")
   Server.reply = download_of(with_new_bin(our_list(), "Cracked bucket", :take_back))
   tab.reload()
@@ -120,7 +114,7 @@ fn judgement(tab: BrowserTab) -> List<Text> {
 }
 
 test "the answers are judged again, and they, the round and the copy are left as they were" {
-  tab = open_with_round([
+  tab = open_round_without_own_list([
     "Carrier bag", "Grape punnet", "Toothbrush", "Newspaper", "Envelope", "Egg box",
   ])
   change_bin(tab, "Toothbrush", "Yellow (Gelbe Tonne)")
@@ -187,8 +181,7 @@ test "a double click reverts one object, though the next row moves under the poi
 
 test "reverting the only row of the last page shows the page before it" {
   extras = List.filled_by(26, at => Item { body: Part { ..bag, name: "Bag {at}" } })
-  tab = open_with(after([]), list: Catalog.of(our_list().items + extras))
-  show_screen(tab, "Caretaker")
+  tab = open_caretaker_with_own(Catalog.of(our_list().items + extras))
   tab.click(css(".differences [aria-label='Next page']"))
   expect differences(tab) == ["Bag 25 Added"]
   tab.click("Revert Bag 25")
@@ -197,12 +190,10 @@ test "reverting the only row of the last page shows the page before it" {
 
 test "a long name of one word leaves Undo on a phone's screen" {
   name = "Lebensmittelverpackungsverschlussklammer"
-  tab = open_with(
-    after([]),
-    list: Catalog.of(our_list().items + [Item { body: Part { ..bag, name } }]),
+  tab = open_caretaker_with_own(
+    Catalog.of(our_list().items + [Item { body: Part { ..bag, name } }])
   )
   tab.resize(390, 800)
-  show_screen(tab, "Caretaker")
   tab.click("Revert {name}")
   wait(1s)
   undo = tab.bounding_box("Undo")
@@ -224,7 +215,7 @@ test "a renamed object only comes back once the names of its parts are free" {
     // A page shows two spaces as one.
     ("Rubber duck", "Rubber  duck", "Rubber duck"),
   )
-  tab = open_our_list()
+  tab = open_caretaker()
   rename_object(tab, name, typed)
   expect_refusal(
     tab,
@@ -237,7 +228,7 @@ test "a renamed object only comes back once the names of its parts are free" {
 }
 
 test "a refusal names the part that's in the way, and not the one that was asked for" {
-  tab = open_our_list()
+  tab = open_caretaker()
   rename_object(tab, "Toothbrush", "TOOTHBRUSH")
   expect_refusal(
     tab,
@@ -281,8 +272,7 @@ test "Undo is refused if the object has been edited since, or its name given to 
 
 test "two tabs revert and undo without losing each other's changes" {
   first = open_with_four_edits()
-  second = open_tab("/")
-  show_screen(second, "Caretaker")
+  second = open_caretaker()
   first.click("Revert Toothbrush")
   second.click("Revert Cork")
   change_bin(second, "Newspaper", "Black (Restmüll)")

@@ -6,13 +6,13 @@ import ../drill { Drill }
 import ../examples { peel, plastic_is_yellow, small_list }
 import ../hosting { FakeSite }
 import ../screens { show_screen }
-import ../visits { after, open_with, saved_throws }
+import ../visits { after, open_with_own, saved_throws }
 import ../waste { Bin, Item }
 
 with test_tabs, Server = FakeSite {}
 
 fn open_rules(answers: [(Str, Bin)]) -> BrowserTab {
-  tab = open_with(after(answers))
+  tab = open_with_own(small_list(), progress: after(answers))
   show_screen(tab, "Your rules")
   tab
 }
@@ -158,7 +158,7 @@ test "starting over asks first, and then leaves nothing of the last resident" {
 }
 
 test "a new resident can start over after the list has lost all that the last one sorted" {
-  tab = open_with(after([("Bag", :yellow)]), list: Catalog.of([Item { body: peel }]))
+  tab = open_with_own(Catalog.of([Item { body: peel }]), progress: after([("Bag", :yellow)]))
   tab.store(:local, "name", `"Aylin"`)
   show_screen(tab, "Your rules")
   tab.click("New resident")
@@ -176,7 +176,7 @@ test "whatever is saved of a resident can be erased, whatever the list has on it
   }
 
   name = each("", "Aylin")
-  tab = open_with(progress, list: each(small_list(), Catalog.of([])))
+  tab = open_with_own(each(small_list(), Catalog.of([])), progress: progress)
   tab.store(:local, "name", json.encode(name))
   show_screen(tab, "Your rules")
   if progress == Drill() and name.is_empty() {

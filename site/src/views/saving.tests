@@ -6,16 +6,10 @@ import ../examples { our_list, small_list, with_new_bin }
 import ../hosting { FakeSite, download_of }
 import ../list_file
 import ../screens { bin_of, differences, notices, sample_sentence, show_screen }
-import ../visits { after, open_with, open_with_round }
+import ../visits { open_caretaker, open_round_without_own_list, open_with_own }
 import ../waste { Role }
 
 with test_tabs, Server = FakeSite {}
-
-fn open_caretaker() -> BrowserTab {
-  tab = open_tab("/")
-  show_screen(tab, "Caretaker")
-  tab
-}
 
 fn save_unchanged(tab: BrowserTab) {
   // Earlier messages go first.
@@ -65,10 +59,9 @@ fn our_file() -> Text { list_file.write(our_list()) }
 
 test "moving a part keeps the no-break space in its name, so a resident hears of it" {
   Server.reply = text_response(200, our_file().replace("Newspaper", "Newspaper\u{a0}"))
-  resident = open_with_round(["Newspaper\u{a0}", "Envelope"])
+  resident = open_round_without_own_list(["Newspaper\u{a0}", "Envelope"])
   for _ in 0..2 { resident.click("Blue") }
-  caretaker = open_tab("/", browser: "office")
-  show_screen(caretaker, "Caretaker")
+  caretaker = open_caretaker(browser: "office")
   caretaker.click(css("[aria-label^='Edit Newspaper']"))
   caretaker.type("Right bin", "Black (Restmüll)")
   caretaker.click("Save")
@@ -151,7 +144,7 @@ test "a Save that leaves an object as it is alters nothing, whichever list is in
 ) {
   set_time_limit(120s)
   if source != :sample { Server.reply = download_of(small_list()) }
-  tab = if source == :own { open_with(after([])) } else { open_tab("/") }
+  tab = if source == :own { open_with_own(small_list()) } else { open_tab("/") }
   if source == :kept_copy {
     Server.reply = text_response(500, "")
     tab.reload()

@@ -1,11 +1,11 @@
 // Searching “All your answers” and the Caretaker screen's list.
-import test_tabs { BrowserTab, css, open_tab, wait }
+import test_tabs { BrowserTab, css, wait }
 import unicode
 import ../catalog { Catalog }
 import ../examples { band, cup, foil }
 import ../hosting { FakeSite }
 import ../screens { show_screen }
-import ../visits { after, open_with, open_with_round }
+import ../visits { after, open_caretaker, open_round_without_own_list, open_with_own }
 import ../waste { Bin, Dirt, Item, Material, Part, Purpose }
 
 with test_tabs, Server = FakeSite {}
@@ -18,7 +18,7 @@ fn search(tab: BrowserTab, words: Str) -> List<Text> {
 }
 
 test "answers are found by their bins, traits, reasons and marks" {
-  tab = open_with_round([
+  tab = open_round_without_own_list([
     "Flat battery", "Olive oil bottle", "Carrier bag", "Grape punnet", "Toothbrush",
   ])
   for bin in ["Take-back", "Glass bank", "Yellow", "Yellow", "Yellow"] { tab.click(bin) }
@@ -32,8 +32,7 @@ test "answers are found by their bins, traits, reasons and marks" {
 }
 
 test "a lid is found by what it's on" {
-  tab = open_tab("/")
-  show_screen(tab, "Caretaker")
+  tab = open_caretaker()
   expect search(tab, "Lid of Jam jar") == ["Jam jar lid"]
 }
 
@@ -65,7 +64,7 @@ test "each word in a table finds just the rows that show it, and a whole row fin
     list.parts.size,
     at => (list.parts[at].name[..], in_turn(Bin.all, at + at / Bin.all.size)),
   )
-  tab = open_with(after(answers, list: list), list: list)
+  tab = open_with_own(list, progress: after(answers, list: list))
   show_screen(tab, each("Your rules", "Caretaker"))
   (rows, names) = (tab.texts(css("tbody tr")), search(tab, ""))
   expect rows.size == list.parts.size
