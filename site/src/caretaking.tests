@@ -1,6 +1,12 @@
 // Does what a caretaker does: edits objects, and opens and downloads files.
-import test_tabs { BrowserTab, css }
+import test_tabs { BrowserTab, css, in_row }
 import ./screens { show_screen }
+import ./waste { Role }
+
+pub const reason_label = "Reason, for residents to read"
+
+// One part's field in the editor. If the object has no lid or sleeve, the label alone finds it.
+pub fn field(part: Role, label: Str) -> Text { in_row(part.label, label) }
 
 pub fn change_bin(tab: BrowserTab, name: Str, bin_option: Str) {
   show_screen(tab, "Caretaker")
@@ -11,7 +17,7 @@ pub fn change_bin(tab: BrowserTab, name: Str, bin_option: Str) {
 
 pub fn rename_object(tab: BrowserTab, name: Str, to: Str) {
   tab.click("Edit {name}")
-  tab.type(css("[aria-label=Object] .double input"), to)
+  tab.type(field(:body, "Name"), to)
   tab.click("Save")
 }
 
@@ -31,7 +37,7 @@ pub fn add_object(tab: BrowserTab, name: Str, bin_option: Str) {
 pub fn make_four_edits(tab: BrowserTab) {
   change_bin(tab, "Toothbrush", "Yellow (Gelbe Tonne)")
   tab.click("Edit Envelope")
-  tab.type("Reason, for residents to read", "It is paper.")
+  tab.type(reason_label, "It is paper.")
   tab.click("Save")
   remove_object(tab, "Magazine")
   add_object(tab, "Cork", "Take-back (Rückgabe)")

@@ -1,12 +1,15 @@
 // What the page says about the list that's in use, and how it guards one that it can't read.
 import json
 import test_tabs { BrowserTab, css, open_tab }
-import ./caretaking { change_bin, open_file, remove_object, rename_object }
+import ./caretaking { change_bin, open_file, reason_label, remove_object, rename_object }
 import ./examples { small_list }
 import ./hosting { FakeSite }
 import ./navigation { Screen }
 import ./screens { sample_sentence, show_screen }
-import ./visits { after, open_caretaker, open_caretaker_with_own, open_with_own, sort_by_material }
+import ./visits {
+  after, as_saved, open_caretaker, open_caretaker_with_own, open_with_own, saved_list,
+  sort_by_material,
+}
 import ./waste { Bin }
 
 with test_tabs, Server = FakeSite {}
@@ -122,8 +125,6 @@ test "every screen says so just when the sample is in use, and none calls it the
 
 const refusal = "The saved list can’t be read. Open a list or restore the sample first."
 
-fn saved_list(tab: BrowserTab) -> Text { tab.stored(:local, "list") else panic("no list is saved") }
-
 test "an unreadable list can't be edited until the caretaker agrees to replace it" {
   tab = open_with_own(list_file.sample())
   damaged = saved_list(tab).replace("Cracked bucket", "Rubber duck")
@@ -161,12 +162,12 @@ test "an open editor and an Undo are refused once the list has become unreadable
   tab = open_caretaker_with_own(list_file.sample())
   remove_object(tab, "Rubber duck")
   tab.click("Edit Carrier bag")
-  tab.type("Reason, for residents to read", "Use it again.")
+  tab.type(reason_label, "Use it again.")
   tab.store(:local, "list", "?")
   tab.click("Save")
   expect saved_list(tab) == "?"
   expect tab.texts(css("#problem")) == [refusal]
-  expect tab.value("Reason, for residents to read") == "Use it again."
+  expect tab.value(reason_label) == "Use it again."
   tab.click("Cancel")
   tab.click("Undo")
   expect saved_list(tab) == "?" and tab.has_text(css(".toast"), refusal)
@@ -183,7 +184,7 @@ test "no edit changes an unreadable list, whatever the damage and whenever it wa
   // A reload takes the offer to undo with it.
   if discovery == :on_load and edit_made == "Undo" { return }
 
-  good = json.fill(`{"own": ?}`, small_list())
+  good = as_saved(small_list())
   for damaged in [
     good.replace("Tub", "Duck"),
     good.replace("take_back", "green"),

@@ -1,8 +1,12 @@
 // Goes to a screen, and reads what it shows.
-import test_tabs { BoundingBox, BrowserTab, css }
+import test_tabs { BoundingBox, BrowserTab, css, wait }
 import ./navigation { Screen }
 
 pub fn show_screen(tab: BrowserTab, label: Str) { tab.click(css("[role=tab]", text: label)) }
+
+// A message about an edit shows for ten seconds at most. After this, any message or Undo that a
+// test finds is a new one.
+pub fn wait_until_messages_go() { wait(11s) }
 
 // The bin that the Caretaker screen gives a part.
 pub fn bin_of(tab: BrowserTab, name: Str) -> Text {

@@ -8,9 +8,13 @@ import ./examples { small_list }
 import ./screens { show_screen }
 import ./waste { Bin }
 
+// What a browser saves for its own list. It's written out here, so that the format can't change
+// unnoticed.
+pub fn as_saved(own: Catalog?) -> Text { json.fill(`{"own":?}`, own) }
+
 pub fn open_with_own(list: Catalog, progress: Drill = Drill()) -> BrowserTab {
   tab = open_blank_tab()
-  tab.store(:local, "list", json.fill(`{"own": ?}`, list))
+  tab.store(:local, "list", as_saved(list))
   tab.store(:local, "drill", json.encode(progress))
   tab.visit("/")
   tab
@@ -59,6 +63,10 @@ pub fn after(answers: [(Str, Bin)], list: Catalog = small_list()) -> Drill {
 
   progress.begin(none, [])
   progress
+}
+
+pub fn saved_list(tab: BrowserTab) -> Text {
+  tab.stored(:local, "list") else panic("no list is saved")
 }
 
 // The answers that the page has saved, each as in "Cup yellow".

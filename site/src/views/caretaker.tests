@@ -1,10 +1,10 @@
 import test_tabs { BrowserTab, css, wait }
-import ../caretaking { change_bin, open_file, remove_object, rename_object }
+import ../caretaking { change_bin, field, open_file, reason_label, remove_object, rename_object }
 import ../catalog { Catalog }
 import ../examples { bag, duck, small_list }
 import ../hosting { FakeSite }
-import ../screens { show_screen }
-import ../visits { after, open_caretaker, open_caretaker_with_own }
+import ../screens { show_screen, wait_until_messages_go }
+import ../visits { after, open_caretaker, open_caretaker_with_own, saved_list }
 import ../waste { Bin, Item, Name, Part }
 
 with test_tabs, Server = FakeSite {}
@@ -36,10 +36,10 @@ test "an object with a lid can be added, once each part has a name and a bin" {
   expect tab.is_visible("Choose the right bin for the object.")
   tab.type("Right bin", "Glass bank (Altglas)")
   tab.click("It has a lid that comes off")
-  tab.type(css("[aria-label=Lid] .double input"), "Mustard lid")
+  tab.type(field(:lid, "Name"), "Mustard lid")
   tab.click("Save")
   expect tab.is_visible("Choose the right bin for the lid.")
-  tab.type(css("[aria-label=Lid] .double select"), "Yellow (Gelbe Tonne)")
+  tab.type(field(:lid, "Right bin"), "Yellow (Gelbe Tonne)")
   tab.click("Save")
   tab.reload()
   show_screen(tab, "Caretaker")
@@ -53,10 +53,16 @@ test "each of the editor's fields reaches the list, for a sleeve too" {
   tab = open_caretaker_with_own(small_list())
   tab.click("Edit Bag")
   tab.click("It has a sleeve that comes off")
-  for at, typed in [
-    "Tag", "Black (Restmüll)", "Fabric", "Hygiene", "A bit dirty", "Film", "Sewn.",
+  for (label, typed) in [
+    ("Name", "Tag"),
+    ("Right bin", "Black (Restmüll)"),
+    ("Material", "Fabric"),
+    ("Purpose", "Hygiene"),
+    ("Dirt", "A bit dirty"),
+    ("Picture", "Film"),
+    (reason_label, "Sewn."),
   ] {
-    tab.type(css("[aria-label=Sleeve] > label:nth-of-type({at + 2}) > :is(input, select)"), typed)
+    tab.type(field(:sleeve, label), typed)
   }
 
   tab.click("Save")
@@ -193,14 +199,14 @@ test "an editor that was left open can't save or remove an object that has chang
   first.click("Edit Cup")
   second.click("Edit Cup")
   match change {
-    "a lid's bin" => second.type(css("[aria-label=Lid] .double select"), "Black (Restmüll)")
-    "its name" => second.type(css("[aria-label=Object] .double input"), "Pot")
+    "a lid's bin" => second.type(field(:lid, "Right bin"), "Black (Restmüll)")
+    "its name" => second.type(field(:body, "Name"), "Pot")
     else => {}
   }
 
   second.click(if change == "removal" { "Remove this object" } else { "Save" })
   saved = second.stored(:local, "list")
-  reason = css("[aria-label=Object] .whole input")
+  reason = field(:body, reason_label)
   first.type(reason, "Scrape it out.")
   first.click(button)
   expect first.stored(:local, "list") == saved
@@ -211,7 +217,7 @@ test "an editor that was left open can't save or remove an object that has chang
 
 test "a tab that has missed an edit doesn't undo it, and catches up" {
   tab = open_caretaker_with_own(small_list())
-  saved = tab.stored(:local, "list") else panic("the list wasn't saved")
+  saved = saved_list(tab)
   tab.store(:local, "list", saved.replace("Foil", "Seal"), is_heard: false)
   tab.click("Edit Cup")
   tab.click("Save")
@@ -224,7 +230,7 @@ test "an emptied list says so on the counter" {
   tab = open_caretaker_with_own(small_list())
   for name in tab.texts(css("tbody strong")).filter(name => name != "Foil" and name != "Band") {
     remove_object(tab, name)
-    wait(11s)
+    wait_until_messages_go()
   }
 
   expect tab.is_visible("The list is empty. Add an object to begin.")
@@ -366,7 +372,7 @@ test "a download either opens on another device as the same list, or comes with 
 
 test "a saved list that gives a part two bins isn't used, and the page says so" {
   tab = open_caretaker_with_own(small_list())
-  saved = tab.stored(:local, "list") else panic("the list wasn't saved")
+  saved = saved_list(tab)
   tab.store(:local, "list", saved.replace("Duck", "Bag"))
   expect tab.has_text(css(".page > .alert"), "saved list couldn’t be read")
 

@@ -1,6 +1,6 @@
 // What's in sight in the editor. caretaker.tests has what it does to the list.
 import test_tabs { BoundingBox, BrowserTab, css, wait }
-import ../caretaking { remove_object }
+import ../caretaking { field, reason_label, remove_object }
 import ../hosting { FakeSite }
 import ../screens { is_within, window_of }
 import ../visits { open_caretaker }
@@ -47,11 +47,11 @@ test "the buttons, the field in use and a refusal are all in sight, in any windo
   tab = open_caretaker()
   tab.resize(width, height)
   tab.click("Edit Yoghurt cup")
-  tab.type(css("[aria-label=Object] .double input"), "Rubber duck")
+  tab.type(field(:body, "Name"), "Rubber duck")
   wait(1s)
   for _ in 0..tab.count(css(".part :is(input, select)")) {
     expect_in_sight(tab, window_of(width, height))
-    if tab.count(css(".whole :focus")) == 1 {
+    if tab.name_of(css(":focus")) == reason_label {
       tab.type(css(":focus"), "A reason.")
       tab.press("enter")
       wait(100ms)

@@ -6,7 +6,7 @@ import ../examples { corrected_list, our_list, with_new_bin }
 import ../hosting { FakeSite, download_of }
 import ../list_file
 import ../screens { bin_of, differences, differs_sentence, notices, show_screen }
-import ../visits { open_round_without_own_list }
+import ../visits { as_saved, open_round_without_own_list }
 
 with test_tabs, Server = FakeSite {}
 
@@ -88,7 +88,7 @@ const earlier_answers = `{"throws":[{"name":"Carrier bag","chosen":"black"},{"na
 
 test "an earlier version's list and answers are kept, and those answers are never flagged" {
   Server.reply = download_of(our_list())
-  own = json.fill(`{"own":?}`, with_new_bin(list_file.sample(), "Carrier bag", :black))
+  own = as_saved(with_new_bin(list_file.sample(), "Carrier bag", :black))
   tab = open_blank_tab()
   tab.store(:local, "list", own)
   tab.store(:local, "drill", earlier_answers)

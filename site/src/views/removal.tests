@@ -1,12 +1,11 @@
 // Undo puts a removed object back where it was.
-import json
 import test_tabs { BrowserTab, css }
 import ../caretaking { add_object, downloaded_file, remove_object }
 import ../catalog { Catalog }
 import ../examples { bag, duck, news, our_list, peel, yoghurt }
 import ../hosting { FakeSite, download_of }
 import ../screens { show_screen }
-import ../visits { open_caretaker, open_caretaker_with_own }
+import ../visits { as_saved, open_caretaker, open_caretaker_with_own }
 import ../waste { Item }
 
 with test_tabs, Server = FakeSite { reply: download_of(our_list()) }
@@ -51,8 +50,6 @@ type Way = editor | revert
 // What another tab has just done, which this one hasn't heard of yet.
 type Missed = nothing | added_in_front | removed_in_front
 
-fn saved(items: List<Item>) -> Text { json.fill(`{"own":?}`, Catalog.of(items)) }
-
 test "however objects are removed, undoing the latest first gives back each earlier list" {
   set_time_limit(120s)
   (way, missed, first) = (each(Way.all), each(Missed.all), each(0..objects.size))
@@ -63,7 +60,7 @@ test "however objects are removed, undoing the latest first gives back each earl
     :removed_in_front => objects
   }
 
-  tab.store(:local, "list", saved(items), is_heard: false)
+  tab.store(:local, "list", as_saved(Catalog.of(items)), is_heard: false)
 
   var earlier = List<Text?>()
   for item in objects[first..] + objects[..first] {

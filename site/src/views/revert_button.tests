@@ -1,15 +1,18 @@
 // Reverting one difference from the published list, and undoing that.
 import test_server { text_response }
 import test_tabs { BrowserTab, css, role, wait }
-import ../caretaking { change_bin, downloaded_file, make_four_edits, rename_object }
+import ../caretaking { change_bin, downloaded_file, field, make_four_edits, rename_object }
 import ../catalog { Catalog }
 import ../examples { bag, our_list, with_new_bin }
 import ../hosting { FakeSite, download_of }
 import ../list_file
 import ../screens {
-  bin_of, differences, differs_sentence, is_within, notices, show_screen, window_of,
+  bin_of, differences, differs_sentence, is_within, notices, show_screen, wait_until_messages_go,
+  window_of,
 }
-import ../visits { open_caretaker, open_caretaker_with_own, open_round_without_own_list }
+import ../visits {
+  as_saved, open_caretaker, open_caretaker_with_own, open_round_without_own_list, saved_list,
+}
 import ../waste { Item, Part }
 
 with test_tabs, Server = FakeSite { reply: download_of(our_list()) }
@@ -18,7 +21,7 @@ with test_tabs, Server = FakeSite { reply: download_of(our_list()) }
 fn open_with_four_edits() -> BrowserTab {
   tab = open_caretaker()
   make_four_edits(tab)
-  wait(11s)
+  wait_until_messages_go()
   tab
 }
 
@@ -53,7 +56,7 @@ test "a removed object comes back last, and the own list is kept after the last 
   expect tab.has_text(css(".totals"), "47 objects in 60 parts.")
   expect notices(tab) == [differs_sentence]
   expect differences(tab) == ["Magazine Removed", "Magazine wrapper Removed"]
-  wait(11s)
+  wait_until_messages_go()
 
   tab.click("Revert Magazine wrapper")
   expect tab.is_visible("Reverted “Magazine”.")
@@ -71,13 +74,13 @@ test "a removed object comes back last, and the own list is kept after the last 
 test "a lid's or a sleeve's row reverts its whole object" {
   tab = open_caretaker()
   tab.click("Edit Yoghurt cup")
-  tab.type(css("[aria-label=Lid] .double select"), "Black (Restmüll)")
+  tab.type(field(:lid, "Right bin"), "Black (Restmüll)")
   tab.click("It has a sleeve that comes off")
   tab.click("Save")
   tab.click("Edit Newspaper")
   tab.click("It has a sleeve that comes off")
-  tab.type(css("[aria-label=Sleeve] .double input"), "Newspaper band")
-  tab.type(css("[aria-label=Sleeve] .double select"), "Blue (Altpapier)")
+  tab.type(field(:sleeve, "Name"), "Newspaper band")
+  tab.type(field(:sleeve, "Right bin"), "Blue (Altpapier)")
   tab.click("Save")
   expect differences(tab)
     == ["Yoghurt foil Changed Yellow to Black", "Newspaper band Added", "Yoghurt sleeve Removed"]
@@ -260,7 +263,7 @@ test "Undo is refused if the object has been edited since, or its name given to 
     tab.click("Revert Cork")
     tab.click("Edit Shampoo bottle")
     name = each("Cork", "CORK")
-    tab.type(css("[aria-label=Lid] .double input"), name)
+    tab.type(field(:lid, "Name"), name)
     tab.click("Save")
     expect_refusal(
       tab,
@@ -290,14 +293,14 @@ test "two tabs revert and undo without losing each other's changes" {
 
 test "a tab that has missed an edit keeps it, and doesn't revert an object that it hasn't shown" {
   tab = open_with_four_edits()
-  own = tab.stored(:local, "list") else panic("the list wasn't saved")
+  own = saved_list(tab)
   tab.store(:local, "list", own.replace("Cork", "Bung"), is_heard: false)
   tab.click("Revert Toothbrush")
   expect differences(tab)[..2] == ["Envelope Changed", "Bung Added"]
-  wait(11s)
+  wait_until_messages_go()
 
   // The other tab has reworded the reason again, or gone back to the published list.
-  missed = each(own.replace("It is paper.", "Paper."), `{"own":null}`)
+  missed = each(own.replace("It is paper.", "Paper."), as_saved(none))
   tab.store(:local, "list", missed, is_heard: false)
   expect_refusal(
     tab,

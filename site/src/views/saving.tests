@@ -1,19 +1,20 @@
 // Save changes what the caretaker changed, and nothing else.
 import test_server { text_response }
-import test_tabs { BrowserTab, css, open_tab, wait }
-import ../caretaking { change_bin, downloaded_file }
+import test_tabs { BrowserTab, css, open_tab }
+import ../caretaking { change_bin, downloaded_file, field, reason_label }
 import ../examples { our_list, small_list, with_new_bin }
 import ../hosting { FakeSite, download_of }
 import ../list_file
-import ../screens { bin_of, differences, notices, sample_sentence, show_screen }
+import ../screens {
+  bin_of, differences, notices, sample_sentence, show_screen, wait_until_messages_go,
+}
 import ../visits { open_caretaker, open_round_without_own_list, open_with_own }
 import ../waste { Role }
 
 with test_tabs, Server = FakeSite {}
 
 fn save_unchanged(tab: BrowserTab) {
-  // Earlier messages go first.
-  wait(11s)
+  wait_until_messages_go()
   tab.click("Save")
   expect not tab.is_visible(css(".editor"))
   expect tab.texts(css(".toast")) == ["Nothing was changed. ×"]
@@ -27,7 +28,7 @@ test "a browser still gets corrections after a Save that changed nothing" {
   expect not tab.is_visible("Use the published list")
   tab.click("Edit Yoghurt cup")
   for bin in ["Black (Restmüll)", "Yellow (Gelbe Tonne)"] {
-    tab.type(css("[aria-label=Object] .double select"), bin)
+    tab.type(field(:body, "Right bin"), bin)
   }
 
   save_unchanged(tab)
@@ -78,16 +79,15 @@ test "a reason's line break shows as a space, and is kept until that reason is c
   two_lines = "Take the letter out{each("\n", "\r\n")}Window may stay in"
   file = our_file().replace("Even the little window may stay in.", "\"{two_lines}\"")
   Server.reply = text_response(200, file)
-  reason = "Reason, for residents to read"
   tab = open_caretaker()
   tab.click("Edit Envelope")
-  expect tab.value(reason) == "Take the letter out Window may stay in"
+  expect tab.value(reason_label) == "Take the letter out Window may stay in"
   save_unchanged(tab)
   change_bin(tab, "Envelope", "Black (Restmüll)")
   expect list_file.read(downloaded_file(tab)).part("Envelope")?.note == two_lines
 
   tab.click("Edit Envelope")
-  tab.type(reason, "{tab.value(reason)}.")
+  tab.type(reason_label, "{tab.value(reason_label)}.")
   tab.click("Save")
   expect list_file.read(downloaded_file(tab)).part("Envelope")?.note
     == "Take the letter out Window may stay in."
@@ -97,13 +97,13 @@ test "a reason's line break shows as a space, and is kept until that reason is c
 type Source = sample | published | kept_copy | own | unsaved
 
 // `other` is a value for the field that the object may not have.
-table Field | place: Int | other: Str {
-  part_name | 1          | "Thing"
-  bin       | 2          | "Brown (Biotonne)"
-  material  | 3          | "Wood"
-  purpose   | 4          | "Leftover"
-  dirt      | 5          | "Very dirty"
-  reason    | 7          | "Just so."
+table Field | label: Str   | other: Str {
+  part_name | "Name"       | "Thing"
+  bin       | "Right bin"  | "Brown (Biotonne)"
+  material  | "Material"   | "Wood"
+  purpose   | "Purpose"    | "Leftover"
+  dirt      | "Dirt"       | "Very dirty"
+  reason    | reason_label | "Just so."
 }
 
 // What someone may do in the editor that leaves the object as it is.
@@ -111,19 +111,14 @@ type Detour = change_back(Role, Field) | add_space(Role) | switch_twice(Role)
 type Detours = List<Detour> where it.size <= 4
 type RowNumber = Int where 1 <= it <= 12
 
-fn field(role: Role, place: Int) -> Text {
-  label = if role == :body { place } else { place + 1 }
-  css("[aria-label={role.label}] > label:nth-of-type({label}) > :is(input, select)")
-}
-
 fn make(tab: BrowserTab, detour: Detour) {
   match detour {
-    :change_back(role, it) if tab.is_visible(field(role, it.place)) => {
-      shown = tab.value(field(role, it.place))
-      for typed in [it.other, shown] { tab.type(field(role, it.place), typed) }
+    :change_back(role, it) if tab.is_visible(field(role, it.label)) => {
+      shown = tab.value(field(role, it.label))
+      for typed in [it.other, shown] { tab.type(field(role, it.label), typed) }
     }
-    :add_space(role) if tab.is_visible(field(role, 1)) =>
-      tab.type(field(role, 1), "{tab.value(field(role, 1))} ")
+    :add_space(role) if tab.is_visible(field(role, "Name")) =>
+      tab.type(field(role, "Name"), "{tab.value(field(role, "Name"))} ")
     :switch_twice(role) if role != :body => for _ in 0..2 {
       tab.click("It has a {role.name} that comes off")
     }
