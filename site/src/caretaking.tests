@@ -43,7 +43,8 @@ pub fn make_four_edits(tab: BrowserTab) {
   add_object(tab, "Cork", "Take-back (Rückgabe)")
 }
 
-pub fn open_file(tab: BrowserTab, contents: [u8]) {
+// Gives “Open a list” a file, and leaves its question for the test to answer.
+pub fn choose_file(tab: BrowserTab, contents: [u8]) {
   tab.add_file("list.csv", "text/csv", contents)
   tab.type(css("input[type=file]"), "list.csv")
 }

@@ -1,7 +1,7 @@
 // What the page says about the list that's in use, and how it guards one that it can't read.
 import json
 import test_tabs { BrowserTab, css, open_tab }
-import ./caretaking { change_bin, open_file, reason_label, remove_object, rename_object }
+import ./caretaking { change_bin, choose_file, reason_label, remove_object, rename_object }
 import ./examples { small_list }
 import ./hosting { FakeSite }
 import ./navigation { Screen }
@@ -76,7 +76,7 @@ fn open_after(history: History) -> BrowserTab {
 
   match history {
     :removal_undone => tab.click("Undo")
-    :file_opened => open_file(tab, list_file.write(list_file.sample()).bytes)
+    :file_opened => choose_file(tab, list_file.write(list_file.sample()).bytes)
     :restored => tab.click("Restore the sample")
     :erased_elsewhere => tab.store(:local, "list", none)
     :damaged_while_open | :damaged_and_reloaded => tab.store(:local, "list", "?")
@@ -124,6 +124,20 @@ test "every screen says so just when the sample is in use, and none calls it the
 }
 
 const refusal = "The saved list can’t be read. Open a list or restore the sample first."
+
+test "a saved list that gives a part two bins isn't used, and the page says so" {
+  tab = open_caretaker_with_own(small_list())
+  saved = saved_list(tab)
+  tab.store(:local, "list", saved.replace("Duck", "Bag"))
+  expect tab.has_text(css(".page > .alert"), "saved list couldn’t be read")
+
+  // An open page keeps the last list that it could read, and a new one falls back to the sample.
+  expect tab.has_text(css(".totals"), "10 objects in 12 parts.")
+  tab.reload()
+  show_screen(tab, "Caretaker")
+  expect tab.has_text(css(".page > .alert"), "saved list couldn’t be read")
+  expect tab.has_text(css(".totals"), "48 objects in 62 parts.")
+}
 
 test "an unreadable list can't be edited until the caretaker agrees to replace it" {
   tab = open_with_own(list_file.sample())
@@ -226,7 +240,7 @@ test "no edit changes an unreadable list, whatever the damage and whenever it wa
     }
 
     // A file only replaces it after a yes, and then edits are saved again.
-    open_file(tab, list_file.write(small_list()).bytes)
+    choose_file(tab, list_file.write(small_list()).bytes)
     expect saved_list(tab) == damaged
     tab.click("Replace the list")
     rename_object(tab, "Bag", "Sack")
@@ -241,7 +255,7 @@ test "an unreadable list can be replaced by a download of the list that's still 
   show_screen(tab, "Caretaker")
   tab.click("Download")
   tab.store(:local, "list", "?", is_heard: each(true, false))
-  open_file(tab, tab.downloads()[0].body)
+  choose_file(tab, tab.downloads()[0].body)
   tab.click("Replace the list")
   expect saved_list(tab) == good and not tab.is_visible(warning)
 }
@@ -254,7 +268,7 @@ test "the caretaker is only told that a download keeps the list if it would" {
   show_screen(tab, "Caretaker")
   match each("the sample", "a file") {
     "the sample" => tab.click("Restore the sample")
-    else => open_file(tab, list_file.write(small_list()).bytes)
+    else => choose_file(tab, list_file.write(small_list()).bytes)
   }
 
   expect tab.has_text(css("dialog"), "To keep it, download it first.") != is_damaged

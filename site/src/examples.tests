@@ -39,6 +39,13 @@ pub fn small_list() -> Catalog {
   Catalog.of([yoghurt] + others)
 }
 
+// A list that was saved before names that look alike were refused.
+pub fn list_with_twins() -> Catalog {
+  names: List<Name> = ["Jam jar", "Jam  jar", "Tea tin", "Tea  tin"]
+  items = names.map(name => Item { body: Part { ..bag, name } }) + [Item { body: duck }]
+  Catalog.from_stand_in(items) else panic("the list was lost")
+}
+
 // The list with one object in another bin.
 pub fn with_new_bin(list: Catalog, name: Str, bin: Bin) -> Catalog {
   var edited = list

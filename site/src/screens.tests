@@ -8,6 +8,8 @@ pub fn show_screen(tab: BrowserTab, label: Str) { tab.click(css("[role=tab]", te
 // test finds is a new one.
 pub fn wait_until_messages_go() { wait(11s) }
 
+pub fn rows(tab: BrowserTab) -> List<Text> { tab.texts(css("tbody tr")) }
+
 // The bin that the Caretaker screen gives a part.
 pub fn bin_of(tab: BrowserTab, name: Str) -> Text {
   show_screen(tab, "Caretaker")

@@ -90,7 +90,7 @@ fn small_lists() -> List<Catalog> {
   lists.filter_map(items => Catalog.from_stand_in(items))
 }
 
-// The ticket's rule, with no thought for names that are taken.
+// Revert as README.md has it, with no thought for names that are taken.
 fn modeled(difference: comparison.Difference, own: Catalog, published: Catalog) -> List<Item> {
   row = match difference {
     :added(it) | :changed(_, it) | :removed(it) => it
@@ -102,7 +102,7 @@ fn modeled(difference: comparison.Difference, own: Catalog, published: Catalog) 
   own.items.flat_map(it => if it.body.name == name { theirs } else { [it] })
 }
 
-test "each difference between two small lists is reverted as the ticket says, unless a name clashes" {
+test "each difference between two small lists is reverted as modeled, unless a name clashes" {
   lists = small_lists()
   for own in lists {
     for published in lists {

@@ -2,7 +2,7 @@
 import json
 import test_server { text_response }
 import test_tabs { css, open_tab }
-import ../caretaking { make_four_edits, open_file }
+import ../caretaking { choose_file, make_four_edits }
 import ../catalog { Catalog }
 import ../examples { our_list, small_list, with_new_bin }
 import ../hosting { FakeSite, download_of }
@@ -61,7 +61,7 @@ test "an opened file differs too, also from a list that there was no room to cop
   Server.reply = download_of(small_list())
   tab.reload()
   expect notices(tab).is_empty()
-  open_file(tab, list_file.write(with_new_bin(small_list(), "Bag", :black)).bytes)
+  choose_file(tab, list_file.write(with_new_bin(small_list(), "Bag", :black)).bytes)
   tab.click("Replace the list")
   expect notices(tab) == [differs_sentence] and differences(tab) == ["Bag Changed Yellow to Black"]
 }

@@ -1,11 +1,83 @@
-// What's in sight in the editor. caretaker.tests has what it does to the list.
+// The editor's fields, its refusals, and what's in sight in it. saving.tests has what Save does to
+// the list, removal.tests has “Remove this object”, and two_editors.tests has edits in two tabs.
 import test_tabs { BoundingBox, BrowserTab, css, wait }
-import ../caretaking { field, reason_label, remove_object }
+import ../caretaking { field, reason_label, remove_object, rename_object }
+import ../examples { list_with_twins, small_list }
 import ../hosting { FakeSite }
-import ../screens { is_within, window_of }
-import ../visits { open_caretaker }
+import ../screens { is_within, rows, show_screen, window_of }
+import ../visits { open_caretaker, open_caretaker_with_own }
 
 with test_tabs, Server = FakeSite {}
+
+test "an object with a lid can be added, once each part has a name and a bin" {
+  tab = open_caretaker_with_own(small_list())
+  tab.click("Add an object")
+  tab.click("Save")
+  expect tab.texts(css("[role=alert].alert")) == ["Give the object a name of up to 40 characters."]
+  tab.type("Name", " Mustard jar ")
+  tab.type("Material", "Glass")
+  tab.type("Dirt", "Very dirty")
+  tab.click("Save")
+  expect tab.is_visible("Choose the right bin for the object.")
+  tab.type("Right bin", "Glass bank (Altglas)")
+  tab.click("It has a lid that comes off")
+  tab.type(field(:lid, "Name"), "Mustard lid")
+  tab.click("Save")
+  expect tab.is_visible("Choose the right bin for the lid.")
+  tab.type(field(:lid, "Right bin"), "Yellow (Gelbe Tonne)")
+  tab.click("Save")
+  tab.reload()
+  show_screen(tab, "Caretaker")
+  expect rows(tab)[12..] == [
+    "Mustard jar Glass Packaging Very dirty Glass bank",
+    "Mustard lid Lid of Mustard jar Plastic Packaging Clean Yellow",
+  ]
+}
+
+test "each of the editor's fields reaches the list, for a sleeve too" {
+  tab = open_caretaker_with_own(small_list())
+  tab.click("Edit Bag")
+  tab.click("It has a sleeve that comes off")
+  for (label, typed) in [
+    ("Name", "Tag"),
+    ("Right bin", "Black (Restmüll)"),
+    ("Material", "Fabric"),
+    ("Purpose", "Hygiene"),
+    ("Dirt", "A bit dirty"),
+    ("Picture", "Film"),
+    (reason_label, "Sewn."),
+  ] {
+    tab.type(field(:sleeve, label), typed)
+  }
+
+  tab.click("Save")
+  expect rows(tab)[3..5] == [
+    "Bag Plastic Packaging Clean Yellow",
+    "Tag Sleeve of Bag Sewn. Fabric Hygiene A bit dirty Black",
+  ]
+  expect tab.count(css("tbody tr:nth-child(5) [href='#art-film']")) == 1
+}
+
+test "a name that's taken is refused, and Cancel changes nothing" {
+  tab = open_caretaker_with_own(small_list())
+  before = rows(tab)
+  rename_object(tab, "Bag", "FOIL")
+  expect tab.is_visible("“Foil” is on the list already, and a part can have only one bin.")
+  tab.click("Cancel")
+  expect rows(tab) == before
+  tab.click("Edit Bag")
+  expect tab.value("Name") == "Bag"
+}
+
+test "names that look alike can be put right one pair at a time" {
+  tab = open_caretaker_with_own(list_with_twins())
+  tab.click(css("tbody tr:nth-child(2) button"))
+  tab.click("Save")
+  expect tab.is_visible(css("#problem"))
+  tab.type("Name", "Honey jar")
+  tab.click("Save")
+  expect tab.texts(css("tbody strong")) == ["Jam jar", "Honey jar", "Tea tin", "Tea tin", "Duck"]
+}
 
 test "Save and Cancel show without scrolling, for an object with three parts" {
   (width, height) = each((1280, 800), (360, 740))

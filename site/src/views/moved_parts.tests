@@ -1,6 +1,6 @@
 import json
 import test_tabs { BrowserTab, css, open_blank_tab }
-import ../caretaking { change_bin, open_file }
+import ../caretaking { change_bin, choose_file }
 import ../drill { Drill }
 import ../examples { corrected_list, our_list, with_new_bin }
 import ../hosting { FakeSite, download_of }
@@ -73,7 +73,7 @@ test "a round carries on under a new list, and the resident hears of it however 
     "edited" => change_bin(tab, "Rubber duck", "Yellow (Gelbe Tonne)")
     else => {
       show_screen(tab, "Caretaker")
-      open_file(tab, list_file.write(our_list()).bytes)
+      choose_file(tab, list_file.write(our_list()).bytes)
       tab.click("Replace the list")
     }
   }

@@ -1,14 +1,14 @@
-// Undo puts a removed object back where it was.
+// Removing an object, and undoing that.
 import test_tabs { BrowserTab, css }
-import ../caretaking { add_object, downloaded_file, remove_object }
+import ../caretaking { add_object, downloaded_file, remove_object, rename_object }
 import ../catalog { Catalog }
-import ../examples { bag, duck, news, our_list, peel, yoghurt }
+import ../examples { bag, duck, list_with_twins, news, our_list, peel, small_list, yoghurt }
 import ../hosting { FakeSite, download_of }
-import ../screens { show_screen }
-import ../visits { as_saved, open_caretaker, open_caretaker_with_own }
+import ../screens { rows, show_screen }
+import ../visits { after, as_saved, open_caretaker, open_caretaker_with_own }
 import ../waste { Item }
 
-with test_tabs, Server = FakeSite { reply: download_of(our_list()) }
+with test_tabs, Server = FakeSite {}
 
 // F8 goes to the newest message's button.
 fn undo_latest(tab: BrowserTab) {
@@ -16,7 +16,18 @@ fn undo_latest(tab: BrowserTab) {
   tab.press("enter")
 }
 
+test "a removal can be undone, which brings its answers back" {
+  tab = open_caretaker_with_own(small_list(), progress: after([("Foil", :yellow), ("Bag", :black)]))
+  remove_object(tab, "Cup")
+  expect tab.has_text(css(".totals"), "9 objects in 9 parts.")
+  show_screen(tab, "Your rules")
+  expect tab.has_text(css(".score"), "agrees with 0 of your 1 answer.")
+  tab.click("Undo")
+  expect tab.has_text(css(".score"), "agrees with 1 of your 2 answers.")
+}
+
 test "a removed object comes back in its row, also after a reload" {
+  Server.reply = download_of(our_list())
   tab = open_caretaker()
   before = downloaded_file(tab)
   remove_object(tab, "Toothbrush")
@@ -32,14 +43,40 @@ test "a removed object comes back in its row, also after a reload" {
   expect downloaded_file(tab) == before
 }
 
+test "a removal can't be undone once its name has been given to another part" {
+  tab = open_caretaker_with_own(small_list())
+  remove_object(tab, "Duck")
+  rename_object(tab, "Bag", "Duck")
+  tab.click("Undo")
+  expect tab.is_visible("It can’t come back, since “Duck” is on the list again.")
+  expect rows(tab).filter(row => row.starts_with("Duck")) == ["Duck Plastic Packaging Clean Yellow"]
+}
+
 test "a refused Undo names the part that's in the way, as the list spells it" {
   name = each("TOOTHBRUSH", "Toothbrush")
+  Server.reply = download_of(our_list())
   tab = open_caretaker()
   remove_object(tab, "Toothbrush")
   add_object(tab, name, "Black (Restmüll)")
   tab.click("Undo")
   expect tab.is_visible("It can’t come back, since “{name}” is on the list again.")
   expect tab.has_text(css(".totals"), "48 objects in 62 parts.")
+}
+
+test "a removal can be undone in a list where other names look alike" {
+  tab = open_caretaker_with_own(list_with_twins())
+  remove_object(tab, "Duck")
+  tab.click("Undo")
+  expect tab.texts(css("tbody strong")) == ["Jam jar", "Jam jar", "Tea tin", "Tea tin", "Duck"]
+}
+
+test "Undo doesn't bring back one of two names that look alike" {
+  tab = open_caretaker_with_own(list_with_twins())
+  tab.click(css("tbody tr:nth-child(2) button"))
+  tab.click("Remove this object")
+  tab.click("Undo")
+  expect tab.is_visible("It can’t come back, since “Jam jar” is on the list again.")
+  expect tab.texts(css("tbody strong")) == ["Jam jar", "Tea tin", "Tea tin", "Duck"]
 }
 
 const objects: List<Item> = [Item { body: bag }, yoghurt, Item { body: duck }]
@@ -53,6 +90,7 @@ type Missed = nothing | added_in_front | removed_in_front
 test "however objects are removed, undoing the latest first gives back each earlier list" {
   set_time_limit(120s)
   (way, missed, first) = (each(Way.all), each(Missed.all), each(0..objects.size))
+  Server.reply = download_of(our_list())
   tab = open_caretaker_with_own(Catalog.of([Item { body: news }] + objects))
   items = match missed {
     :nothing => [Item { body: news }] + objects

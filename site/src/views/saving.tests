@@ -1,17 +1,46 @@
-// Save changes what the caretaker changed, and nothing else.
+// What Save does to the list: it changes what the caretaker changed, and nothing else.
 import test_server { text_response }
 import test_tabs { BrowserTab, css, open_tab }
-import ../caretaking { change_bin, downloaded_file, field, reason_label }
+import ../caretaking { change_bin, downloaded_file, field, reason_label, rename_object }
 import ../examples { our_list, small_list, with_new_bin }
 import ../hosting { FakeSite, download_of }
 import ../list_file
 import ../screens {
-  bin_of, differences, notices, sample_sentence, show_screen, wait_until_messages_go,
+  bin_of, differences, notices, rows, sample_sentence, show_screen, wait_until_messages_go,
 }
-import ../visits { open_caretaker, open_round_without_own_list, open_with_own }
+import ../visits {
+  after, open_caretaker, open_caretaker_with_own, open_round_without_own_list, open_with_own,
+}
 import ../waste { Role }
 
 with test_tabs, Server = FakeSite {}
+
+test "a new bin on the list changes the marks and the counterexamples, but not the rule" {
+  tab = open_caretaker_with_own(small_list(), progress: after([
+    ("Bag", :yellow), ("Tub", :yellow), ("Duck", :yellow), ("News", :blue), ("Band", :blue),
+  ]))
+  change_bin(tab, "Duck", "Yellow (Gelbe Tonne)")
+  show_screen(tab, "Your rules")
+  expect tab.has_text(css(".score"), "agrees with 5 of your 5 answers")
+  expect tab.texts(css(".quote h3, .count strong, .broken .name"))
+    == ["“Anything plastic goes in yellow.”", "3 of your 3 answers", "Brush", "Dryer"]
+}
+
+test "an edit is only called saved if the browser had room for it" {
+  tab = open_caretaker_with_own(small_list())
+  tab.set_storage_full(true)
+  rename_object(tab, "Bag", "Sack")
+  expect tab.is_visible("Your changes couldn't be saved on this device.")
+  expect not tab.is_visible("Saved “Sack”.")
+  tab.set_storage_full(false)
+  tab.click("Edit Sack")
+  tab.type("Dirt", "Very dirty")
+  tab.click("Save")
+  expect tab.is_visible("Saved “Sack”.")
+  tab.reload()
+  show_screen(tab, "Caretaker")
+  expect rows(tab)[3] == "Sack Plastic Packaging Very dirty Yellow"
+}
 
 fn save_unchanged(tab: BrowserTab) {
   wait_until_messages_go()
