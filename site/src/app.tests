@@ -1,5 +1,7 @@
 import test_tabs { BrowserTab, css, open_tab, wait }
-import ./hosting { FakeSite }
+import ./catalog { Catalog }
+import ./hosting { FakeSite, download_of }
+import ./list_file
 import ./picture { Picture }
 import ./screens { show_screen }
 import ./visits { open_round_on_small_list, saved_throws, sort_by_material }
@@ -12,6 +14,15 @@ test "every picture and every kind of dirt has a drawing" {
   for name in Picture.all.map(picture => picture.name) + ["a_bit_dirty", "very_dirty"] {
     expect tab.count(css(".library:has(#art-{name})")) == 1
   }
+}
+
+test "the welcome screen's shelf has seven objects, or fewer from a short list" {
+  tab = open_tab("/")
+  expect tab.count(css(".shelf > svg")) == 7
+  toothbrush = list_file.sample().item("Toothbrush") else panic("the sample has a toothbrush")
+  Server.reply = download_of(Catalog.of([toothbrush]))
+  tab.reload()
+  expect tab.count(css(".shelf > svg")) == 1
 }
 
 test "a first visit starts a round of twelve" {

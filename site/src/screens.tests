@@ -10,6 +10,13 @@ pub fn wait_until_messages_go() { wait(11s) }
 
 pub fn rows(tab: BrowserTab) -> List<Text> { tab.texts(css("tbody tr")) }
 
+// Narrows the screen's table, and gives the names of the parts that are found.
+pub fn search(tab: BrowserTab, words: Str) -> List<Text> {
+  tab.type(css("input[type=search]"), words)
+  wait(1s)
+  tab.texts(css("tbody .part-label strong"))
+}
+
 // The bin that the Caretaker screen gives a part.
 pub fn bin_of(tab: BrowserTab, name: Str) -> Text {
   show_screen(tab, "Caretaker")

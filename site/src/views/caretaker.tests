@@ -1,9 +1,9 @@
 // The Caretaker screen's table. search.tests has more on its search.
-import test_tabs { css, wait }
+import test_tabs { css }
 import ../caretaking { remove_object }
 import ../examples { small_list }
 import ../hosting { FakeSite }
-import ../screens { rows, show_screen, wait_until_messages_go }
+import ../screens { rows, search, show_screen, wait_until_messages_go }
 import ../visits { open_caretaker_with_own }
 
 with test_tabs, Server = FakeSite {}
@@ -16,8 +16,7 @@ test "each part has a row, and a lid says what it's on" {
     "Foil Lid of Cup Metal Packaging A bit dirty Yellow",
     "Band Sleeve of Cup Paper Packaging Clean Blue",
   ]
-  tab.type(css("input[type=search]"), "dryer")
-  wait(1s)
+  _ = search(tab, "dryer")
   expect rows(tab) == ["Dryer Plastic Electrical Clean Take-back"]
 }
 

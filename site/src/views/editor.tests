@@ -2,9 +2,11 @@
 // the list, removal.tests has “Remove this object”, and two_editors.tests has edits in two tabs.
 import test_tabs { BoundingBox, BrowserTab, css, wait }
 import ../caretaking { field, reason_label, remove_object, rename_object }
+import ../catalog { Catalog }
 import ../examples { list_with_twins, small_list }
-import ../hosting { FakeSite }
-import ../screens { is_within, rows, show_screen, window_of }
+import ../hosting { FakeSite, download_of }
+import ../list_file
+import ../screens { is_within, rows, search, show_screen, window_of }
 import ../visits { open_caretaker, open_caretaker_with_own }
 
 with test_tabs, Server = FakeSite {}
@@ -67,6 +69,57 @@ test "a name that's taken is refused, and Cancel changes nothing" {
   expect rows(tab) == before
   tab.click("Edit Bag")
   expect tab.value("Name") == "Bag"
+}
+
+fn open_jam_jar() -> BrowserTab {
+  tab = open_caretaker()
+  _ = search(tab, "Jam jar")
+  tab.click("Edit Jam jar")
+  tab
+}
+
+test "a lid's name is refused if it's taken or blank, until the lid is switched off" {
+  tab = open_jam_jar()
+  for (name, refusal) in [
+    ("Honey jar lid", "“Honey jar lid” is on the list already, and a part can have only one bin."),
+    (" ", "Give the lid a name of up to 40 characters."),
+  ] {
+    tab.type(field(:lid, "Name"), name)
+    tab.click("Save")
+    expect tab.texts(css("#problem")) == [refusal]
+  }
+
+  tab.click("It has a lid that comes off")
+  tab.click("Save")
+  expect not tab.is_visible(css(".editor"))
+  expect tab.has_text(css(".totals"), "48 objects in 61 parts.")
+}
+
+test "a lid that's switched off and on again keeps what was typed" {
+  tab = open_jam_jar()
+  tab.type(field(:lid, "Name"), "Twist lid")
+  tab.click("It has a lid that comes off")
+  expect not tab.is_visible(field(:lid, "Name"))
+  tab.click("It has a lid that comes off")
+  expect tab.value(field(:lid, "Name")) == "Twist lid"
+}
+
+fn lid_pictures(tab: BrowserTab) -> List<Text> {
+  tab.texts(field(:lid, css("select:has([value=flat_lid]) option")))
+}
+
+test "a lid is offered the pictures of lids, and any other that its list gives it" {
+  expect lid_pictures(open_jam_jar())
+    == ["Coffee lid", "Crown cap", "Flat lid", "Foil lid", "Screw cap"]
+
+  var items = list_file.sample().items
+  for edit item in items {
+    if item.body.name == "Jam jar" and edit item.lid is some(lid) { lid.picture = :cup }
+  }
+
+  Server.reply = download_of(Catalog.of(items))
+  expect lid_pictures(open_jam_jar())
+    == ["Coffee lid", "Crown cap", "Cup", "Flat lid", "Foil lid", "Screw cap"]
 }
 
 test "names that look alike can be put right one pair at a time" {

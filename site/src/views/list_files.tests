@@ -1,8 +1,8 @@
 // Opening a list's file, and downloading one. ../list_file.tests has the format itself.
 import test_tabs { BrowserTab, css }
-import ../caretaking { choose_file }
+import ../caretaking { choose_file, downloaded_file, remove_object }
 import ../examples { list_with_twins, small_list }
-import ../hosting { FakeSite }
+import ../hosting { FakeSite, download_of }
 import ../screens { rows, show_screen }
 import ../visits { open_caretaker, open_caretaker_with_own }
 
@@ -35,6 +35,16 @@ test "a file that can't be used says why, and leaves the list alone" {
   choose_file(tab, [0x4d, 0xfc, 0x6c, 0x6c])
   expect tab.has_text(css(".toast"), "That file can’t be used. Save it as “CSV UTF-8”.")
   expect tab.has_text(css(".totals"), "10 objects in 12 parts.")
+}
+
+test "a file that repeats a name in other capitals is refused, and the sample stays" {
+  tab = open_caretaker()
+  file = list_file.write(list_file.sample()) + "TOOTHBRUSH,body,,plastic,hygiene,clean,black,,\r\n"
+  choose_file(tab, file.bytes)
+  expect tab.is_visible(
+    "That file can’t be used. “TOOTHBRUSH” is listed twice, and a part can have only one bin."
+  )
+  expect tab.is_visible("The sample list") and tab.stored(:local, "list") is none
 }
 
 fn gherkins(bin: Str) -> Text {
@@ -136,4 +146,14 @@ test "a download either opens on another device as the same list, or comes with 
     phone.click("Replace the list")
     expect phone.stored(:local, "list") == tab.stored(:local, "list")
   }
+}
+
+test "a list can't be downloaded while it's empty" {
+  toothbrush = list_file.sample().item("Toothbrush") else panic("the sample has a toothbrush")
+  Server.reply = download_of(Catalog.of([toothbrush]))
+  tab = open_caretaker()
+  remove_object(tab, "Toothbrush")
+  expect tab.is_disabled("Download")
+  tab.click("Undo")
+  expect list_file.read(downloaded_file(tab)).items == [toothbrush]
 }

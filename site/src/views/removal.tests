@@ -4,7 +4,7 @@ import ../caretaking { add_object, downloaded_file, remove_object, rename_object
 import ../catalog { Catalog }
 import ../examples { bag, duck, list_with_twins, news, our_list, peel, small_list, yoghurt }
 import ../hosting { FakeSite, download_of }
-import ../screens { rows, show_screen }
+import ../screens { rows, search, show_screen }
 import ../visits { after, as_saved, open_caretaker, open_caretaker_with_own }
 import ../waste { Item }
 
@@ -60,6 +60,28 @@ test "a refused Undo names the part that's in the way, as the list spells it" {
   add_object(tab, name, "Black (Restmüll)")
   tab.click("Undo")
   expect tab.is_visible("It can’t come back, since “{name}” is on the list again.")
+  expect tab.has_text(css(".totals"), "48 objects in 62 parts.")
+}
+
+test "a removal can't be undone once its lid's name has been given to an object" {
+  tab = open_caretaker()
+  _ = search(tab, "Jam jar")
+  remove_object(tab, "Jam jar")
+  add_object(tab, "JAM JAR LID", "Yellow (Gelbe Tonne)")
+  tab.click("Undo")
+  expect tab.is_visible("It can’t come back, since “JAM JAR LID” is on the list again.")
+  expect tab.has_text(css(".totals"), "48 objects in 61 parts.")
+}
+
+test "a removal can't be undone once the sample has been restored, and that stays a sample" {
+  tab = open_caretaker()
+  remove_object(tab, "Toothbrush")
+  tab.click("Restore the sample")
+  expect tab.is_visible("Go back to the sample list?")
+  tab.click("Replace the list")
+  tab.click("Undo")
+  expect tab.is_visible("It can’t come back, since “Toothbrush” is on the list again.")
+  expect tab.is_visible("The sample list")
   expect tab.has_text(css(".totals"), "48 objects in 62 parts.")
 }
 

@@ -6,7 +6,7 @@ import ../drill { Drill }
 import ../examples { peel, plastic_is_yellow, small_list }
 import ../hosting { FakeSite }
 import ../screens { show_screen }
-import ../visits { after, open_with_own, saved_throws }
+import ../visits { after, open_round_without_own_list, open_with_own, saved_throws }
 import ../waste { Bin, Item }
 
 with test_tabs, Server = FakeSite {}
@@ -59,6 +59,15 @@ test "no rule is made up from too little" {
   expect open_rules([("Cup", :yellow), ("Bag", :yellow)]).is_visible("No rule stands out yet")
 }
 
+test "a round that shows no rule still leads to the score" {
+  tab = open_round_without_own_list(["Jam jar"])
+  expect tab.texts(css(".prompt")) == ["Jam jar: this one comes apart."]
+  for button in ["Pull off the lid", "Yellow", "Glass bank"] { tab.click(button) }
+  expect tab.is_visible("No rule stands out yet, but you can see how you did.")
+  tab.click("See how I did")
+  expect tab.texts(css(".score")) == ["The sample list agrees with 2 of your 2 answers."]
+}
+
 test "a round of the sample leads to a rule, with only some of its many counterexamples" {
   tab = open_tab("/")
   tab.click("Start sorting")
@@ -95,6 +104,23 @@ test "counterexamples are marked one at a time, and the rule's count follows" {
     == ["Not yellow", "Dryer: it goes to take-back."]
   expect tab.texts(css(".prompt")) == ["You chose yellow, and the list says take-back."]
   expect tab.texts(css(".count strong, .progress")) == ["4 of your 6 answers", "2 of 3 sorted"]
+}
+
+test "four of the sample's counterexamples are dealt, the untried first, and their answers count" {
+  tab = open_round_without_own_list([
+    "Carrier bag", "Grape punnet", "Toothbrush", "Newspaper", "Envelope",
+  ])
+  for bin in ["Yellow", "Yellow", "Yellow", "Blue", "Blue"] { tab.click(bin) }
+  tab.click("Show me my rule")
+  tab.click("Sort 4 counterexamples")
+  for name in ["Deposit water bottle", "Rubber duck", "Cracked bucket", "Washing-up sponge"] {
+    expect tab.texts(css(".tag strong")) == [name]
+    tab.click("Black")
+    tab.click("Next")
+  }
+
+  expect tab.texts(css(".count strong")) == ["3 of your 7 answers"]
+  expect tab.is_visible("Those answers count too, so your rule may have changed.")
 }
 
 test "a verdict goes once the list no longer makes its part a counterexample" {

@@ -1,21 +1,14 @@
 // Searching “All your answers” and the Caretaker screen's list.
-import test_tabs { BrowserTab, css, wait }
+import test_tabs { css }
 import unicode
 import ../catalog { Catalog }
 import ../examples { band, cup, foil }
 import ../hosting { FakeSite }
-import ../screens { show_screen }
+import ../screens { search, show_screen }
 import ../visits { after, open_caretaker, open_round_without_own_list, open_with_own }
 import ../waste { Bin, Dirt, Item, Material, Part, Purpose }
 
 with test_tabs, Server = FakeSite {}
-
-// The names of the parts that are found.
-fn search(tab: BrowserTab, words: Str) -> List<Text> {
-  tab.type(css("input[type=search]"), words)
-  wait(1s)
-  tab.texts(css("tbody .part-label strong"))
-}
 
 test "answers are found by their bins, traits, reasons and marks" {
   tab = open_round_without_own_list([
