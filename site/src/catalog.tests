@@ -1,4 +1,5 @@
 import ./examples { bag, brush, cup, foil, small_list, yoghurt }
+import ./waste { Name }
 
 test "a lid has a bin of its own, and leads back to its object" {
   list = small_list()
@@ -39,6 +40,26 @@ test "an object's own parts need different names" {
   expect list.put(Item { body: cup, lid: Part { ..foil, name: "CUP" } }, yoghurt) fails NameTaken {
     name: "CUP",
   }
+}
+
+fn named(name: Name) -> Part { Part { ..bag, name } }
+
+test "a new list is refused for a repeated name before one that only looks alike" {
+  names: List<Name> = ["Jam jar", "JAM  JAR", "Tin", "TIN", "tin"]
+  items = names.map(name => Item { body: named(name) })
+  expect Catalog.of(items) fails NameTaken { name: "TIN" }
+  expect Catalog.of(items[..3]) fails NameTaken { name: "JAM  JAR" }
+}
+
+test "a refused object is told the first name in its way, or else which of its own names clash" {
+  (item, blamed) = each(
+    (Item { body: named("BRUSH"), lid: named("brush"), sleeve: named("BAG") }, "Bag"),
+    (Item { body: named("Jam jar"), lid: named("JAM  JAR"), sleeve: named("jam jar") }, "jam jar"),
+    (Item { body: named("Tin"), lid: named("Jam jar"), sleeve: named("JAM  JAR") }, "Jam jar"),
+  )
+  var list = Catalog.of([Item { body: bag }, yoghurt, Item { body: brush }])
+  expect list.put(item, each(none, some(yoghurt))) fails NameTaken { name: blamed }
+  expect list.insert(item, 1) fails NameTaken { name: blamed }
 }
 
 test "an edited object keeps its place, and a new one goes last" {

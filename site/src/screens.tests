@@ -8,6 +8,14 @@ pub fn show_screen(tab: BrowserTab, label: Str) { tab.click(css("[role=tab]", te
 // test finds is a new one.
 pub fn wait_until_messages_go() { wait(11s) }
 
+// The message has just come, and goes after this long.
+pub fn expect_shown_for(tab: BrowserTab, message: Str, time: Duration) {
+  wait(time - 500ms)
+  expect tab.is_visible(message)
+  wait(1s)
+  expect not tab.is_visible(message)
+}
+
 pub fn rows(tab: BrowserTab) -> List<Text> { tab.texts(css("tbody tr")) }
 
 // Narrows the screen's table, and gives the names of the parts that are found.

@@ -4,7 +4,7 @@ import ../caretaking { add_object, downloaded_file, remove_object, rename_object
 import ../catalog { Catalog }
 import ../examples { bag, duck, list_with_twins, news, our_list, peel, small_list, yoghurt }
 import ../hosting { FakeSite, download_of }
-import ../screens { rows, search, show_screen }
+import ../screens { expect_shown_for, rows, search, show_screen }
 import ../visits { after, as_saved, open_caretaker, open_caretaker_with_own }
 import ../waste { Item }
 
@@ -83,6 +83,14 @@ test "a removal can't be undone once the sample has been restored, and that stay
   expect tab.is_visible("It can’t come back, since “Toothbrush” is on the list again.")
   expect tab.is_visible("The sample list")
   expect tab.has_text(css(".totals"), "48 objects in 62 parts.")
+}
+
+test "a refused Undo says why for five seconds" {
+  tab = open_caretaker()
+  remove_object(tab, "Toothbrush")
+  add_object(tab, "Toothbrush", "Black (Restmüll)")
+  tab.click("Undo")
+  expect_shown_for(tab, "It can’t come back, since “Toothbrush” is on the list again.", 5s)
 }
 
 test "a removal can be undone in a list where other names look alike" {

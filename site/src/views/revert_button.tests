@@ -7,8 +7,8 @@ import ../examples { bag, our_list, with_new_bin }
 import ../hosting { FakeSite, download_of }
 import ../list_file
 import ../screens {
-  bin_of, differences, differs_sentence, is_within, notices, show_screen, wait_until_messages_go,
-  window_of,
+  bin_of, differences, differs_sentence, expect_shown_for, is_within, notices, show_screen,
+  wait_until_messages_go, window_of,
 }
 import ../visits {
   as_saved, open_caretaker, open_caretaker_with_own, open_round_without_own_list, saved_list,
@@ -318,6 +318,19 @@ test "neither Revert nor its Undo saves over a list that can't be read" {
     tab,
     button,
     "The saved list can’t be read. Open a list or use the published list first.",
+  )
+}
+
+test "a refused Revert, or its refused Undo, says why for ten seconds" {
+  button = each("Revert Toothbrush", "Undo")
+  tab = open_with_four_edits()
+  if button == "Undo" { tab.click("Revert Toothbrush") }
+  tab.store(:local, "list", "?")
+  tab.click(button)
+  expect_shown_for(
+    tab,
+    "The saved list can’t be read. Open a list or use the published list first.",
+    10s,
   )
 }
 
