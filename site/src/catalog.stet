@@ -52,38 +52,97 @@ pub spec fn is_fair_to_blame(name: Str, item: Item, others: [Item]) -> Bool {
 
 pub data NameTaken { name: Text }
 
-// To a resident, two names that only differ in what isn't shown would be one part with two bins.
+// The positions of two keys that are the same.
+data Repeat { first: Size, again: Size }
+
+fn first_repeat(keys: [Text]) -> Repeat? {
+  claim (result is none) == every later in 0..keys.size {
+    every earlier in 0..later { keys[earlier] != keys[later] }
+  }
+
+  claim if result is some(it) {
+    it.first < it.again < keys.size and keys[it.first] == keys[it.again]
+  }
+
+  var seen = Map<Text, Size>()
+  for at, key in keys {
+    invariant every other: Text { seen.has(other) == keys[..at].has(other) }
+    invariant every other, first in seen { first < at and keys[first] == other }
+    invariant every later in 0..at {
+      every earlier in 0..later { keys[earlier] != keys[later] }
+    }
+
+    if seen.get(key) is some(first) { return Repeat { first, again: at } }
+    seen[key] = at
+  }
+
+  none
+}
+
+// No list may repeat a name. Of the three ways to make one, this refuses nothing else, since a list
+// that was saved with look-alikes must stay readable.
+fn Catalog.allowing_lookalikes(take items: List<Item>) -> Catalog {
+  claim succeeds == has_distinct_names(items.flat_map(item => item.parts()))
+  claim if succeeds { result.items == items }
+
+  parts = items.flat_map(item => item.parts())
+  if first_repeat(parts.map(part => unicode.name_key(part.name))) is some(repeat) {
+    fail NameTaken { name: parts[repeat.again].name }
+  }
+
+  Catalog { items, parts }
+}
+
+// For a new list. To a resident, two names that look alike would be one part with two bins.
 pub fn Catalog.of(take items: List<Item>) -> Catalog {
   claim succeeds == can_tell_apart(items.flat_map(item => item.parts()))
   claim if succeeds { result.items == items }
 
-  list = Catalog.restore(items)
-  shown = list.parts.map(part => as_shown(part.name))
-  var seen = Set<Text>()
-  for at, name in shown {
-    invariant every other: Text { seen.has(other) == shown[..at].has(other) }
-    invariant every later in 0..at {
-      every earlier in 0..later { shown[earlier] != shown[later] }
-    }
-
-    if not seen.add(name) { fail NameTaken { name: list.parts[at].name } }
+  list = Catalog.allowing_lookalikes(items)
+  if first_repeat(list.parts.map(part => as_shown(part.name))) is some(repeat) {
+    fail NameTaken { name: list.parts[repeat.again].name }
   }
 
   list
 }
 
-// This allows names that look alike, since a list that was saved with some must stay readable.
-fn Catalog.restore(take items: List<Item>) -> Catalog {
-  claim succeeds == has_distinct_names(items.flat_map(item => item.parts()))
-  claim if succeeds { result.items == items }
+// For an edit, which puts one object between others. A pair of look-alikes elsewhere in an older
+// list is no reason to refuse it.
+fn Catalog.refusing_lookalikes_of(item: Item, front: [Item], back: [Item]) -> Catalog {
+  claim succeeds == admits(front + [item] + back, item)
+  claim if succeeds { result.items == front + [item] + back }
+  claim if fails NameTaken(taken) { is_fair_to_blame(taken.name, item, front + back) }
 
-  parts = items.flat_map(item => item.parts())
-  keys = parts.map(part => unicode.name_key(part.name))
-  for at, key in keys {
-    if keys[..at].has(key) { fail NameTaken { name: parts[at].name } }
+  proof lookalike_is_own_or_other(item, front, back)
+  own = item.parts()
+  shown = own.map(part => as_shown(part.name))
+  others = (front + back).flat_map(it => it.parts())
+  if others.first_where(other => shown.has(as_shown(other.name))) is some(in_the_way) {
+    fail NameTaken { name: in_the_way.name }
   }
 
-  Catalog { items, parts }
+  // Only the object's own parts can still clash, with each other.
+  prove others.all(other => not own.any(part => as_shown(part.name) == as_shown(other.name)))
+  list = Catalog.allowing_lookalikes(front + [item] + back)
+  if first_repeat(shown) is some(repeat) { fail NameTaken { name: own[repeat.first].name } }
+
+  list
+}
+
+proof fn lookalike_is_own_or_other(item: Item, front: [Item], back: [Item]) {
+  spec parts = (front + [item] + back).flat_map(it => it.parts())
+  spec others = (front + back).flat_map(it => it.parts())
+  claim every part in item.parts() {
+    has_lookalike(part, parts)
+      == (has_lookalike(part, item.parts())
+        or others.any(it => as_shown(it.name) == as_shown(part.name)))
+  }
+
+  prove every part in item.parts() {
+    parts.count(it => as_shown(it.name) == as_shown(part.name))
+      == item.parts().count(it => as_shown(it.name) == as_shown(part.name))
+        + others.count(it => as_shown(it.name) == as_shown(part.name))
+  }
 }
 
 pub fn Catalog.part(self, name: Str) -> Part? {
@@ -142,28 +201,23 @@ pub fn Catalog.put(edit self, item: Item, replacing: Item?) {
     none => old @items + [item]
   }
 
-  spec parts = wanted.flat_map(it => it.parts())
   claim succeeds
-    == ((if replacing is some(original) { old @items.has(original) })
-      and has_distinct_names(parts)
-      and item.parts().all(part => not has_lookalike(part, parts)))
+    == ((if replacing is some(original) { old @items.has(original) }) and admits(wanted, item))
   claim if succeeds { @items == wanted }
   claim if fails NameTaken(taken) {
     is_fair_to_blame(taken.name, item, (old @items).filter(other => replacing != other))
   }
 
-  var items = @items
-  match replacing {
-    some(original) => {
-      at = items.find(original) else fail Outdated { name: original.body.name }
-      items[at] = item
-    }
-    none => items.push(item)
+  original = replacing else return @insert(item, @items.size)
+  at = @items.find(original) else fail Outdated { name: original.body.name }
+  (front, back) = (@items[..at], @items[at + 1..])
+  prove @items.filter(other => replacing != other) == front + back by {
+    objects_are_distinct(@items)
+    filter_all(front, other => replacing != other)
+    filter_all(back, other => replacing != other)
   }
 
-  self = Catalog.admitting(item, items) catch NameTaken(taken) {
-    fail taken.as_spelled_in(@items.filter(other => replacing != other), item)
-  }
+  self = Catalog.refusing_lookalikes_of(item, front, back)
 }
 
 // Adds `item` with `at` objects before it.
@@ -175,37 +229,7 @@ pub fn Catalog.insert(edit self, item: Item, at: Size) {
   claim if fails { identical(self, old self) } else { @items == wanted }
   claim if fails NameTaken(taken) { is_fair_to_blame(taken.name, item, old @items) }
 
-  var items = @items
-  items.insert(at, item)
-  self = Catalog.admitting(item, items) catch NameTaken(taken) {
-    fail taken.as_spelled_in(@items, item)
-  }
-}
-
-// Names the part of another object that's in the item's way. With none, two of its own parts clash.
-fn NameTaken.as_spelled_in(self, others: [Item], item: Item) -> NameTaken {
-  claim is_fair_to_blame(result.name, item, others)
-
-  wanted = item.parts().map(part => as_shown(part.name))
-  in_the_way = others.flat_map(it => it.parts()).first_where(it => wanted.has(as_shown(it.name)))
-  NameTaken { name: in_the_way?.name else @name }
-}
-
-// `items` includes the item. Other names may look alike in an older list, and that's no reason to
-// refuse this object.
-fn Catalog.admitting(item: Item, take items: List<Item>) -> Catalog {
-  claim succeeds == admits(items, item)
-  claim if succeeds { result.items == items }
-
-  edited = Catalog.restore(items)
-  for part in item.parts() {
-    shown = as_shown(part.name)
-    if edited.parts.count(other => as_shown(other.name) == shown) > 1 {
-      fail NameTaken { name: part.name }
-    }
-  }
-
-  edited
+  self = Catalog.refusing_lookalikes_of(item, @items[..at], @items[at..])
 }
 
 pub fn Catalog.remove(edit self, item: Item) {
@@ -214,7 +238,7 @@ pub fn Catalog.remove(edit self, item: Item) {
   claim @items == (old @items).filter(other => other != item)
 
   if not @items.has(item) { fail Outdated { name: item.body.name } }
-  self = Catalog.restore(@items.filter(other => other != item)) catch _ {
+  self = Catalog.allowing_lookalikes(@items.filter(other => other != item)) catch _ {
     panic("removing an object can't repeat a name")
   }
 }
@@ -228,6 +252,6 @@ pub Catalog is StandIn {
     claim (result is not none) == has_distinct_names(items.flat_map(item => item.parts()))
     claim if result is some(list) { list.items == items }
 
-    Catalog.restore(items) catch _ { return none }
+    Catalog.allowing_lookalikes(items) catch _ { return none }
   }
 }

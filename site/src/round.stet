@@ -40,7 +40,7 @@ pub fn Round.lineup(self, list: Catalog) -> List<Item> {
   }
 
   match @testing {
-    none => @names.filter_map(name => list.items.first_where(item => item.body.name == name))
+    none => @names.filter_map(name => list.item(name))
     some(rule) => @names
       .filter_map(name => list.part(name))
       .filter(part => rule.is_broken_by(part))
