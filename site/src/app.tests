@@ -1,5 +1,5 @@
 import test_tabs { BrowserTab, css, open_tab, wait }
-import ./catalog { Catalog }
+import ./examples { list_of }
 import ./hosting { FakeSite, download_of }
 import ./list_file
 import ./picture { Picture }
@@ -20,7 +20,7 @@ test "the welcome screen's shelf has seven objects, or fewer from a short list" 
   tab = open_tab("/")
   expect tab.count(css(".shelf > svg")) == 7
   toothbrush = list_file.sample().item("Toothbrush") else panic("the sample has a toothbrush")
-  Server.reply = download_of(Catalog.of([toothbrush]))
+  Server.reply = download_of(list_of([toothbrush]))
   tab.reload()
   expect tab.count(css(".shelf > svg")) == 1
 }

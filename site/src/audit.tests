@@ -3,6 +3,7 @@
 import random
 import test_tabs { BrowserTab, css }
 import ./catalog { Catalog }
+import ./examples { list_of }
 import ./finding { Answer }
 import ./hosting { FakeSite }
 import ./inference
@@ -27,7 +28,7 @@ fn visit(seed: Int) -> Visit {
     if rng.below(6) == 0 { item.body.bin = any_bin(edit rng) }
   }
 
-  list = Catalog.of(items)
+  list = list_of(items)
   var in_mind: List<Bin> = [], answers: List<Answer> = []
   for _ in Material.all { in_mind.push(any_bin(edit rng)) }
   for _ in 0..10 + rng.below(70) {

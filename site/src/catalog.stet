@@ -94,7 +94,7 @@ fn Catalog.allowing_lookalikes(take items: List<Item>) -> Catalog {
 }
 
 // For a new list. To a resident, two names that look alike would be one part with two bins.
-pub fn Catalog.of(take items: List<Item>) -> Catalog {
+pub fn Catalog.refusing_lookalikes(take items: List<Item>) -> Catalog {
   claim succeeds == can_tell_apart(items.flat_map(item => item.parts()))
   claim if succeeds { result.items == items }
 

@@ -1,8 +1,8 @@
-import ./examples { bag, band, cup, duck, foil, small_list, yoghurt }
+import ./examples { bag, band, cup, duck, foil, list_of, small_list, yoghurt }
 import ./waste { Item, Part }
 
 fn described(own: List<Item>, published: List<Item>) -> List<Text> {
-  differences(Catalog.of(own), Catalog.of(published)).map(it => match it {
+  differences(list_of(own), list_of(published)).map(it => match it {
     :added(_) => "+{it.name()}"
     :removed(_) => "-{it.name()}"
     :changed(before, after) => "{it.name()} {before.bin.name} {after.bin.name}"

@@ -1,4 +1,4 @@
-import ./examples { answer, brush, dryer, duck, plastic_is_yellow, small_list }
+import ./examples { answer, brush, dryer, duck, list_of, plastic_is_yellow, small_list }
 import ./inference
 import ./list_file
 import ./waste { Bin, Material }
@@ -31,7 +31,7 @@ test "four rounds go through the sample once, and a fifth is still full" (seed: 
 
 test "a short list is dealt whole" {
   expect objects(small_list(), [], 1).size == 10
-  expect objects(Catalog.of([]), [], 1).is_empty()
+  expect objects(list_of([]), [], 1).is_empty()
 }
 
 test "one round is enough to catch a resident who sorts by material" {

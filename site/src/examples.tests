@@ -34,9 +34,11 @@ pub const peel = part("Peel", :organic, :leftover, :a_bit_dirty, :brown)
 
 pub const yoghurt = Item { body: cup, lid: foil, sleeve: band }
 
+pub fn list_of(items: List<Item>) -> Catalog { Catalog.refusing_lookalikes(items) }
+
 pub fn small_list() -> Catalog {
   others = [bag, tub, brush, duck, dryer, news, carton, tissue, peel].map(body => Item { body })
-  Catalog.of([yoghurt] + others)
+  list_of([yoghurt] + others)
 }
 
 // A list that was saved before names that look alike were refused.

@@ -167,7 +167,7 @@ fn assemble(all_rows: [Row]) -> Catalog {
     attach(edit items, row)
   }
 
-  Catalog.of(items) catch NameTaken(taken) {
+  Catalog.refusing_lookalikes(items) catch NameTaken(taken) {
     fail Unusable { reason: "“{taken.name}” is listed twice, and a part can have only one bin." }
   }
 }

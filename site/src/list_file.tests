@@ -1,6 +1,6 @@
 import unicode
 import ./draft { Draft }
-import ./examples { band, cup, small_list }
+import ./examples { band, cup, list_of, small_list }
 
 const header = "name,role,on,material,purpose,dirt,bin,picture,note\n"
 const jar = "Jar,body,,glass,packaging,clean,glass,jar,\n"
@@ -30,7 +30,7 @@ test "a list reads back as it was written" {
 
 test "awkward names and notes read back" {
   text = each("=1+1", "Müsli; \"bio\", 500 g", "'quoted", "-18 °C", "a\nb", "007")
-  list = Catalog.of([Item { body: Part { ..cup, name: text, note: text } }])
+  list = list_of([Item { body: Part { ..cup, name: text, note: text } }])
   expect read(write(list)) == list
 }
 
@@ -41,7 +41,7 @@ test "a lid may come before its object, between semicolons and blank rows" {
 
 test "a reason of several lines doesn't hide what separates the cells" {
   sleeve = Part { ..band, note: ";\n;\n;a" }
-  list = Catalog.of([Item { body: Part { ..cup, note: ";\n;a" }, sleeve }])
+  list = list_of([Item { body: Part { ..cup, note: ";\n;a" }, sleeve }])
   expect read(write(list)) == list
 
   note = "Empty, not rinsed\nNo lids, no corks\nNot on Sundays, please"
@@ -97,7 +97,7 @@ test "any list that the editor could make reads back" (items: List<Item>, words:
     }
   })
 
-  list = Catalog.of([Item { body: cup }] + named)
+  list = list_of([Item { body: cup }] + named)
   expect read(write(list)) == list
 }
 
@@ -125,7 +125,7 @@ test "each column of a file ends up in its own place" {
 }
 
 test "a spreadsheet finds the umlauts, and runs no name as a formula" {
-  file = write(Catalog.of([Item { body: Part { ..cup, name: "=1+1", note: "Müll" } }]))
+  file = write(list_of([Item { body: Part { ..cup, name: "=1+1", note: "Müll" } }]))
   row = `"'=1+1","body","","plastic","packaging","a_bit_dirty","yellow","cup","Müll"`
   expect file == "\u{feff}{header.trim()}\r\n{row}\r\n"
 }

@@ -1,5 +1,5 @@
 import ./comparison
-import ./examples { bag, band, brush, cup, duck, foil, yoghurt }
+import ./examples { bag, band, brush, cup, duck, foil, list_of, yoghurt }
 import ./waste { Part }
 
 const plain_bag = Item { body: bag }
@@ -8,12 +8,12 @@ const plain_duck = Item { body: duck }
 const black_bag = Item { body: Part { ..bag, bin: :black } }
 
 fn swap_for(part_name: Str, own: Catalog, published: List<Item>) -> Swap {
-  Swap.reverting(part_name, own, Catalog.of(published)) else panic("neither list has {part_name}")
+  Swap.reverting(part_name, own, list_of(published)) else panic("neither list has {part_name}")
 }
 
 // The own list after Revert, which Undo has to turn back into just what it was.
 fn reverted(part_name: Str, own: List<Item>, published: List<Item>) -> List<Item> {
-  var list = Catalog.of(own)
+  var list = list_of(own)
   swap = swap_for(part_name, list, published)
   undo = swap.apply(edit list)
   items = copy list.items
@@ -53,7 +53,7 @@ test "a lid isn't taken away from another object" {
 }
 
 test "Undo keeps later edits of other objects, even if they leave no such place" {
-  var list = Catalog.of([plain_bag, plain_duck, plain_brush])
+  var list = list_of([plain_bag, plain_duck, plain_brush])
   swap = swap_for("Brush", list, [plain_bag])
   undo = swap.apply(edit list)
   list.remove(plain_duck)
@@ -63,7 +63,7 @@ test "Undo keeps later edits of other objects, even if they leave no such place"
 }
 
 test "Undo doesn't drop a later edit of the same object" {
-  var list = Catalog.of(each([black_bag], []))
+  var list = list_of(each([black_bag], []))
   swap = swap_for("Bag", list, [plain_bag])
   undo = swap.apply(edit list)
   list.put(Item { body: bag, sleeve: band }, plain_bag)

@@ -1,7 +1,6 @@
 // What's in sight on the counter. app.tests has the sorting itself.
 import test_tabs { BrowserTab, css }
-import ../catalog { Catalog }
-import ../examples { part }
+import ../examples { list_of, part }
 import ../hosting { FakeSite }
 import ../screens { is_within, window_of }
 import ../visits { open_with_own, round_of }
@@ -13,7 +12,7 @@ with test_tabs, Server = FakeSite {}
 fn named(name: Name) -> Part { part(name, :composite, :household, :a_bit_dirty, :black) }
 
 fn open_counter(item: Item, width: Int) -> BrowserTab {
-  tab = open_with_own(Catalog.of([item]), progress: round_of(["{item.body.name}"]))
+  tab = open_with_own(list_of([item]), progress: round_of(["{item.body.name}"]))
   tab.resize(width, 740)
   tab
 }

@@ -3,8 +3,7 @@ import json
 import test_server { text_response }
 import test_tabs { css, open_tab }
 import ../caretaking { choose_file, make_four_edits }
-import ../catalog { Catalog }
-import ../examples { our_list, small_list, with_new_bin }
+import ../examples { list_of, our_list, small_list, with_new_bin }
 import ../hosting { FakeSite, download_of }
 import ../list_file
 import ../screens { bin_of, differences, differs_sentence, notices }
@@ -33,7 +32,7 @@ test "edits are unpublished changes until their download is published, in any or
   caretaker.click("Download")
   own = caretaker.stored(:local, "list")
   downloaded = list_file.read(caretaker.downloads()[0].text())
-  Server.reply = download_of(Catalog.of(downloaded.items.reversed()))
+  Server.reply = download_of(list_of(downloaded.items.reversed()))
   for tab in [caretaker, phone] {
     tab.reload()
     expect notices(tab).is_empty() and differences(tab).is_empty()

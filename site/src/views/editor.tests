@@ -2,8 +2,7 @@
 // the list, removal.tests has “Remove this object”, and two_editors.tests has edits in two tabs.
 import test_tabs { BoundingBox, BrowserTab, css, wait }
 import ../caretaking { field, reason_label, remove_object, rename_object }
-import ../catalog { Catalog }
-import ../examples { list_with_twins, small_list }
+import ../examples { list_of, list_with_twins, small_list }
 import ../hosting { FakeSite, download_of }
 import ../list_file
 import ../screens { is_within, rows, search, show_screen, window_of }
@@ -117,7 +116,7 @@ test "a lid is offered the pictures of lids, and any other that its list gives i
     if item.body.name == "Jam jar" and edit item.lid is some(lid) { lid.picture = :cup }
   }
 
-  Server.reply = download_of(Catalog.of(items))
+  Server.reply = download_of(list_of(items))
   expect lid_pictures(open_jam_jar())
     == ["Coffee lid", "Crown cap", "Cup", "Flat lid", "Foil lid", "Screw cap"]
 }

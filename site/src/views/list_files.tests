@@ -1,7 +1,7 @@
 // Opening a list's file, and downloading one. ../list_file.tests has the format itself.
 import test_tabs { BrowserTab, css }
 import ../caretaking { choose_file, downloaded_file, remove_object }
-import ../examples { list_with_twins, small_list }
+import ../examples { list_of, list_with_twins, small_list }
 import ../hosting { FakeSite, download_of }
 import ../screens { rows, show_screen }
 import ../visits { open_caretaker, open_caretaker_with_own }
@@ -150,7 +150,7 @@ test "a download either opens on another device as the same list, or comes with 
 
 test "a list can't be downloaded while it's empty" {
   toothbrush = list_file.sample().item("Toothbrush") else panic("the sample has a toothbrush")
-  Server.reply = download_of(Catalog.of([toothbrush]))
+  Server.reply = download_of(list_of([toothbrush]))
   tab = open_caretaker()
   remove_object(tab, "Toothbrush")
   expect tab.is_disabled("Download")

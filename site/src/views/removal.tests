@@ -1,8 +1,9 @@
 // Removing an object, and undoing that.
 import test_tabs { BrowserTab, css }
 import ../caretaking { add_object, downloaded_file, remove_object, rename_object }
-import ../catalog { Catalog }
-import ../examples { bag, duck, list_with_twins, news, our_list, peel, small_list, yoghurt }
+import ../examples {
+  bag, duck, list_of, list_with_twins, news, our_list, peel, small_list, yoghurt,
+}
 import ../hosting { FakeSite, download_of }
 import ../screens { expect_shown_for, rows, search, show_screen }
 import ../visits { after, as_saved, open_caretaker, open_caretaker_with_own }
@@ -121,14 +122,14 @@ test "however objects are removed, undoing the latest first gives back each earl
   set_time_limit(120s)
   (way, missed, first) = (each(Way.all), each(Missed.all), each(0..objects.size))
   Server.reply = download_of(our_list())
-  tab = open_caretaker_with_own(Catalog.of([Item { body: news }] + objects))
+  tab = open_caretaker_with_own(list_of([Item { body: news }] + objects))
   items = match missed {
     :nothing => [Item { body: news }] + objects
     :added_in_front => [Item { body: peel }, Item { body: news }] + objects
     :removed_in_front => objects
   }
 
-  tab.store(:local, "list", as_saved(Catalog.of(items)), is_heard: false)
+  tab.store(:local, "list", as_saved(list_of(items)), is_heard: false)
 
   var earlier = List<Text?>()
   for item in objects[first..] + objects[..first] {

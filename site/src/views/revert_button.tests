@@ -3,7 +3,7 @@ import test_server { text_response }
 import test_tabs { BrowserTab, css, role, wait }
 import ../caretaking { change_bin, downloaded_file, field, make_four_edits, rename_object }
 import ../catalog { Catalog }
-import ../examples { bag, our_list, with_new_bin }
+import ../examples { bag, list_of, our_list, with_new_bin }
 import ../hosting { FakeSite, download_of }
 import ../list_file
 import ../screens {
@@ -184,7 +184,7 @@ test "a double click reverts one object, though the next row moves under the poi
 
 test "reverting the only row of the last page shows the page before it" {
   extras = List.filled_by(26, at => Item { body: Part { ..bag, name: "Bag {at}" } })
-  tab = open_caretaker_with_own(Catalog.of(our_list().items + extras))
+  tab = open_caretaker_with_own(list_of(our_list().items + extras))
   tab.click(css(".differences [aria-label='Next page']"))
   expect differences(tab) == ["Bag 25 Added"]
   tab.click("Revert Bag 25")
@@ -193,9 +193,7 @@ test "reverting the only row of the last page shows the page before it" {
 
 test "a long name of one word leaves Undo on a phone's screen" {
   name = "Lebensmittelverpackungsverschlussklammer"
-  tab = open_caretaker_with_own(
-    Catalog.of(our_list().items + [Item { body: Part { ..bag, name } }])
-  )
+  tab = open_caretaker_with_own(list_of(our_list().items + [Item { body: Part { ..bag, name } }]))
   tab.resize(390, 800)
   tab.click("Revert {name}")
   wait(1s)

@@ -1,9 +1,8 @@
 import json
 import test_tabs { BrowserTab, css, open_tab }
 import ../caretaking { change_bin }
-import ../catalog { Catalog }
 import ../drill { Drill }
-import ../examples { peel, plastic_is_yellow, small_list }
+import ../examples { list_of, peel, plastic_is_yellow, small_list }
 import ../hosting { FakeSite }
 import ../screens { show_screen }
 import ../visits { after, open_round_without_own_list, open_with_own, saved_throws }
@@ -184,7 +183,7 @@ test "starting over asks first, and then leaves nothing of the last resident" {
 }
 
 test "a new resident can start over after the list has lost all that the last one sorted" {
-  tab = open_with_own(Catalog.of([Item { body: peel }]), progress: after([("Bag", :yellow)]))
+  tab = open_with_own(list_of([Item { body: peel }]), progress: after([("Bag", :yellow)]))
   tab.store(:local, "name", `"Aylin"`)
   show_screen(tab, "Your rules")
   tab.click("New resident")
@@ -202,7 +201,7 @@ test "whatever is saved of a resident can be erased, whatever the list has on it
   }
 
   name = each("", "Aylin")
-  tab = open_with_own(each(small_list(), Catalog.of([])), progress: progress)
+  tab = open_with_own(each(small_list(), list_of([])), progress: progress)
   tab.store(:local, "name", json.encode(name))
   show_screen(tab, "Your rules")
   if progress == Drill() and name.is_empty() {

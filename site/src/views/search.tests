@@ -2,7 +2,7 @@
 import test_tabs { css }
 import unicode
 import ../catalog { Catalog }
-import ../examples { band, cup, foil }
+import ../examples { band, cup, foil, list_of }
 import ../hosting { FakeSite }
 import ../screens { search, show_screen }
 import ../visits { after, open_caretaker, open_round_without_own_list, open_with_own }
@@ -45,7 +45,7 @@ fn varied_list() -> Catalog {
     },
   })
 
-  Catalog.of(things + [Item { body: cup, lid: foil, sleeve: band }])
+  list_of(things + [Item { body: cup, lid: foil, sleeve: band }])
 }
 
 test "each word in a table finds just the rows that show it, and a whole row finds itself" {
