@@ -57,13 +57,20 @@ pub fn replace_with(own: Catalog?) {
   if is_unreadable_now() { _ = Storage.set(:local, storage_key, json.encode(saved)) }
 }
 
-// The saved list can't be read, so an edit would be saved over it.
-pub data Unreadable {}
+// The saved list can't be read, so an edit would be saved over it. The reason is a sentence for the
+// caretaker.
+pub data Unreadable { reason: Text }
+
+fn check_readable() {
+  if not is_unreadable_now() { return }
+  other_way = if published.is_known { "use the published list" } else { "restore the sample" }
+  fail Unreadable { reason: "The saved list can’t be read. Open a list or {other_way} first." }
+}
 
 // The first edit starts from the list in use.
 fn edit_list<R: Owned, E>(make_change: pure fn(edit Catalog) -> R fails E) -> R
     fails E | Unreadable {
-  if is_unreadable_now() { fail Unreadable {} }
+  check_readable()
   published_list = published.list
   @store.change(saved => {
     var edited = saved.current(published_list)

@@ -9,27 +9,23 @@ import ../published
 import ../swap { Swap }
 import ../waste { Bin, Dirt, Item, Material, Purpose }
 import ./drawing { Assembled }
-
-pub fn cannot_edit() -> Text {
-  other_way = if published.is_known { "use the published list" } else { "restore the sample" }
-  "The saved list can’t be read. Open a list or {other_way} first."
-}
+import ./swap_messages
 
 // `original` is none for a new object.
 pub view Editor(original: Item?, on.close) {
   var typed = if original is some(item) { Draft.of(item) } else { Draft {} }
   var problem: Text? = none
 
-  fn refuse(reason: Str) { @problem = reason }
+  fn show_problem(reason: Str) { @problem = reason }
 
   fn save() {
     has_changed = cooperative.put(@typed.finish(), original) catch refusal {
-      return refuse(match refusal {
+      return show_problem(match refusal {
         Incomplete(incomplete) => incomplete.reason
         NameTaken(taken) =>
           "“{taken.name}” is on the list already, and a part can have only one bin."
-        Outdated(outdated) => explain(outdated)
-        Unreadable(_) => cannot_edit()
+        Outdated(outdated) => why_outdated(outdated)
+        Unreadable(unreadable) => unreadable.reason
       })
     }
 
@@ -44,14 +40,14 @@ pub view Editor(original: Item?, on.close) {
 
   fn remove(item: Item) {
     undo = cooperative.apply(Swap.removing(item)) catch refusal {
-      return refuse(match refusal {
+      return show_problem(match refusal {
         NameTaken(_) => panic("removing an object can't repeat a name")
-        Outdated(outdated) => explain(outdated)
-        Unreadable(_) => cannot_edit()
+        Outdated(outdated) => why_outdated(outdated)
+        Unreadable(unreadable) => unreadable.reason
       })
     }
 
-    offer_undo(undo)
+    swap_messages.offer_undo(:removal, undo)
     on.close()
   }
 
@@ -92,26 +88,11 @@ fn keep_focus_in_sight() {
   if document.active_element is some(focused) { focused.scroll_into_view(block: :nearest) }
 }
 
-fn explain(outdated: Outdated) -> Text {
+fn why_outdated(outdated: Outdated) -> Text {
   // A published list may arrive while an object of its copy is being edited.
   is_published = published.is_known and not cooperative.has_own
   place = if is_published { "the published list" } else { "another tab" }
   "“{outdated.name}” has been changed or removed in {place}. Cancel to see the list as it is now."
-}
-
-action offer_undo(undo: Swap) {
-  overlap if running
-
-  if not await toasts.show_with_button("Removed “{undo.name}”.", "Undo") { return }
-  _ = cooperative.apply(undo) catch refusal {
-    reason: Text = match refusal {
-      NameTaken(NameTaken { name }) | Outdated(Outdated { name }) =>
-        "It can’t come back, since “{name}” is on the list again."
-      Unreadable(_) => cannot_edit()
-    }
-
-    toasts.show(reason, kind: :error)
-  }
 }
 
 view PartFields(edit part: PartDraft) {
