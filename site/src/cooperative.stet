@@ -80,18 +80,20 @@ fn edit_list<R: Owned, E>(make_change: pure fn(edit Catalog) -> R fails E) -> R
   })
 }
 
-data Unchanged {}
-
-// Returns false, and saves nothing, if the object is just as it was. It's refused like any edit.
+// Returns false if the object is just as it was. Saving that would give the browser an own list,
+// and so stop corrections from reaching it. It's tried on a copy instead, to be refused like any
+// edit.
 pub fn put(item: Item, replacing: Item?) -> Bool {
-  edit_list(it => {
-    it.put(item, replacing)
-    if replacing == item { fail Unchanged {} }
-  }) catch Unchanged(_) {
-    return false
+  has_changed = replacing != item
+  if has_changed {
+    edit_list(it => it.put(item, replacing))
+  } else {
+    check_readable()
+    var trial = copy @list
+    trial.put(item, replacing)
   }
 
-  true
+  has_changed
 }
 
 // Returns the swap that undoes the change.

@@ -46,43 +46,6 @@ fn is_line_break(character: Char) -> Bool {
   character is '\n'..='\r' | '\u{85}' | '\u{2028}' | '\u{2029}'
 }
 
-// Whether the form shows this part, or is switched off where there's none.
-spec fn PartDraft.shows(self, part: Part?) -> Bool {
-  it = part else return not @is_included
-  @is_included
-    and @has_choices_of(it)
-    and @original == it
-    and @name == on_one_line(it.name)
-    and @note == on_one_line(it.note)
-}
-
-// Whether this is the part that was typed.
-spec fn PartDraft.gives(self, part: Part) -> Bool {
-  @has_choices_of(part)
-    and is_saved_for(part.name, @name, @original?.name)
-    and is_saved_for(part.note, @note, @original?.note)
-}
-
-// Words that are as they were shown stay as they were, and others lose the spaces at their ends.
-spec fn is_saved_for(saved: Str, typed: Str, original: Str?) -> Bool {
-  if original is some(words) and typed == on_one_line(words) { return saved == words }
-  saved == unicode.trim(typed)
-}
-
-spec fn PartDraft.has_choices_of(self, part: Part) -> Bool {
-  @bin == part.bin
-    and (@material, @purpose, @dirt) == (part.material, part.purpose, part.dirt)
-    and @picture == part.picture
-}
-
-spec fn PartDraft.is_complete(self) -> Bool {
-  name = unicode.trim(@name)
-  @bin is not none
-    and not name.is_blank()
-    and name.char_count() <= 40
-    and unicode.trim(@note).char_count() <= 140
-}
-
 pub fn Draft.of(item: Item) -> Draft {
   claim result.body.shows(item.body)
   claim result.lid.shows(item.lid) and result.sleeve.shows(item.sleeve)
@@ -137,22 +100,95 @@ pub fn Draft.finish(self) -> Item {
 
 fn PartDraft.finish(self) -> Part {
   what = @role.label.lower_ascii()
-  var name = Name.of(unicode.trim(@name)) else fail Incomplete {
+  name = Name.of(words_to_save(@name, @original?.name)) else fail Incomplete {
     reason: "Give the {what} a name of up to {waste.max_name_length} characters.",
   }
 
   bin = @bin else fail Incomplete { reason: "Choose the right bin for the {what}." }
-  var note = Note.of(unicode.trim(@note)) else fail Incomplete {
+  note = Note.of(words_to_save(@note, @original?.note)) else fail Incomplete {
     reason: "Keep the {what}’s reason to {waste.max_note_length} characters.",
   }
 
-  // Words that were left alone keep their line breaks, and any spaces at their ends.
-  if @original is some(original) {
-    if @name == on_one_line(original.name) { name = original.name }
-    if @note == on_one_line(original.note) { note = original.note }
+  Part { name, material: @material, purpose: @purpose, dirt: @dirt, bin, picture: @picture, note }
+}
+
+// Words that were left alone keep their line breaks, and any spaces at their ends.
+fn words_to_save(field: Str, original: Str?) -> Text {
+  if original is some(words) and field == on_one_line(words) { words } else { unicode.trim(field) }
+}
+
+// The object as it would be drawn. Its names and bins are only stand-ins.
+pub fn Draft.preview(self) -> Item {
+  Item {
+    body: @body.preview(),
+    lid: if @lid.is_included { @lid.preview() } else { none },
+    sleeve: if @sleeve.is_included { @sleeve.preview() } else { none },
+  }
+}
+
+fn PartDraft.preview(self) -> Part {
+  Part {
+    name: "Preview",
+    material: @material,
+    purpose: @purpose,
+    dirt: @dirt,
+    bin: :black,
+    picture: @picture,
+  }
+}
+
+// The pictures that suit the part, with any other that a file has given it.
+pub fn PartDraft.pictures(self) -> List<Picture> {
+  suitable: List<Picture> = match @role {
+    :body => Picture.all
+    :lid => [:cap, :crown_cap, :flat_lid, :foil_lid, :coffee_lid]
+    :sleeve => [:band, :paper_label, :film]
   }
 
-  Part { name, material: @material, purpose: @purpose, dirt: @dirt, bin, picture: @picture, note }
+  Picture.all.filter(it => it == @picture or suitable.has(it)).sorted_by(it => it.label)
+}
+
+// The rest is only for the claims.
+
+// Whether the form shows this part, or is switched off where there's none.
+spec fn PartDraft.shows(self, part: Part?) -> Bool {
+  it = part else return not @is_included
+  @is_included
+    and @has_choices_of(it)
+    and @original == it
+    and @name == on_one_line(it.name)
+    and @note == on_one_line(it.note)
+}
+
+// Whether this is the part that was typed.
+spec fn PartDraft.gives(self, part: Part) -> Bool {
+  @has_choices_of(part)
+    and is_saved_for(part.name, @name, @original?.name)
+    and is_saved_for(part.note, @note, @original?.note)
+}
+
+// Words that are as they were shown stay as they were, and others lose the spaces at their ends.
+spec fn is_saved_for(saved: Str, typed: Str, original: Str?) -> Bool {
+  if original is some(words) and typed == on_one_line(words) { return saved == words }
+  saved == unicode.trim(typed)
+}
+
+spec fn PartDraft.has_choices_of(self, part: Part) -> Bool {
+  @bin == part.bin
+    and (@material, @purpose, @dirt) == (part.material, part.purpose, part.dirt)
+    and @picture == part.picture
+}
+
+spec fn is_untouched(typed: Str, original: Str?) -> Bool {
+  original is some(words) and typed == on_one_line(words)
+}
+
+// Untouched words are a listed part's, so they're within the limits already.
+spec fn PartDraft.is_complete(self) -> Bool {
+  name = unicode.trim(@name)
+  @bin is not none
+    and (is_untouched(@name, @original?.name) or (not name.is_blank() and name.char_count() <= 40))
+    and (is_untouched(@note, @original?.note) or unicode.trim(@note).char_count() <= 140)
 }
 
 // The form after each of its fields has been set to what `input` has there.
@@ -189,35 +225,4 @@ pub proof fn untouched_fields_are_kept(item: Item, input: Draft) {
       and opened.lid.keeps(input.lid, item.lid, saved.lid)
       and opened.sleeve.keeps(input.sleeve, item.sleeve, saved.sleeve)
   }
-}
-
-// The object as it would be drawn. Its names and bins are only stand-ins.
-pub fn Draft.preview(self) -> Item {
-  Item {
-    body: @body.preview(),
-    lid: if @lid.is_included { @lid.preview() } else { none },
-    sleeve: if @sleeve.is_included { @sleeve.preview() } else { none },
-  }
-}
-
-fn PartDraft.preview(self) -> Part {
-  Part {
-    name: "Preview",
-    material: @material,
-    purpose: @purpose,
-    dirt: @dirt,
-    bin: :black,
-    picture: @picture,
-  }
-}
-
-// The pictures that suit the part, with any other that a file has given it.
-pub fn PartDraft.pictures(self) -> List<Picture> {
-  suitable: List<Picture> = match @role {
-    :body => Picture.all
-    :lid => [:cap, :crown_cap, :flat_lid, :foil_lid, :coffee_lid]
-    :sleeve => [:band, :paper_label, :film]
-  }
-
-  Picture.all.filter(it => it == @picture or suitable.has(it)).sorted_by(it => it.label)
 }
