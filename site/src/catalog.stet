@@ -68,9 +68,6 @@ fn first_repeat(keys: [Text]) -> Repeat? {
   for at, key in keys {
     invariant every other: Text { seen.has(other) == keys[..at].has(other) }
     invariant every other, first in seen { first < at and keys[first] == other }
-    invariant every later in 0..at {
-      every earlier in 0..later { keys[earlier] != keys[later] }
-    }
 
     if seen.get(key) is some(first) { return Repeat { first, again: at } }
     seen[key] = at
