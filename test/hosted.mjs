@@ -30,9 +30,15 @@ const server = createServer((request, response) => {
 const profile = mkdtempSync(join(tmpdir(), "hosted-"));
 const flags = ["--headless", "--remote-debugging-pipe", `--user-data-dir=${profile}`];
 if (STET_NO_BROWSER_SANDBOX) flags.push("--no-sandbox");
-const stdio = ["ignore", "ignore", "ignore", "pipe", "pipe"];
+const stdio = ["ignore", "ignore", "pipe", "pipe", "pipe"];
 const chromium = spawn(CHROME_PATH, flags, { stdio, timeout: 300_000 });
 const exited = new Promise(resolve => chromium.on("exit", resolve));
+
+// Chromium's helper processes outlive it, and go on writing to the profile. They share its stderr,
+// so "close" comes only when the last of them has ended.
+const helpersEnded = new Promise(resolve => chromium.on("close", resolve));
+chromium.stderr.resume();
+
 const awaited = [];
 let unread = "";
 let sessionId;
@@ -177,7 +183,7 @@ try {
   await press("Undo", count);
 } finally {
   chromium.kill();
-  await exited;
+  await helpersEnded;
   server.closeAllConnections();
   server.close();
   rmSync(profile, { recursive: true, force: true, maxRetries: 10 });
